@@ -1,0 +1,37 @@
+// Everything that the browser reads from the disk.
+import io
+import system
+import ./entry { Entry, Kind }
+import ./location { Location }
+
+// The user may go anywhere and follow any link, so the names on the disk have to choose the path.
+fn path_of(location: Location) -> Path { system.any_path(location.path()) }
+
+pub fn locate(path: Path) -> Location fails io.Error { Location.parse(io.real_path(path)) }
+
+// This doesn't use `io.list`, which fails altogether if one name can't be looked up.
+pub fn list(folder: Location) -> List<Entry> fails io.Error {
+  io.list_names(path_of(folder)).map(name => look_up(folder, name))
+}
+
+fn look_up(folder: Location, name: Str) -> Entry {
+  path = path_of(folder.child(name))
+  own = io.stat_no_follow(path) catch _ { none }
+  is_link = own?.kind == :link
+  target = if is_link {
+    io.stat(path) catch _ { none }
+  } else {
+    own
+  }
+
+  stat = target else return Entry { name, kind: :unknown, is_link }
+  Entry { name, kind: kind_of(stat.kind), is_link }
+}
+
+table kind_of(kind: system.FileKind) -> Kind {
+  :folder                       => :folder
+  :file                         => :file
+  :pipe or :socket              => :special
+  :char_device or :block_device => :special
+  :link or :unknown             => :unknown
+}

@@ -1,0 +1,29 @@
+// What the tests of the whole screen share.
+import system { FakeDisk }
+import extra/term_ui as ui
+import extra/tui { Frame }
+import ./app { App }
+import ./location { Location }
+import ./view
+
+pub const escape = "\x1b"
+
+// A disk with these files. Each holds its own path.
+pub fn disk_with(paths: [Str]) -> FakeDisk {
+  var disk = FakeDisk.new()
+  for path in paths { disk.write_file(path, path) }
+  disk
+}
+
+// The browser on a screen with no terminal.
+pub data Driver { app: App, session: ui.Session }
+
+pub fn Driver.open(path: Str, size: (Int, Int) = (80, 12)) -> Driver {
+  Driver { app: App.open(Location.parse(path)), session: ui.Session.new(size) }
+}
+
+// Types the keys, and returns what's then on the screen.
+pub fn Driver.press(edit self, keys: Str) -> Frame {
+  @session.send_keys(keys)
+  @session.render((edit provider) => with ui.View = edit provider { view.show(edit @app) })
+}

@@ -1,0 +1,24 @@
+// Where a folder or a file is, as the names that lead to it from the root. A link stays in it as
+// the name that was entered, so leaving a linked folder goes back through the link.
+pub data Location { names: List<Text> }
+
+pub fn Location.parse(absolute_path: Str) -> Location {
+  var names = List<Text>()
+  for name in absolute_path.split('/') {
+    if not name.is_empty() { names.push(name) }
+  }
+
+  Location { names }
+}
+
+pub fn Location.path(self) -> Text { "/" + @names.join("/") }
+
+pub fn Location.child(self, name: Str) -> Location {
+  var names = @names
+  names.push(name)
+  Location { names }
+}
+
+expect Location.parse("/").path() == "/"
+expect Location.parse("/").child("usr").child("a b").path() == "/usr/a b"
+expect Location.parse("/usr/lib").names == ["usr", "lib"]

@@ -1,0 +1,66 @@
+// browse [FOLDER]
+//
+// Shows folders in three columns until the user quits, and then prints the one that he's in.
+import cli
+import io
+import screen_io { ScreenIo }
+import system
+import terminal
+import extra/term_ui as ui
+import ./app { App }
+import ./disk
+import ./location { Location }
+import ./printable
+import ./view
+
+// Looking around changes no file.
+claim never uses files except [files.read]
+
+// Browses folders in three columns, starting in FOLDER or the current one. Esc quits, and prints
+// the folder where you ended up.
+data Options { folder: cli.File? }
+
+Options is cli.Cli { folder as "FOLDER" }
+
+// How long the program has to finish after a signal such as SIGTERM.
+const time_to_stop = 5s
+
+// Takes over the terminal, runs the view until it ends, and then puts the terminal back. It draws
+// on the terminal even if standard output is a pipe, as it is in `cd "$(browse)"`.
+fn run_on_screen(edit app: App) -> ui.Ending {
+  options = ui.Options { uses_mouse: false }
+  (ending, received) = terminal.take_over_output(() => {
+    terminal.full_screen(time_to_stop, screen => with ScreenIo = screen.io() {
+      ui.run(edit app, options, (edit draft, edit provider) => with ui.View = edit provider {
+        view.show(edit draft)
+      })
+    })
+  })
+
+  // If a signal stopped the program, it exits by that signal once main has returned.
+  if received is some(signal) { Signals.exit_with_signal(signal) }
+  ending
+}
+
+// A shell needs the path's exact bytes, but a terminal mustn't get its control characters.
+fn print_location(location: Location) {
+  path = location.path()
+  system.print_name(if Terminal.is_terminal(:output) { printable.of(path) } else { path })
+}
+
+fn main() -> u8 {
+  options = cli.read<Options>("browse") catch e { return cli.report(e) }
+  start: Path = if options.folder is some(folder) { folder.path() } else { "." }
+  var app = App.open(disk.locate(start)) catch e { return io.report(1, "browse: {e}") }
+  ending = run_on_screen(edit app) catch e {
+    return io.report(1, "browse: can't use the terminal: {e}")
+  }
+
+  match ending {
+    :quit => {
+      print_location(app.location)
+      0
+    }
+    :interrupted => 130  // as a shell reports Ctrl-C
+  }
+}
