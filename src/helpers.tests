@@ -6,6 +6,12 @@ import ./app { App }
 import ./location { Location }
 import ./view
 
+pub const up = "\x1b[A"
+pub const down = "\x1b[B"
+pub const page_up = "\x1b[5~"
+pub const page_down = "\x1b[6~"
+pub const home = "\x1b[H"
+pub const end = "\x1b[F"
 pub const escape = "\x1b"
 
 // A disk with these files. Each holds its own path.
@@ -26,4 +32,19 @@ pub fn Driver.open(path: Str, size: (Int, Int) = (80, 12)) -> Driver {
 pub fn Driver.press(edit self, keys: Str) -> Frame {
   @session.send_keys(keys)
   @session.render((edit provider) => with ui.View = edit provider { view.show(edit @app) })
+}
+
+// Types the keys, and returns the label that the cursor is then drawn on.
+pub fn Driver.cursor_after(edit self, keys: Str) -> Text {
+  ui.highlighted_text(@press(keys)).words().first() else ""
+}
+
+// Returns the rows between the heading and the status line, without the spaces around them.
+pub fn body_of(frame: Frame) -> List<Text> {
+  var rows = List<Text>()
+  for row in frame.text().lines()[1..frame.rows - 2] {
+    if not row.is_blank() { rows.push(row.trim()) }
+  }
+
+  rows
 }

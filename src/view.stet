@@ -1,28 +1,73 @@
-// What the screen shows.
+// What the screen shows: the folder's path, the columns, a status line and the keys.
 import unicode
 import extra/term_ui as ui
 import extra/tui { Frame, Style }
 import ./app { App }
+import ./column { Column }
 import ./entry { Entry }
+import ./keys
 import ./printable
 
 const heading = Style { bold: true }
+const muted = Style { dim: true }
 
 // This runs again after every key or timer, so it changes the state only inside a handler.
 pub fn show(edit app: App) {
-  ui.canvas((edit frame) => draw(edit frame, app))
-  if ui.is_pressed(:escape) { ui.quit() }
+  ui.with_size((_, rows) => {
+    ui.intercept_keys(event => {
+      command = keys.command_for(event, max(body_rows(rows), 1)) else return false
+      app.run(command)
+      if app.wants_to_quit { ui.quit() }
+      true
+    })
+
+    ui.canvas((edit frame) => draw(edit frame, app))
+  })
 }
+
+// One row above the columns and two below them are taken.
+fn body_rows(screen_rows: Size) -> Size { max(screen_rows - 3, 0) }
 
 // All text is drawn by this function, which keeps control characters off the screen.
 fn put(edit frame: Frame, x: Int, y: Int, text: Str, style: Style) {
   frame.put(x, y, printable.of(text), style)
 }
 
+// Fills a row with `left` and `right` at its two ends. `left` is cut short if they don't both fit.
+fn put_ends(edit frame: Frame, y: Int, left: Str, right: Str, style: Style) {
+  room = max(frame.columns - tui.display_width(right), 0)
+  put(edit frame, 0, y, " ".repeat(frame.columns), style)
+  put(edit frame, 0, y, tui.truncate(printable.of(left), room), style)
+  put(edit frame, room, y, right, style)
+}
+
 fn draw(edit frame: Frame, app: App) {
-  path = unicode.truncate_start(printable.of(app.location.path()), frame.columns)
-  put(edit frame, 0, 0, path, heading)
-  for row, entry in app.entries { put(edit frame, 0, row + 1, label(entry), style_of(entry)) }
+  path = unicode.truncate_start(printable.of(app.location.path()), frame.columns - 2)
+  put(edit frame, 1, 0, path, heading)
+
+  var body = Frame.new((frame.columns, body_rows(frame.rows)))
+  draw_entries(edit body, app.column)
+  frame.put_frame(0, 1, body)
+
+  draw_status(edit frame, body.rows + 1, app)
+  put(edit frame, 1, body.rows + 2, keys.hints, muted)
+}
+
+fn draw_status(edit frame: Frame, y: Int, app: App) {
+  count = app.column.shown.size
+  position = if count == 0 { 0 } else { app.column.cursor + 1 }
+  name = if app.column.selected() is some(entry) { label(entry) } else { "" }
+  put_ends(edit frame, y, " {name}", " {position}/{count} ", Style {})
+}
+
+fn draw_entries(edit frame: Frame, column: Column) {
+  if column.shown.is_empty() { return put(edit frame, 1, 0, "empty folder", muted) }
+
+  first = column.first_in_view(frame.rows)
+  for y, entry in column.shown[first..].first_items(frame.rows) {
+    style = Style { ..style_of(entry), reverse: first + y == column.cursor }
+    put_ends(edit frame, y, " {label(entry)}", " ", style)
+  }
 }
 
 // These are the marks of `ls -F`, so that kinds can be told apart without color.

@@ -1,0 +1,20 @@
+// What each key does.
+import extra/tui { Event }
+import ./app { Command }
+
+pub const hints = "↑↓ move  Esc quit"
+
+// `page` is how many entries fit on the screen.
+pub fn command_for(event: Event, page: Size) -> Command? {
+  match event {
+    :key(:up, :plain) => :move_cursor(:up(1))
+    :key(:down, :plain) => :move_cursor(:down(1))
+    :key(:page_up, :plain) => :move_cursor(:up(page))
+    :key(:page_down, :plain) => :move_cursor(:down(page))
+    :key(:home, :plain) => :move_cursor(:first)
+    :key(:end, :plain) => :move_cursor(:last)
+    :key(:escape, _) => :escape
+    :key(:char('q'), :ctrl) => :quit
+    else => none
+  }
+}
