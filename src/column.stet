@@ -5,9 +5,26 @@ import ./entry { Entry }
 pub type Column { pub readonly shown: Frozen<List<Entry>>, pub readonly cursor: Size }
   claim @cursor < @shown.size or @cursor == 0
 
-pub fn Column.new(take entries: List<Entry>) -> Column {
-  Column { shown: Frozen.of(entries), cursor: 0 }
+// What's remembered of a column. The cursor is a name, since a row number would go stale.
+pub data Spot { cursor: Text? = none }
+
+pub spec fn Column.is_on(self, name: Str) -> Bool {
+  @cursor < @shown.size and @shown[@cursor].name == name
 }
+
+pub spec fn Column.has_restored(self, entries: [Entry], spot: Spot) -> Bool {
+  if spot.cursor is some(name) and entries.any(entry => entry.name == name) { @is_on(name) }
+}
+
+// If the spot's entry is gone, the cursor starts at the top.
+pub fn Column.new(take entries: List<Entry>, spot: Spot) -> Column {
+  claim result.has_restored(old entries, spot)
+
+  cursor = entries.find_where(entry => entry.name == spot.cursor) else 0
+  Column { shown: Frozen.of(entries), cursor }
+}
+
+pub fn Column.spot(self) -> Spot { Spot { cursor: @selected()?.name } }
 
 pub fn Column.selected(self) -> read Entry? { @shown.get(@cursor) }
 

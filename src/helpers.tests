@@ -8,10 +8,13 @@ import ./view
 
 pub const up = "\x1b[A"
 pub const down = "\x1b[B"
+pub const right = "\x1b[C"
+pub const left = "\x1b[D"
 pub const page_up = "\x1b[5~"
 pub const page_down = "\x1b[6~"
 pub const home = "\x1b[H"
 pub const end = "\x1b[F"
+pub const reload = "\x12"
 pub const escape = "\x1b"
 
 // A disk with these files. Each holds its own path.
@@ -27,6 +30,8 @@ pub data Driver { app: App, session: ui.Session }
 pub fn Driver.open(path: Str, size: (Int, Int) = (80, 12)) -> Driver {
   Driver { app: App.open(Location.parse(path)), session: ui.Session.new(size) }
 }
+
+pub fn Driver.path(self) -> Text { @app.browser.location.path() }
 
 // Types the keys, and returns what's then on the screen.
 pub fn Driver.press(edit self, keys: Str) -> Frame {

@@ -2,7 +2,7 @@
 import extra/tui { Event }
 import ./app { Command }
 
-pub const hints = "↑↓ move  Esc quit"
+pub const hints = "←↓↑→ move  Esc quit"
 
 // `page` is how many entries fit on the screen.
 pub fn command_for(event: Event, page: Size) -> Command? {
@@ -13,6 +13,9 @@ pub fn command_for(event: Event, page: Size) -> Command? {
     :key(:page_down, :plain) => :move_cursor(:down(page))
     :key(:home, :plain) => :move_cursor(:first)
     :key(:end, :plain) => :move_cursor(:last)
+    :key(:right | :enter, :plain) => :enter
+    :key(:left, :plain) => :leave
+    :key(:char('r'), :ctrl) => :reload
     :key(:escape, _) => :escape
     :key(:char('q'), :ctrl) => :quit
     else => none

@@ -19,6 +19,16 @@ pub fn Location.child(self, name: Str) -> Location {
   Location { names }
 }
 
+// Returns the folder above, and this one's name in it.
+pub fn Location.parent(self) -> (Location, Text)? {
+  claim (result is none) == @names.is_empty()
+  claim if result is some((folder, name)) { folder.child(name) == self }
+
+  var names = @names
+  name = try names.pop()
+  (Location { names }, name)
+}
+
 expect Location.parse("/").path() == "/"
 expect Location.parse("/").child("usr").child("a b").path() == "/usr/a b"
 expect Location.parse("/usr/lib").names == ["usr", "lib"]

@@ -58,7 +58,7 @@ fn main() -> u8 {
 
   match ending {
     :quit => {
-      print_location(app.location)
+      print_location(app.browser.location)
       0
     }
     :interrupted => 130  // as a shell reports Ctrl-C

@@ -2,7 +2,7 @@
 import sockets { FakeSignals }
 import system { FakeEnv, FakeLog, FakeStdin, FakeStdout }
 import unix { FakeTerminal }
-import ./helpers { disk_with, escape }
+import ./helpers { disk_with, escape, left, right }
 
 with Env = FakeEnv.new(),
   Log = FakeLog.new(),
@@ -17,6 +17,13 @@ test "Esc quits, puts the terminal back and prints the folder" {
   Stdin.after(1s, escape)
   expect main() == 0 and Terminal.mode is :normal
   expect Stdout.out.contains("notes") and Stdout.out.ends_with("/here\n")
+}
+
+test "the folder that's printed is the one where he ended up" {
+  run_as_written()
+  Fs.write_file("/here/deep/er/file", "")
+  Stdin.after(1s, right + right + left + "\x11")
+  expect main() == 0 and Stdout.out.ends_with("/here/deep\n")
 }
 
 test "a terminal doesn't get the control characters in the folder's name" {

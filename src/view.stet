@@ -10,6 +10,7 @@ import ./printable
 
 const heading = Style { bold: true }
 const muted = Style { dim: true }
+const warning = Style { color: :red }
 
 // This runs again after every key or timer, so it changes the state only inside a handler.
 pub fn show(edit app: App) {
@@ -42,11 +43,11 @@ fn put_ends(edit frame: Frame, y: Int, left: Str, right: Str, style: Style) {
 }
 
 fn draw(edit frame: Frame, app: App) {
-  path = unicode.truncate_start(printable.of(app.location.path()), frame.columns - 2)
+  path = unicode.truncate_start(printable.of(app.browser.location.path()), frame.columns - 2)
   put(edit frame, 1, 0, path, heading)
 
   var body = Frame.new((frame.columns, body_rows(frame.rows)))
-  draw_entries(edit body, app.column)
+  draw_entries(edit body, app.browser.column)
   frame.put_frame(0, 1, body)
 
   draw_status(edit frame, body.rows + 1, app)
@@ -54,9 +55,12 @@ fn draw(edit frame: Frame, app: App) {
 }
 
 fn draw_status(edit frame: Frame, y: Int, app: App) {
-  count = app.column.shown.size
-  position = if count == 0 { 0 } else { app.column.cursor + 1 }
-  name = if app.column.selected() is some(entry) { label(entry) } else { "" }
+  if not app.notice.is_empty() { return put_ends(edit frame, y, " {app.notice}", "", warning) }
+
+  column = app.browser.column
+  count = column.shown.size
+  position = if count == 0 { 0 } else { column.cursor + 1 }
+  name = if column.selected() is some(entry) { label(entry) } else { "" }
   put_ends(edit frame, y, " {name}", " {position}/{count} ", Style {})
 }
 

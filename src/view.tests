@@ -32,5 +32,5 @@ test "a long folder scrolls with the cursor" {
 test "a screen of any size can be drawn" {
   var driver = Driver.open("/top", (each(1..30), each(1..6)))
   _ = driver.press(page_down)
-  expect driver.app.column.cursor == 1
+  expect driver.app.browser.column.cursor == 1
 }

@@ -1,0 +1,63 @@
+import file_details
+import io
+import ./helpers { Driver, disk_with, down, end, left, reload, right }
+
+with Fs, Disk, FileInfo, FileControl = disk_with([
+  "/top/art/x", "/top/art/y", "/top/bin/p", "/top/bin/q/deep/r", "/top/cat/z", "/top/notes",
+])
+
+test "leaving puts the cursor on the folder that was left, even on a first visit" {
+  var driver = Driver.open("/top/bin/q")
+  expect driver.cursor_after(left) == "q/" and driver.path() == "/top/bin"
+  expect driver.cursor_after(left) == "bin/"
+  expect driver.cursor_after(left + left) == "top/" and driver.path() == "/"
+}
+
+test "each folder remembers its own cursor" {
+  var driver = Driver.open("/top")
+  expect driver.cursor_after(right + down) == "y"
+  expect driver.cursor_after(left + down + "\r") == "p"
+  expect driver.cursor_after(left + "\x1b[H" + right) == "y"
+}
+
+test "the cursor follows its entry when others come and go" {
+  var driver = Driver.open("/top")
+  _ = driver.press(down + right)
+  Fs.write_file("/top/aaa/new", "")
+  expect driver.cursor_after(left) == "bin/"
+  io.remove_tree("/top/art")
+  expect driver.cursor_after(reload) == "bin/"
+  io.remove_tree("/top/bin")
+  expect driver.cursor_after(reload) == "aaa/"
+}
+
+test "leaving a linked folder goes back through the link" {
+  file_details.make_symlink("/top/bin/q/deep", "/top/art/way")
+  var driver = Driver.open("/top/art")
+  expect driver.cursor_after(right) == "r" and driver.path() == "/top/art/way"
+  expect driver.cursor_after(left) == "way@/" and driver.path() == "/top/art"
+}
+
+test "a file isn't entered" {
+  var driver = Driver.open("/top")
+  expect driver.cursor_after(end + right) == "notes" and driver.path() == "/top"
+}
+
+test "a folder that can't be read isn't entered, and the user is told" {
+  file_details.chmod("/top/art", 0)
+  var driver = Driver.open("/top")
+  expect driver.press(right).text().contains("Can't open /top/art: access is denied")
+  expect driver.path() == "/top" and not driver.press(down).text().contains("Can't open")
+}
+
+test "leaving passes over folders that are gone" {
+  var driver = Driver.open("/top/bin/q/deep")
+  io.remove_tree("/top/bin/q")
+  expect driver.cursor_after(left) == "p" and driver.path() == "/top/bin"
+}
+
+test "leaving passes over a folder that can't be read" {
+  file_details.chmod("/top/bin", 0o100)
+  var driver = Driver.open("/top/bin/q")
+  expect driver.cursor_after(left) == "bin/" and driver.path() == "/top"
+}

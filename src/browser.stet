@@ -1,0 +1,49 @@
+// Where the user is, and what's remembered of the places where he has been. This module is given
+// each folder's entries, and doesn't read the disk.
+import ./column { Column, Motion, Spot }
+import ./entry { Entry }
+import ./location { Location }
+
+// `spots` has how each folder was when it was last left.
+pub type Browser {
+  pub readonly location: Location,
+  pub readonly column: Column,
+  spots: Map<Location, Spot>,
+}
+
+pub fn Browser.new(start: Location, take entries: List<Entry>) -> Browser {
+  Browser { location: start, column: Column.new(entries, Spot {}), spots: Map() }
+}
+
+pub fn Browser.spot_at(self, folder: Location) -> Spot {
+  if folder == @location { @column.spot() } else { @spots.get(folder) else Spot {} }
+}
+
+pub fn Browser.move_cursor(edit self, motion: Motion) { @column.move_cursor(motion) }
+
+// Goes to a folder that holds `entries`. If he's going back, `through` is the entry that he came
+// through.
+pub fn Browser.arrive(edit self, folder: Location, take entries: List<Entry>, through: Text?) {
+  claim @location == folder
+
+  // Going back puts the cursor on the entry that he came through, if it's still there.
+  claim if through is some(name) and (old entries).any(entry => entry.name == name) {
+    @column.is_on(name)
+  }
+
+  // Otherwise the folder is as he left it.
+  claim if through is none {
+    @column.has_restored(old entries, (old self).spot_at(folder))
+  }
+
+  // No other place forgets anything.
+  claim every other: Location {
+    other == folder or @spot_at(other) == (old self).spot_at(other)
+  }
+
+  var spot = @spot_at(folder)
+  if through is some(name) { spot.cursor = name }
+  @spots[@location] = @column.spot()
+  @location = folder
+  @column = Column.new(entries, spot)
+}
