@@ -1,22 +1,32 @@
 // Carries out the user's commands, reading the disk as they need.
 import ./browser { Browser }
-import ./column { Motion }
+import ./column { Column, Motion, Spot }
 import ./disk
 import ./entry { Entry }
 import ./location { Location }
 
 pub type Command = move_cursor(Motion) | enter | leave | reload | escape | quit
 
+// What a column beside the current folder shows. A note says why there's nothing more to show.
+pub type Side = nothing | folder(Column) | note(Text)
+
 // `notice` is a message for the user, which lasts until his next command.
 pub type App {
   pub readonly browser: Browser,
+  pub readonly parent: Side = :nothing,
+  pub readonly preview: Side = :nothing,
   pub readonly notice: Text = "",
   pub readonly wants_to_quit: Bool = false,
 }
 
-pub fn App.open(start: Location) -> App { App { browser: Browser.new(start, disk.list(start)) } }
+pub fn App.open(start: Location) -> App {
+  browser = Browser.new(start, disk.list(start))
+  App { browser, parent: read_parent(browser), preview: read_preview(browser) }
+}
 
 pub fn App.run(edit self, command: Command) {
+  location = @browser.location
+  selection = @browser.selection()
   @notice = ""
   match command {
     :move_cursor(motion) => @browser.move_cursor(motion)
@@ -25,6 +35,10 @@ pub fn App.run(edit self, command: Command) {
     :reload => @go_to(@browser.location)
     :escape | :quit => @wants_to_quit = true
   }
+
+  is_stale = command is :reload
+  if is_stale or @browser.location != location { @parent = read_parent(@browser) }
+  if is_stale or @browser.selection() != selection { @preview = read_preview(@browser) }
 }
 
 // Returns the folder's entries, or else tells the user why it can't.
@@ -52,4 +66,26 @@ fn App.leave(edit self) {
     if @try_list(folder) is some(entries) { return @browser.arrive(folder, entries, through) }
     below = folder
   }
+}
+
+fn read_parent(browser: Browser) -> Side {
+  (folder, name) = browser.location.parent() else return :nothing
+  read_folder(folder, name)
+}
+
+fn read_preview(browser: Browser) -> Side {
+  entry = browser.column.selected() else return :nothing
+  location = browser.location.child(entry.name)
+  match entry.kind {
+    :folder => read_folder(location, browser.spot_at(location).cursor)
+    :file => :nothing
+    :special => :note("a pipe, socket or device")
+    :unknown =>
+      :note(if entry.is_link { "a link that can't be followed" } else { "can't be looked up" })
+  }
+}
+
+fn read_folder(folder: Location, cursor: Text?) -> Side {
+  entries = disk.list(folder) catch e { return :note("{e.reason}") }
+  :folder(Column.new(entries, Spot { cursor }))
 }

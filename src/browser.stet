@@ -19,6 +19,9 @@ pub fn Browser.spot_at(self, folder: Location) -> Spot {
   if folder == @location { @column.spot() } else { @spots.get(folder) else Spot {} }
 }
 
+// Returns where the entry under the cursor is.
+pub fn Browser.selection(self) -> Location? { @location.child((try @column.selected()).name) }
+
 pub fn Browser.move_cursor(edit self, motion: Motion) { @column.move_cursor(motion) }
 
 // Goes to a folder that holds `entries`. If he's going back, `through` is the entry that he came

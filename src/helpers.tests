@@ -44,12 +44,16 @@ pub fn Driver.cursor_after(edit self, keys: Str) -> Text {
   ui.highlighted_text(@press(keys)).words().first() else ""
 }
 
-// Returns the rows between the heading and the status line, without the spaces around them.
-pub fn body_of(frame: Frame) -> List<Text> {
+pub type Third = parent | middle | preview
+
+// Returns one column's rows, without the spaces around them or the blank ones at the end.
+pub fn Driver.rows(edit self, third: Third) -> List<Text> {
+  frame = @press("")
   var rows = List<Text>()
   for row in frame.text().lines()[1..frame.rows - 2] {
-    if not row.is_blank() { rows.push(row.trim()) }
+    rows.push(row.split_text("│").list()[Int(third)].trim())
   }
 
+  while rows.last() == "" { _ = rows.pop() }
   rows
 }

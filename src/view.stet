@@ -2,7 +2,7 @@
 import unicode
 import extra/term_ui as ui
 import extra/tui { Frame, Style }
-import ./app { App }
+import ./app { App, Side }
 import ./column { Column }
 import ./entry { Entry }
 import ./keys
@@ -47,7 +47,7 @@ fn draw(edit frame: Frame, app: App) {
   put(edit frame, 1, 0, path, heading)
 
   var body = Frame.new((frame.columns, body_rows(frame.rows)))
-  draw_entries(edit body, app.browser.column)
+  draw_columns(edit body, app)
   frame.put_frame(0, 1, body)
 
   draw_status(edit frame, body.rows + 1, app)
@@ -64,13 +64,49 @@ fn draw_status(edit frame: Frame, y: Int, app: App) {
   put_ends(edit frame, y, " {name}", " {position}/{count} ", Style {})
 }
 
-fn draw_entries(edit frame: Frame, column: Column) {
+// The parent gets a fifth of the width and the preview half, with a line between each two.
+fn draw_columns(edit frame: Frame, app: App) {
+  left_line = frame.columns / 5
+  right_line = frame.columns / 2
+  draw_within(edit frame, 0, left_line, (edit part) => draw_side(edit part, app.parent))
+  draw_within(edit frame, left_line + 1, right_line, (edit part) => {
+    draw_entries(edit part, app.browser.column, is_current: true)
+  })
+
+  draw_within(edit frame, right_line + 1, frame.columns, (edit part) => {
+    draw_side(edit part, app.preview)
+  })
+
+  for y in 0..frame.rows {
+    for x in [left_line, right_line] { put(edit frame, x, y, "│", muted) }
+  }
+}
+
+// Each column is drawn on a frame of its own, so that nothing in it can spill into the next.
+fn draw_within(edit frame: Frame, start: Size, end: Size, draw_part: fn(edit Frame)) {
+  if end <= start { return }
+  var part = Frame.new((end - start, frame.rows))
+  draw_part(edit part)
+  frame.put_frame(start, 0, part)
+}
+
+fn draw_side(edit frame: Frame, side: Side) {
+  match side {
+    :nothing => {}
+    :folder(column) => draw_entries(edit frame, column, is_current: false)
+    :note(note) => put_ends(edit frame, 0, " {note}", "", muted)
+  }
+}
+
+fn draw_entries(edit frame: Frame, column: Column, is_current: Bool) {
   if column.shown.is_empty() { return put(edit frame, 1, 0, "empty folder", muted) }
 
   first = column.first_in_view(frame.rows)
   for y, entry in column.shown[first..].first_items(frame.rows) {
-    style = Style { ..style_of(entry), reverse: first + y == column.cursor }
-    put_ends(edit frame, y, " {label(entry)}", " ", style)
+    has_cursor = first + y == column.cursor
+    style = Style { ..style_of(entry), reverse: has_cursor and is_current }
+    pointer = if has_cursor and not is_current { "›" } else { " " }
+    put_ends(edit frame, y, "{pointer}{label(entry)}", " ", style)
   }
 }
 

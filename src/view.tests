@@ -1,5 +1,6 @@
 import file_details
-import ./helpers { Driver, body_of, disk_with, down, end, home, page_down, page_up, up }
+import io
+import ./helpers { Driver, disk_with, down, end, home, left, page_down, page_up, right, up }
 
 with Fs, Disk, FileInfo, FileControl = disk_with(["/top/docs/a.txt", "/top/notes"])
 
@@ -8,22 +9,22 @@ test "the screen shows the folder and what's in it" {
   file_details.make_symlink("/top/nowhere", "/top/lost")
   var driver = Driver.open("/top")
   expect driver.press("").text().starts_with(" /top\n")
-  expect body_of(driver.press("")) == ["docs/", "link@/", "lost@", "notes"]
+  expect driver.rows(:middle) == ["docs/", "link@/", "lost@", "notes"]
 }
 
 test "control characters in names are drawn as pictures" {
   Fs.write_file("/odd\x07/\x1b[2J\n", "")
   var driver = Driver.open("/odd\x07")
   expect driver.press("").text().starts_with(" /odd␇\n")
-  expect body_of(driver.press("")) == ["␛[2J␊"]
+  expect driver.rows(:middle) == ["␛[2J␊"]
 }
 
 test "a long folder scrolls with the cursor" {
   for number in 10..50 { Fs.write_file("/long/{number}", "") }
   var driver = Driver.open("/long", (80, 6))
   expect driver.cursor_after(down) == "11"
-  expect driver.cursor_after(page_down) == "14" and body_of(driver.press("")) == ["13", "14", "15"]
-  expect driver.cursor_after(end) == "49" and body_of(driver.press("")) == ["47", "48", "49"]
+  expect driver.cursor_after(page_down) == "14" and driver.rows(:middle) == ["13", "14", "15"]
+  expect driver.cursor_after(end) == "49" and driver.rows(:middle) == ["47", "48", "49"]
   expect driver.press("").text().contains("40/40")
   expect driver.cursor_after(page_up + up) == "45"
   expect driver.cursor_after(home) == "10"
@@ -33,4 +34,40 @@ test "a screen of any size can be drawn" {
   var driver = Driver.open("/top", (each(1..30), each(1..6)))
   _ = driver.press(page_down)
   expect driver.app.browser.column.cursor == 1
+}
+
+test "the columns move left as a folder is entered, and right as it's left" {
+  Fs.write_file("/top/docs/b.txt", "")
+  var driver = Driver.open("/top")
+  expect driver.rows(:parent).has("›top/") and driver.rows(:preview) == ["›a.txt", "b.txt"]
+  _ = driver.press(right + down)
+  expect driver.rows(:parent) == ["›docs/", "notes"] and driver.rows(:middle) == ["a.txt", "b.txt"]
+  _ = driver.press(left)
+  expect driver.rows(:middle) == ["docs/", "notes"] and driver.rows(:preview) == ["a.txt", "›b.txt"]
+  _ = driver.press(left)
+  expect driver.rows(:parent) == []
+}
+
+test "a long name stays in its column" {
+  Fs.write_file("/wide/{"日本語".repeat(20)}", "")
+  var driver = Driver.open("/wide")
+  expect driver.rows(:middle) == ["日本語日本語日本語日…"]
+}
+
+test "the preview says why it has nothing to show" {
+  file_details.make_folder("/top/docs/empty", 0o700)
+  file_details.make_folder("/top/docs/locked", 0)
+  file_details.make_symlink("/top/docs/loop", "/top/docs/loop")
+  file_details.make_pipe("/top/docs/pipe", 0o600)
+  io.remove("/top/docs/a.txt")
+  var driver = Driver.open("/top/docs")
+  for note in [
+    "empty folder",
+    "access is denied",
+    "a link that can't be followed",
+    "a pipe, socket or device",
+  ] {
+    expect driver.rows(:preview) == [note]
+    _ = driver.press(down)
+  }
 }
