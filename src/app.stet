@@ -1,11 +1,21 @@
 // Carries out the user's commands, reading the disk as they need.
+import unicode
 import ./browser { Browser }
 import ./column { Column, Motion, Spot }
 import ./disk
 import ./entry { Entry }
 import ./location { Location }
 
-pub type Command = move_cursor(Motion) | enter | leave | reload | escape | quit
+pub type Command =
+  | move_cursor(Motion)
+  | enter
+  | leave
+  | reload
+  | typed(Text)
+  | erase
+  | clear_filter
+  | escape
+  | quit
 
 // What a column beside the current folder shows. A note says why there's nothing more to show.
 pub type Side = nothing | folder(Column) | note(Text)
@@ -27,18 +37,27 @@ pub fn App.open(start: Location) -> App {
 pub fn App.run(edit self, command: Command) {
   location = @browser.location
   selection = @browser.selection()
+  filter = @browser.column.filter.typed
   @notice = ""
   match command {
     :move_cursor(motion) => @browser.move_cursor(motion)
     :enter => @enter()
     :leave => @leave()
     :reload => @go_to(@browser.location)
+    :typed(text) => @browser.set_filter(filter + text)
+    :erase => @browser.set_filter(without_last_grapheme(filter))
+    :clear_filter => @browser.set_filter("")
+    :escape if not filter.is_empty() => @browser.set_filter("")
     :escape | :quit => @wants_to_quit = true
   }
 
   is_stale = command is :reload
   if is_stale or @browser.location != location { @parent = read_parent(@browser) }
   if is_stale or @browser.selection() != selection { @preview = read_preview(@browser) }
+}
+
+fn without_last_grapheme(text: Str) -> Text {
+  unicode.first_graphemes(text, max(unicode.grapheme_count(text) - 1, 0))
 }
 
 // Returns the folder's entries, or else tells the user why it can't.
@@ -87,5 +106,5 @@ fn read_preview(browser: Browser) -> Side {
 
 fn read_folder(folder: Location, cursor: Text?) -> Side {
   entries = disk.list(folder) catch e { return :note("{e.reason}") }
-  :folder(Column.new(entries, Spot { cursor }))
+  :folder(Column.new(Frozen.of(entries), Spot { cursor }))
 }

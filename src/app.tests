@@ -1,6 +1,6 @@
 import file_details
 import io
-import ./helpers { Driver, disk_with, down, end, left, reload, right }
+import ./helpers { Driver, disk_with, down, end, escape, left, reload, right }
 
 with Fs, Disk, FileInfo, FileControl = disk_with([
   "/top/art/x", "/top/art/y", "/top/bin/p", "/top/bin/q/deep/r", "/top/cat/z", "/top/notes",
@@ -60,4 +60,38 @@ test "leaving passes over a folder that can't be read" {
   file_details.chmod("/top/bin", 0o100)
   var driver = Driver.open("/top/bin/q")
   expect driver.cursor_after(left) == "bin/" and driver.path() == "/top"
+}
+
+test "typing narrows the middle column, and Backspace widens it again" {
+  var driver = Driver.open("/top")
+  expect driver.press("T").text().contains("Filter: T")
+  expect driver.rows(:middle) == ["art/", "cat/", "notes"]
+  expect driver.cursor_after("e") == "notes" and driver.rows(:middle) == ["notes"]
+  _ = driver.press("é" + right)
+  expect driver.rows(:middle) == ["nothing matches"] and driver.rows(:preview) == []
+  expect driver.cursor_after("\x7f\x7f") == "notes" and driver.rows(:middle).size == 3
+  expect driver.cursor_after("\x7f\x7f") == "notes" and driver.rows(:middle).size == 4
+}
+
+test "a paste is typed, without its line break" {
+  var driver = Driver.open("/top")
+  expect driver.cursor_after("\x1b[200~cat\r\x1b[201~") == "cat/" and driver.path() == "/top"
+}
+
+test "Esc clears the filter before it quits" {
+  var driver = Driver.open("/top")
+  expect driver.cursor_after("cat" + escape) == "cat/" and driver.rows(:middle).size == 4
+  expect not driver.session.has_quit()
+  _ = driver.press(escape)
+  expect driver.session.has_quit()
+}
+
+test "each folder remembers its own filter" {
+  var driver = Driver.open("/top")
+  _ = driver.press("ar" + right)
+  expect driver.rows(:middle) == ["x", "y"]
+  _ = driver.press("y" + left)
+  expect driver.rows(:middle) == ["art/"]
+  _ = driver.press(right)
+  expect driver.rows(:middle) == ["y"]
 }

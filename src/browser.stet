@@ -1,7 +1,7 @@
 // Where the user is, and what's remembered of the places where he has been. This module is given
 // each folder's entries, and doesn't read the disk.
 import ./column { Column, Motion, Spot }
-import ./entry { Entry }
+import ./entry { Entry, Filter }
 import ./location { Location }
 
 // `spots` has how each folder was when it was last left.
@@ -12,7 +12,7 @@ pub type Browser {
 }
 
 pub fn Browser.new(start: Location, take entries: List<Entry>) -> Browser {
-  Browser { location: start, column: Column.new(entries, Spot {}), spots: Map() }
+  Browser { location: start, column: Column.new(Frozen.of(entries), Spot {}), spots: Map() }
 }
 
 pub fn Browser.spot_at(self, folder: Location) -> Spot {
@@ -23,6 +23,8 @@ pub fn Browser.spot_at(self, folder: Location) -> Spot {
 pub fn Browser.selection(self) -> Location? { @location.child((try @column.selected()).name) }
 
 pub fn Browser.move_cursor(edit self, motion: Motion) { @column.move_cursor(motion) }
+
+pub fn Browser.set_filter(edit self, typed: Str) { @column.set_filter(Filter.new(typed)) }
 
 // Goes to a folder that holds `entries`. If he's going back, `through` is the entry that he came
 // through.
@@ -35,9 +37,7 @@ pub fn Browser.arrive(edit self, folder: Location, take entries: List<Entry>, th
   }
 
   // Otherwise the folder is as he left it.
-  claim if through is none {
-    @column.has_restored(old entries, (old self).spot_at(folder))
-  }
+  claim if through is none { @column.has_restored((old self).spot_at(folder)) }
 
   // No other place forgets anything.
   claim every other: Location {
@@ -45,8 +45,15 @@ pub fn Browser.arrive(edit self, folder: Location, take entries: List<Entry>, th
   }
 
   var spot = @spot_at(folder)
-  if through is some(name) { spot.cursor = name }
+  if through is some(name) {
+    spot.cursor = name
+
+    // A jump can take him into a folder that its parent's filter hides.
+    is_hidden = entries.any(entry => entry.name == name and not spot.filter.accepts(entry))
+    if is_hidden { spot.filter = Filter.new("") }
+  }
+
   @spots[@location] = @column.spot()
   @location = folder
-  @column = Column.new(entries, spot)
+  @column = Column.new(Frozen.of(entries), spot)
 }

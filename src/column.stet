@@ -1,30 +1,49 @@
-// A folder's entries, with a cursor on one of them.
-import ./entry { Entry }
+// A folder's entries, narrowed by a filter, with a cursor on one of them.
+import ./entry { Entry, Filter }
 
-// The list is Frozen because the event loop copies the whole state at each key.
-pub type Column { pub readonly shown: Frozen<List<Entry>>, pub readonly cursor: Size }
+// The lists are Frozen because the event loop copies the whole state at each key. `sought` is where
+// the cursor was meant to be, so that it can return there from a filter that matches nothing.
+pub type Column {
+  pub readonly entries: Frozen<List<Entry>>,
+  pub readonly filter: Filter,
+  pub readonly shown: Frozen<List<Entry>>,
+  pub readonly cursor: Size,
+  sought: Text?,
+}
+  claim @shown.value == @entries.filter(entry => @filter.accepts(entry))
   claim @cursor < @shown.size or @cursor == 0
 
 // What's remembered of a column. The cursor is a name, since a row number would go stale.
-pub data Spot { cursor: Text? = none }
+pub data Spot { cursor: Text? = none, filter: Filter = Filter.new("") }
 
 pub spec fn Column.is_on(self, name: Str) -> Bool {
   @cursor < @shown.size and @shown[@cursor].name == name
 }
 
-pub spec fn Column.has_restored(self, entries: [Entry], spot: Spot) -> Bool {
-  if spot.cursor is some(name) and entries.any(entry => entry.name == name) { @is_on(name) }
+// The column has the spot's filter, and its cursor too unless that entry is gone or hidden.
+pub spec fn Column.has_restored(self, spot: Spot) -> Bool {
+  @filter == spot.filter and every entry in @entries.value {
+    if spot.cursor == entry.name and spot.filter.accepts(entry) { @is_on(entry.name) }
+  }
 }
 
-// If the spot's entry is gone, the cursor starts at the top.
-pub fn Column.new(take entries: List<Entry>, spot: Spot) -> Column {
-  claim result.has_restored(old entries, spot)
+// If the spot's entry is gone or hidden, the cursor starts at the top.
+pub fn Column.new(take entries: Frozen<List<Entry>>, spot: Spot) -> Column {
+  claim result.entries == old entries and result.has_restored(spot)
 
-  cursor = entries.find_where(entry => entry.name == spot.cursor) else 0
-  Column { shown: Frozen.of(entries), cursor }
+  shown = entries.filter(entry => spot.filter.accepts(entry))
+  cursor = shown.find_where(entry => entry.name == spot.cursor) else 0
+  Column { entries, filter: spot.filter, shown: Frozen.of(shown), cursor, sought: spot.cursor }
 }
 
-pub fn Column.spot(self) -> Spot { Spot { cursor: @selected()?.name } }
+pub fn Column.spot(self) -> Spot {
+  Spot { cursor: @selected()?.name else @sought, filter: @filter }
+}
+
+// The cursor stays on its entry if the new filter accepts that.
+pub fn Column.set_filter(edit self, take filter: Filter) {
+  self = Column.new(@entries, Spot { ..@spot(), filter })
+}
 
 pub fn Column.selected(self) -> read Entry? { @shown.get(@cursor) }
 

@@ -24,8 +24,8 @@ fn look_up(folder: Location, name: Str) -> Entry {
     own
   }
 
-  stat = target else return Entry { name, kind: :unknown, is_link }
-  Entry { name, kind: kind_of(stat.kind), is_link }
+  stat = target else return Entry.new(name, :unknown, is_link)
+  Entry.new(name, kind_of(stat.kind), is_link)
 }
 
 table kind_of(kind: system.FileKind) -> Kind {

@@ -1,7 +1,29 @@
-// What a folder holds.
+// What a folder holds, and how it's narrowed.
+import unicode
 
 // A link has the kind of what it leads to. `special` is a pipe, a socket or a device, and `unknown`
 // is a broken link or a name that can't be looked up.
 pub type Kind = folder | file | special | unknown
 
-pub data Entry { name: Text, kind: Kind, is_link: Bool = false }
+// `key` is the name as it's searched, which is worked out once since a folder may be huge.
+pub type Entry { pub readonly name: Text, key: Text, pub kind: Kind, pub is_link: Bool }
+
+pub fn Entry.new(name: Str, kind: Kind, is_link: Bool = false) -> Entry {
+  Entry { name, key: search_key(name), kind, is_link }
+}
+
+// Ignores case, and whether an accent is stored as part of its letter or after it.
+fn search_key(text: Str) -> Text {
+  if text.is_ascii() { text.lower_ascii() } else { unicode.fold_simple(unicode.nfc(text)) }
+}
+
+// What has been typed to narrow a folder.
+pub type Filter { pub readonly typed: Text, key: Text }
+
+pub fn Filter.new(typed: Str) -> Filter { Filter { typed, key: search_key(typed) } }
+
+pub fn Filter.accepts(self, entry: Entry) -> Bool { @typed.is_empty() or entry.key.contains(@key) }
+
+expect Filter.new("adm").accepts(Entry.new("README", :file))
+expect Filter.new("CAFÉ").accepts(Entry.new("cafe\u{301}.txt", :file))
+expect not Filter.new("rm").accepts(Entry.new("README", :file))

@@ -4,6 +4,8 @@ import ./app { Command }
 
 pub const hints = "←↓↑→ move  Esc quit"
 
+const line_breaks = ascii_set("\r\n")
+
 // `page` is how many entries fit on the screen.
 pub fn command_for(event: Event, page: Size) -> Command? {
   match event {
@@ -16,6 +18,10 @@ pub fn command_for(event: Event, page: Size) -> Command? {
     :key(:right | :enter, :plain) => :enter
     :key(:left, :plain) => :leave
     :key(:char('r'), :ctrl) => :reload
+    :key(:char(char), :plain) => :typed("{char}")
+    :paste(text) => :typed(text.trim_chars(line_breaks))
+    :key(:backspace, _) | :key(:char('h'), :ctrl) => :erase
+    :key(:char('u'), :ctrl) => :clear_filter
     :key(:escape, _) => :escape
     :key(:char('q'), :ctrl) => :quit
     else => none

@@ -10,6 +10,7 @@ import ./printable
 
 const heading = Style { bold: true }
 const muted = Style { dim: true }
+const accent = Style { color: :cyan, bold: true }
 const warning = Style { color: :red }
 
 // This runs again after every key or timer, so it changes the state only inside a handler.
@@ -60,8 +61,12 @@ fn draw_status(edit frame: Frame, y: Int, app: App) {
   column = app.browser.column
   count = column.shown.size
   position = if count == 0 { 0 } else { column.cursor + 1 }
-  name = if column.selected() is some(entry) { label(entry) } else { "" }
-  put_ends(edit frame, y, " {name}", " {position}/{count} ", Style {})
+  if column.filter.typed.is_empty() {
+    put_ends(edit frame, y, " Type to filter", " {position}/{count} ", muted)
+  } else {
+    counts = " {position}/{count} of {column.entries.size} "
+    put_ends(edit frame, y, " Filter: {column.filter.typed}", counts, accent)
+  }
 }
 
 // The parent gets a fifth of the width and the preview half, with a line between each two.
@@ -99,7 +104,8 @@ fn draw_side(edit frame: Frame, side: Side) {
 }
 
 fn draw_entries(edit frame: Frame, column: Column, is_current: Bool) {
-  if column.shown.is_empty() { return put(edit frame, 1, 0, "empty folder", muted) }
+  if column.entries.is_empty() { return put(edit frame, 1, 0, "empty folder", muted) }
+  if column.shown.is_empty() { return put(edit frame, 1, 0, "nothing matches", muted) }
 
   first = column.first_in_view(frame.rows)
   for y, entry in column.shown[first..].first_items(frame.rows) {
