@@ -5,12 +5,15 @@ import ./column { Column, Motion, Spot }
 import ./disk
 import ./entry { Entry }
 import ./location { Location }
+import ./order { Order }
 
 pub type Command =
   | move_cursor(Motion)
   | enter
   | leave
   | reload
+  | next_order
+  | reverse_order
   | typed(Text)
   | erase
   | clear_filter
@@ -44,6 +47,8 @@ pub fn App.run(edit self, command: Command) {
     :enter => @enter()
     :leave => @leave()
     :reload => @go_to(@browser.location)
+    :next_order => @browser.sort(@browser.order.next())
+    :reverse_order => @browser.sort(@browser.order.reversed())
     :typed(text) => @browser.set_filter(filter + text)
     :erase => @browser.set_filter(without_last_grapheme(filter))
     :clear_filter => @browser.set_filter("")
@@ -51,7 +56,7 @@ pub fn App.run(edit self, command: Command) {
     :escape | :quit => @wants_to_quit = true
   }
 
-  is_stale = command is :reload
+  is_stale = command is :reload | :next_order | :reverse_order
   if is_stale or @browser.location != location { @parent = read_parent(@browser) }
   if is_stale or @browser.selection() != selection { @preview = read_preview(@browser) }
 }
@@ -89,14 +94,14 @@ fn App.leave(edit self) {
 
 fn read_parent(browser: Browser) -> Side {
   (folder, name) = browser.location.parent() else return :nothing
-  read_folder(folder, name)
+  read_folder(folder, browser.order, name)
 }
 
 fn read_preview(browser: Browser) -> Side {
   entry = browser.column.selected() else return :nothing
   location = browser.location.child(entry.name)
   match entry.kind {
-    :folder => read_folder(location, browser.spot_at(location).cursor)
+    :folder => read_folder(location, browser.order, browser.spot_at(location).cursor)
     :file => :nothing
     :special => :note("a pipe, socket or device")
     :unknown =>
@@ -104,7 +109,7 @@ fn read_preview(browser: Browser) -> Side {
   }
 }
 
-fn read_folder(folder: Location, cursor: Text?) -> Side {
+fn read_folder(folder: Location, order: Order, cursor: Text?) -> Side {
   entries = disk.list(folder) catch e { return :note("{e.reason}") }
-  :folder(Column.new(Frozen.of(entries), Spot { cursor }))
+  :folder(Column.new(order.sorted(entries), Spot { cursor }))
 }

@@ -1,6 +1,8 @@
 import file_details
 import io
-import ./helpers { Driver, disk_with, down, end, escape, left, reload, right }
+import ./helpers {
+  Driver, disk_with, down, end, escape, left, next_order, reload, reverse_order, right,
+}
 
 with Fs, Disk, FileInfo, FileControl = disk_with([
   "/top/art/x", "/top/art/y", "/top/bin/p", "/top/bin/q/deep/r", "/top/cat/z", "/top/notes",
@@ -16,7 +18,7 @@ test "leaving puts the cursor on the folder that was left, even on a first visit
 test "each folder remembers its own cursor" {
   var driver = Driver.open("/top")
   expect driver.cursor_after(right + down) == "y"
-  expect driver.cursor_after(left + down + "\r") == "p"
+  expect driver.cursor_after(left + down + "\r") == "q/"
   expect driver.cursor_after(left + "\x1b[H" + right) == "y"
 }
 
@@ -65,12 +67,12 @@ test "leaving passes over a folder that can't be read" {
 test "typing narrows the middle column, and Backspace widens it again" {
   var driver = Driver.open("/top")
   expect driver.press("T").text().contains("Filter: T")
-  expect driver.rows(:middle) == ["art/", "cat/", "notes"]
-  expect driver.cursor_after("e") == "notes" and driver.rows(:middle) == ["notes"]
+  expect driver.labels() == ["art/", "cat/", "notes"]
+  expect driver.cursor_after("e") == "notes" and driver.labels() == ["notes"]
   _ = driver.press("é" + right)
   expect driver.rows(:middle) == ["nothing matches"] and driver.rows(:preview) == []
-  expect driver.cursor_after("\x7f\x7f") == "notes" and driver.rows(:middle).size == 3
-  expect driver.cursor_after("\x7f\x7f") == "notes" and driver.rows(:middle).size == 4
+  expect driver.cursor_after("\x7f\x7f") == "notes" and driver.labels().size == 3
+  expect driver.cursor_after("\x7f\x7f") == "notes" and driver.labels().size == 4
 }
 
 test "a paste is typed, without its line break" {
@@ -80,7 +82,7 @@ test "a paste is typed, without its line break" {
 
 test "Esc clears the filter before it quits" {
   var driver = Driver.open("/top")
-  expect driver.cursor_after("cat" + escape) == "cat/" and driver.rows(:middle).size == 4
+  expect driver.cursor_after("cat" + escape) == "cat/" and driver.labels().size == 4
   expect not driver.session.has_quit()
   _ = driver.press(escape)
   expect driver.session.has_quit()
@@ -89,9 +91,22 @@ test "Esc clears the filter before it quits" {
 test "each folder remembers its own filter" {
   var driver = Driver.open("/top")
   _ = driver.press("ar" + right)
-  expect driver.rows(:middle) == ["x", "y"]
+  expect driver.labels() == ["x", "y"]
   _ = driver.press("y" + left)
-  expect driver.rows(:middle) == ["art/"]
+  expect driver.labels() == ["art/"]
   _ = driver.press(right)
-  expect driver.rows(:middle) == ["y"]
+  expect driver.labels() == ["y"]
+}
+
+test "leaving finds the entry that he came through after the order has changed" {
+  var driver = Driver.open("/top")
+  _ = driver.press(right + reverse_order)
+  expect driver.rows(:parent) == ["cat/", "bin/", "›art/", "notes"]
+  expect driver.cursor_after(left) == "art/" and driver.app.browser.column.cursor == 2
+}
+
+test "sorting keeps the cursor on its entry" {
+  Fs.write_file("/top/art/y", "much larger than the other")
+  var driver = Driver.open("/top/art")
+  expect driver.cursor_after(next_order) == "x" and driver.labels() == ["y", "x"]
 }

@@ -3,16 +3,24 @@
 import ./column { Column, Motion, Spot }
 import ./entry { Entry, Filter }
 import ./location { Location }
+import ./order { Order }
 
 // `spots` has how each folder was when it was last left.
 pub type Browser {
   pub readonly location: Location,
   pub readonly column: Column,
+  pub readonly order: Order,
   spots: Map<Location, Spot>,
 }
 
 pub fn Browser.new(start: Location, take entries: List<Entry>) -> Browser {
-  Browser { location: start, column: Column.new(Frozen.of(entries), Spot {}), spots: Map() }
+  order = Order {}
+  Browser {
+    location: start,
+    column: Column.new(order.sorted(entries), Spot {}),
+    order,
+    spots: Map(),
+  }
 }
 
 pub fn Browser.spot_at(self, folder: Location) -> Spot {
@@ -26,10 +34,20 @@ pub fn Browser.move_cursor(edit self, motion: Motion) { @column.move_cursor(moti
 
 pub fn Browser.set_filter(edit self, typed: Str) { @column.set_filter(Filter.new(typed)) }
 
+// The order is the same for every folder.
+pub fn Browser.sort(edit self, order: Order) {
+  // The cursor stays on its entry, and the filter stays too.
+  claim if (old self).column.selected() is some(entry) { @column.is_on(entry.name) }
+  claim @column.filter == old @column.filter
+
+  @order = order
+  @column = Column.new(order.sorted(copy @column.entries.value), @column.spot())
+}
+
 // Goes to a folder that holds `entries`. If he's going back, `through` is the entry that he came
 // through.
 pub fn Browser.arrive(edit self, folder: Location, take entries: List<Entry>, through: Text?) {
-  claim @location == folder
+  claim @location == folder and is_permutation(@column.entries.value, old entries)
 
   // Going back puts the cursor on the entry that he came through, if it's still there.
   claim if through is some(name) and (old entries).any(entry => entry.name == name) {
@@ -55,5 +73,5 @@ pub fn Browser.arrive(edit self, folder: Location, take entries: List<Entry>, th
 
   @spots[@location] = @column.spot()
   @location = folder
-  @column = Column.new(Frozen.of(entries), spot)
+  @column = Column.new(@order.sorted(entries), spot)
 }

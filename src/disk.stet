@@ -25,7 +25,8 @@ fn look_up(folder: Location, name: Str) -> Entry {
   }
 
   stat = target else return Entry.new(name, :unknown, is_link)
-  Entry.new(name, kind_of(stat.kind), is_link)
+  size = if stat.kind is :file { stat.size } else { none }
+  Entry.new(name, kind_of(stat.kind), is_link, size, stat.modified.moment())
 }
 
 table kind_of(kind: system.FileKind) -> Kind {

@@ -5,11 +5,25 @@ import unicode
 // is a broken link or a name that can't be looked up.
 pub type Kind = folder | file | special | unknown
 
-// `key` is the name as it's searched, which is worked out once since a folder may be huge.
-pub type Entry { pub readonly name: Text, key: Text, pub kind: Kind, pub is_link: Bool }
+// `key` is the name as it's searched and sorted, which is worked out once since a folder may be
+// huge. Only a file has a `size`.
+pub type Entry {
+  pub readonly name: Text,
+  pub readonly key: Text,
+  pub readonly kind: Kind,
+  pub readonly is_link: Bool,
+  pub readonly size: Int?,
+  pub readonly modified: Moment?,
+}
 
-pub fn Entry.new(name: Str, kind: Kind, is_link: Bool = false) -> Entry {
-  Entry { name, key: search_key(name), kind, is_link }
+pub fn Entry.new(
+  name: Str,
+  kind: Kind,
+  is_link: Bool = false,
+  size: Int? = none,
+  modified: Moment? = none,
+) -> Entry {
+  Entry { name, key: search_key(name), kind, is_link, size, modified }
 }
 
 // Ignores case, and whether an accent is stored as part of its letter or after it.

@@ -14,6 +14,8 @@ pub const page_up = "\x1b[5~"
 pub const page_down = "\x1b[6~"
 pub const home = "\x1b[H"
 pub const end = "\x1b[F"
+pub const next_order = "\t"
+pub const reverse_order = "\x1b[Z"
 pub const reload = "\x12"
 pub const escape = "\x1b"
 
@@ -43,6 +45,9 @@ pub fn Driver.press(edit self, keys: Str) -> Frame {
 pub fn Driver.cursor_after(edit self, keys: Str) -> Text {
   ui.highlighted_text(@press(keys)).words().first() else ""
 }
+
+// Returns the labels in the middle column, without what follows them.
+pub fn Driver.labels(edit self) -> List<Text> { @rows(:middle).map(row => Text(row.cut(' ').0)) }
 
 pub type Third = parent | middle | preview
 

@@ -2,7 +2,7 @@
 import extra/tui { Event }
 import ./app { Command }
 
-pub const hints = "←↓↑→ move  Esc quit"
+pub const hints = "←↓↑→ move  Tab sort  Esc quit"
 
 const line_breaks = ascii_set("\r\n")
 
@@ -18,6 +18,8 @@ pub fn command_for(event: Event, page: Size) -> Command? {
     :key(:right | :enter, :plain) => :enter
     :key(:left, :plain) => :leave
     :key(:char('r'), :ctrl) => :reload
+    :key(:tab, :plain) => :next_order
+    :key(:tab, :shift) => :reverse_order
     :key(:char(char), :plain) => :typed("{char}")
     :paste(text) => :typed(text.trim_chars(line_breaks))
     :key(:backspace, _) | :key(:char('h'), :ctrl) => :erase

@@ -1,4 +1,5 @@
 // What the screen shows: the folder's path, the columns, a status line and the keys.
+import printf
 import unicode
 import extra/term_ui as ui
 import extra/tui { Frame, Style }
@@ -6,6 +7,7 @@ import ./app { App, Side }
 import ./column { Column }
 import ./entry { Entry }
 import ./keys
+import ./order { Order }
 import ./printable
 
 const heading = Style { bold: true }
@@ -23,7 +25,7 @@ pub fn show(edit app: App) {
       true
     })
 
-    ui.canvas((edit frame) => draw(edit frame, app))
+    ui.canvas((edit frame) => draw(edit frame, app, Clock.now()))
   })
 }
 
@@ -43,16 +45,24 @@ fn put_ends(edit frame: Frame, y: Int, left: Str, right: Str, style: Style) {
   put(edit frame, room, y, right, style)
 }
 
-fn draw(edit frame: Frame, app: App) {
-  path = unicode.truncate_start(printable.of(app.browser.location.path()), frame.columns - 2)
-  put(edit frame, 1, 0, path, heading)
+fn draw(edit frame: Frame, app: App, now: Moment) {
+  draw_heading(edit frame, app)
 
   var body = Frame.new((frame.columns, body_rows(frame.rows)))
-  draw_columns(edit body, app)
+  draw_columns(edit body, app, now)
   frame.put_frame(0, 1, body)
 
   draw_status(edit frame, body.rows + 1, app)
   put(edit frame, 1, body.rows + 2, keys.hints, muted)
+}
+
+// A path that's too long loses its start, since its end says most about where he is.
+fn draw_heading(edit frame: Frame, app: App) {
+  order = " {app.browser.order.title()} "
+  room = frame.columns - order.size
+  path = unicode.truncate_start(printable.of(app.browser.location.path()), room - 1)
+  put(edit frame, 1, 0, path, heading)
+  put(edit frame, room, 0, order, muted)
 }
 
 fn draw_status(edit frame: Frame, y: Int, app: App) {
@@ -70,12 +80,17 @@ fn draw_status(edit frame: Frame, y: Int, app: App) {
 }
 
 // The parent gets a fifth of the width and the preview half, with a line between each two.
-fn draw_columns(edit frame: Frame, app: App) {
+fn draw_columns(edit frame: Frame, app: App, now: Moment) {
   left_line = frame.columns / 5
   right_line = frame.columns / 2
   draw_within(edit frame, 0, left_line, (edit part) => draw_side(edit part, app.parent))
   draw_within(edit frame, left_line + 1, right_line, (edit part) => {
-    draw_entries(edit part, app.browser.column, is_current: true)
+    draw_entries(
+      edit part,
+      app.browser.column,
+      is_current: true,
+      entry => detail(entry, app.browser.order, now),
+    )
   })
 
   draw_within(edit frame, right_line + 1, frame.columns, (edit part) => {
@@ -98,12 +113,12 @@ fn draw_within(edit frame: Frame, start: Size, end: Size, draw_part: fn(edit Fra
 fn draw_side(edit frame: Frame, side: Side) {
   match side {
     :nothing => {}
-    :folder(column) => draw_entries(edit frame, column, is_current: false)
+    :folder(column) => draw_entries(edit frame, column, is_current: false, _ => "")
     :note(note) => put_ends(edit frame, 0, " {note}", "", muted)
   }
 }
 
-fn draw_entries(edit frame: Frame, column: Column, is_current: Bool) {
+fn draw_entries(edit frame: Frame, column: Column, is_current: Bool, detail_of: fn(Entry) -> Text) {
   if column.entries.is_empty() { return put(edit frame, 1, 0, "empty folder", muted) }
   if column.shown.is_empty() { return put(edit frame, 1, 0, "nothing matches", muted) }
 
@@ -112,7 +127,7 @@ fn draw_entries(edit frame: Frame, column: Column, is_current: Bool) {
     has_cursor = first + y == column.cursor
     style = Style { ..style_of(entry), reverse: has_cursor and is_current }
     pointer = if has_cursor and not is_current { "›" } else { " " }
-    put_ends(edit frame, y, "{pointer}{label(entry)}", " ", style)
+    put_ends(edit frame, y, "{pointer}{label(entry)}", "{detail_of(entry)} ", style)
   }
 }
 
@@ -121,6 +136,25 @@ fn label(entry: Entry) -> Text {
   link_mark = if entry.is_link { "@" } else { "" }
   folder_mark = if entry.kind is :folder { "/" } else { "" }
   "{entry.name}{link_mark}{folder_mark}"
+}
+
+// What follows an entry's name: its age if the folder is sorted by that, and otherwise its size.
+fn detail(entry: Entry, order: Order, now: Moment) -> Text {
+  text = match order.key {
+    :name | :size => entry.size.map(size => printf.format_size(size, :decimal))
+    :modified => entry.modified.map(modified => age(now - modified))
+  }
+
+  if text is some(known) { " {known}" } else { "" }
+}
+
+fn age(time: Duration) -> Text {
+  if time <= -1m { return "future" }
+  for (unit, name) in [(24h * 365, "y"), (24h, "d"), (1h, "h"), (1m, "min")] {
+    if time >= unit { return "{time.seconds() / unit.seconds()} {name}" }
+  }
+
+  "now"
 }
 
 fn style_of(entry: Entry) -> Style {

@@ -1,6 +1,9 @@
 import file_details
 import io
-import ./helpers { Driver, disk_with, down, end, home, left, page_down, page_up, right, up }
+import system
+import ./helpers {
+  Driver, disk_with, down, end, home, left, next_order, page_down, page_up, right, up,
+}
 
 with Fs, Disk, FileInfo, FileControl = disk_with(["/top/docs/a.txt", "/top/notes"])
 
@@ -8,23 +11,23 @@ test "the screen shows the folder and what's in it" {
   file_details.make_symlink("/top/docs", "/top/link")
   file_details.make_symlink("/top/nowhere", "/top/lost")
   var driver = Driver.open("/top")
-  expect driver.press("").text().starts_with(" /top\n")
-  expect driver.rows(:middle) == ["docs/", "link@/", "lost@", "notes"]
+  expect driver.press("").text().starts_with(" /top ")
+  expect driver.labels() == ["docs/", "link@/", "lost@", "notes"]
 }
 
 test "control characters in names are drawn as pictures" {
   Fs.write_file("/odd\x07/\x1b[2J\n", "")
   var driver = Driver.open("/odd\x07")
-  expect driver.press("").text().starts_with(" /odd␇\n")
-  expect driver.rows(:middle) == ["␛[2J␊"]
+  expect driver.press("").text().starts_with(" /odd␇ ")
+  expect driver.labels() == ["␛[2J␊"]
 }
 
 test "a long folder scrolls with the cursor" {
   for number in 10..50 { Fs.write_file("/long/{number}", "") }
   var driver = Driver.open("/long", (80, 6))
   expect driver.cursor_after(down) == "11"
-  expect driver.cursor_after(page_down) == "14" and driver.rows(:middle) == ["13", "14", "15"]
-  expect driver.cursor_after(end) == "49" and driver.rows(:middle) == ["47", "48", "49"]
+  expect driver.cursor_after(page_down) == "14" and driver.labels() == ["13", "14", "15"]
+  expect driver.cursor_after(end) == "49" and driver.labels() == ["47", "48", "49"]
   expect driver.press("").text().contains("40/40")
   expect driver.cursor_after(page_up + up) == "45"
   expect driver.cursor_after(home) == "10"
@@ -41,9 +44,9 @@ test "the columns move left as a folder is entered, and right as it's left" {
   var driver = Driver.open("/top")
   expect driver.rows(:parent).has("›top/") and driver.rows(:preview) == ["›a.txt", "b.txt"]
   _ = driver.press(right + down)
-  expect driver.rows(:parent) == ["›docs/", "notes"] and driver.rows(:middle) == ["a.txt", "b.txt"]
+  expect driver.rows(:parent) == ["›docs/", "notes"] and driver.labels() == ["a.txt", "b.txt"]
   _ = driver.press(left)
-  expect driver.rows(:middle) == ["docs/", "notes"] and driver.rows(:preview) == ["a.txt", "›b.txt"]
+  expect driver.labels() == ["docs/", "notes"] and driver.rows(:preview) == ["a.txt", "›b.txt"]
   _ = driver.press(left)
   expect driver.rows(:parent) == []
 }
@@ -51,7 +54,7 @@ test "the columns move left as a folder is entered, and right as it's left" {
 test "a long name stays in its column" {
   Fs.write_file("/wide/{"日本語".repeat(20)}", "")
   var driver = Driver.open("/wide")
-  expect driver.rows(:middle) == ["日本語日本語日本語日…"]
+  expect driver.rows(:middle) == ["日本語日本語日本… 0 B"]
 }
 
 test "the preview says why it has nothing to show" {
@@ -71,3 +74,15 @@ test "the preview says why it has nothing to show" {
     _ = driver.press(down)
   }
 }
+
+test "a file's size is shown, or its age when the folder is sorted by that" {
+  then = system.FileTime.of(Clock.now() - 50h)
+  file_details.set_times("/top/docs/a.txt", then, then)
+  var driver = Driver.open("/top/docs")
+  expect driver.rows(:middle)[0].ends_with(" 15 B")
+  expect driver.press(next_order + next_order).text().contains("newest first")
+  expect driver.rows(:middle)[0].ends_with(" 2 d")
+}
+
+expect [-2h, -1s, 59s, 1m, 90m, 24h * 800].map(age)
+  == ["future", "now", "now", "1 min", "1 h", "2 y"]
