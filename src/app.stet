@@ -6,6 +6,7 @@ import ./disk
 import ./entry { Entry }
 import ./location { Location }
 import ./order { Order }
+import ./preview { Preview, sample_size }
 
 pub type Command =
   | move_cursor(Motion)
@@ -21,7 +22,7 @@ pub type Command =
   | quit
 
 // What a column beside the current folder shows. A note says why there's nothing more to show.
-pub type Side = nothing | folder(Column) | note(Text)
+pub type Side = nothing | folder(Column) | file(Frozen<Preview>) | note(Text)
 
 // `notice` is a message for the user, which lasts until his next command.
 pub type App {
@@ -102,7 +103,7 @@ fn read_preview(browser: Browser) -> Side {
   location = browser.location.child(entry.name)
   match entry.kind {
     :folder => read_folder(location, browser.order, browser.spot_at(location).cursor)
-    :file => :nothing
+    :file => read_file(location)
     :special => :note("a pipe, socket or device")
     :unknown =>
       :note(if entry.is_link { "a link that can't be followed" } else { "can't be looked up" })
@@ -112,4 +113,16 @@ fn read_preview(browser: Browser) -> Side {
 fn read_folder(folder: Location, order: Order, cursor: Text?) -> Side {
   entries = disk.list(folder) catch e { return :note("{e.reason}") }
   :folder(Column.new(order.sorted(entries), Spot { cursor }))
+}
+
+fn read_file(location: Location) -> Side {
+  // The preview depends on nothing but the bytes that were read.
+  claim if result is :file(preview) {
+    any disk.read_start(file, _) returned sample {
+      file == location and preview.value == Preview.of(sample)
+    }
+  }
+
+  sample = disk.read_start(location, sample_size) catch e { return :note("{e.reason}") }
+  if sample.is_empty() { :note("empty file") } else { :file(Frozen.of(Preview.of(sample))) }
 }

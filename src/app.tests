@@ -110,3 +110,31 @@ test "sorting keeps the cursor on its entry" {
   var driver = Driver.open("/top/art")
   expect driver.cursor_after(next_order) == "x" and driver.labels() == ["y", "x"]
 }
+
+test "a file's contents decide its preview, whatever its name says" {
+  name = each("a.txt", "a.png", "a")
+  Fs.write_file("/files/{name}", "Dear Ann,\nhello")
+  var driver = Driver.open("/files")
+  expect driver.rows(:preview) == ["Dear Ann,", "hello"]
+  Fs.write_file("/files/{name}", [0x89, 'P', 'N', 'G', 0, 0, 0, 13])
+  _ = driver.press(reload)
+  expect driver.rows(:preview) == ["0000  89 50 4e 47 00 00 00 0d .PNG...."]
+}
+
+test "only a file's first bytes are inspected" {
+  Fs.write_file("/files/long", "line\n".repeat(20_000) + "\x00")
+  var driver = Driver.open("/files")
+  expect driver.rows(:preview) == List.filled(9, Text("line"))
+}
+
+test "a file that's empty, locked or gone gets a note" {
+  Fs.write_file("/files/a", "")
+  for name in ["b", "c"] { Fs.write_file("/files/{name}", "text") }
+  file_details.chmod("/files/b", 0)
+  var driver = Driver.open("/files")
+  io.remove("/files/c")
+  for note in ["empty file", "access is denied", "no such file or folder"] {
+    expect driver.rows(:preview) == [note]
+    _ = driver.press(down)
+  }
+}

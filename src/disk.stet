@@ -1,6 +1,8 @@
 // Everything that the browser reads from the disk.
+import file_details
 import io
 import system
+import tasks
 import ./entry { Entry, Kind }
 import ./location { Location }
 
@@ -12,6 +14,19 @@ pub fn locate(path: Path) -> Location fails io.Error { Location.parse(io.real_pa
 // This doesn't use `io.list`, which fails altogether if one name can't be looked up.
 pub fn list(folder: Location) -> List<Entry> fails io.Error {
   io.list_names(path_of(folder)).map(name => look_up(folder, name))
+}
+
+// Some files in /proc and /sys have nothing to read until something happens.
+const max_read_time = 2s
+
+// Returns the file's first bytes. It refuses a pipe or a device, since reading one takes its data
+// from whoever it was meant for.
+pub fn read_start(location: Location, max_bytes: Size) -> List<u8> fails io.Error {
+  file = file_details.open_regular_file(path_of(location))
+  var bytes = List.filled(max_bytes, u8(0))
+  count = tasks.limit_waits(max_read_time, () => file.read_at(0, edit bytes))
+  bytes.truncate(count)
+  bytes
 }
 
 fn look_up(folder: Location, name: Str) -> Entry {

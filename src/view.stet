@@ -114,6 +114,9 @@ fn draw_side(edit frame: Frame, side: Side) {
   match side {
     :nothing => {}
     :folder(column) => draw_entries(edit frame, column, is_current: false, _ => "")
+    :file(preview) => for y, row in preview.rows(max(frame.columns - 1, 1), frame.rows) {
+      put(edit frame, 1, y, row, Style {})
+    }
     :note(note) => put_ends(edit frame, 0, " {note}", "", muted)
   }
 }

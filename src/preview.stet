@@ -1,0 +1,91 @@
+// Chooses how to show a file, and lays that out in rows. This module is never told a file's name.
+import extra/tui
+import ./printable
+
+// How much of a file is read. That's more than a preview has room for on a large screen.
+pub const sample_size = 64 * 1024
+
+pub type Preview = text(Text) | hex(List<u8>)
+
+// A file is text unless it has a NUL, or over a tenth of its characters are odd. So a stray byte in
+// a log, or the accents in a Latin-1 letter, don't turn it into hex.
+pub fn Preview.of(sample: [u8]) -> Preview {
+  claim if sample.has(0) { result is :hex(_) }
+  claim if result is :hex(bytes) { bytes == sample }
+
+  // Ordinary UTF-8 is never shown as hex.
+  claim if sample.utf8() is some(text) and not sample.has(0) and is_ordinary(text) {
+    result is :text(shown) and shown == text
+  }
+
+  if sample.has(0) { return :hex(sample) }
+  text = sample.utf8_lossy()
+  chars = text.char_list()
+  if chars.count(is_odd) * 10 > chars.size { :hex(sample) } else { :text(text) }
+}
+
+spec fn is_ordinary(text: Str) -> Bool {
+  every char in text.chars.remaining() {
+    char is '\t' | '\n' | '\r' or not (printable.is_control(char) or char == '\u{fffd}')
+  }
+}
+
+// Backspace, form feed and Escape aren't odd, since manuals and colored logs are full of them.
+// U+FFFD stands for bytes that aren't UTF-8.
+table is_odd(char: Char) -> Bool {
+  '\x08'..='\r' or '\x1b' => false
+  '\x00'..='\x1f'         => true
+  '\x7f'..='\u{9f}'       => true
+  '\u{fffd}'              => true
+  else                    => false
+}
+
+// Returns the rows that fill a space of this size.
+pub fn Preview.rows(self, width: Size, height: Size) -> List<Text> {
+  match self {
+    :text(text) => text_rows(text.trim_prefix("\u{feff}"), width, height)
+    :hex(bytes) => hex_rows(bytes, width, height)
+  }
+}
+
+fn text_rows(text: Str, width: Size, height: Size) -> List<Text> {
+  var rows = List<Text>()
+  for line in text.lines() {
+    if rows.size >= height { break }
+    wrapped = tui.wrap([tui.Run { text: printable.of(expand_tabs(line)) }], width)
+    if wrapped.is_empty() { rows.push("") }
+    for runs in wrapped { rows.push(runs.map(run => run.text).join("").trim_end()) }
+  }
+
+  rows.truncate(height)
+  rows
+}
+
+// The preview is narrow, so its tab stops are closer than a terminal's.
+const tab_width = 4
+
+fn expand_tabs(line: Str) -> Text {
+  var expanded = "", gap = 0
+  for piece in line.split('\t') {
+    expanded.add(" ".repeat(gap) + piece)
+    gap = tab_width - tui.display_width(piece) % tab_width
+  }
+
+  expanded
+}
+
+// A row has an offset, the bytes in hex, and the same bytes as ASCII.
+fn hex_rows(bytes: [u8], width: Size, height: Size) -> List<Text> {
+  per_row = [16, 8, 4, 2].first_where(count => hex_row_width(count) <= width) else 1
+  var rows = List<Text>()
+  for chunk in bytes.first_items(per_row * height).chunks(per_row) {
+    offset = (rows.size * per_row).hex(4)
+    digits = chunk.map(byte => Int(byte).hex(2)).join(" ").pad_end(3 * per_row - 1)
+    letters = chunk.map(byte => if byte is ' '..='~' { "{Char(byte)}" } else { "." }).join("")
+    rows.push("{offset}  {digits} {letters}")
+  }
+
+  rows
+}
+
+fn hex_row_width(byte_count: Int) -> Int { 6 + 4 * byte_count }

@@ -1,0 +1,55 @@
+import random
+
+fn is_text(sample: [u8]) -> Bool { Preview.of(sample) is :text(_) }
+
+expect is_text("plain\r\nlines\t") and is_text("привет, 世界") and is_text("\x1b[31mred\x1b[0m")
+expect is_text(concat(["un caf", [0xe9], " au lait"]))
+expect is_text(concat(["a log with one bell \x07 and a cut character ", [0xe4, 0xb8]]))
+expect not is_text("almost all text, but for one NUL\x00")
+expect not is_text([0xff, 0xd8, 0xff, 0xe0, 'J', 'F', 'I', 'F'])
+expect is_text("123456789\x01") and not is_text("12345678\x01")
+
+test "noise is shown as hex, even with no NUL in it" {
+  var rng = random.new(7)
+  expect not is_text(List.filled_by(500, _ => u8(1 + rng.below(255))))
+}
+
+test "text wraps between words, and inside a word that's too long" {
+  preview = Preview.of("\u{feff}one two three\r\n\r\nabcdefghijkl\n日本語日本語")
+  expect preview.rows(9, 10) == ["one two", "three", "", "abcdefghi", "jkl", "日本語日", "本語"]
+  expect preview.rows(9, 1) == ["one two"]
+}
+
+test "tabs become spaces, and other control characters pictures" {
+  expect Preview.of("\ta\tbcde\tf").rows(40, 5) == ["    a   bcde    f"]
+  expect Preview.of("\x1b[2Jover\rwritten\x0c").rows(40, 5) == ["␛[2Jover␍written␌"]
+}
+
+test "hex has as many bytes in a row as fit" {
+  preview = Preview.of("\x7fELF\x02\x01\x01\x00\x1b[")
+  expect preview.rows(38, 5)
+    == ["0000  7f 45 4c 46 02 01 01 00 .ELF....", "0008  1b 5b                   .["]
+  expect preview.rows(37, 2) == ["0000  7f 45 4c 46 .ELF", "0004  02 01 01 00 ...."]
+}
+
+type Width = Int where 10 <= it <= 100
+
+test "wrapping loses nothing but spaces, and every row fits" (text: Text, width: Width) {
+  rows = text_rows(text, width, 1_000_000)
+  expect rows.all(row => tui.display_width(row) <= width)
+  lines = text.lines().map(line => printable.of(line.replace("\t", "")))
+  expect rows.join("").replace(" ", "") == lines.join("").replace(" ", "")
+}
+
+test "the hex digits read back as the bytes" (bytes: List<u8>, width: Width) {
+  var read = List<u8>()
+  for row in hex_rows(bytes, width, bytes.size) {
+    words = row.words().list()
+    expect row.size <= width and words[0].parse_digits(16) == read.size
+    count =
+      min(bytes.size - read.size, [16, 8, 4, 2, 1].first_where(n => 6 + 4 * n <= width) else 0)
+    for word in words[1..=count] { read.push(u8(word.parse_digits(16) else panic("not hex"))) }
+  }
+
+  expect read == bytes
+}
