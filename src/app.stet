@@ -4,6 +4,7 @@ import ./browser { Browser }
 import ./column { Column, Motion, Spot }
 import ./disk
 import ./entry { Entry }
+import ./history { Direction, History }
 import ./location { Location }
 import ./order { Order }
 import ./preview { Preview, sample_size }
@@ -12,6 +13,7 @@ pub type Command =
   | move_cursor(Motion)
   | enter
   | leave
+  | step(Direction)
   | reload
   | next_order
   | reverse_order
@@ -27,15 +29,22 @@ pub type Side = nothing | folder(Column) | file(Frozen<Preview>) | note(Text)
 // `notice` is a message for the user, which lasts until his next command.
 pub type App {
   pub readonly browser: Browser,
+  history: History,
   pub readonly parent: Side = :nothing,
   pub readonly preview: Side = :nothing,
   pub readonly notice: Text = "",
   pub readonly wants_to_quit: Bool = false,
 }
+  claim @history.current() == @browser.location
 
 pub fn App.open(start: Location) -> App {
   browser = Browser.new(start, disk.list(start))
-  App { browser, parent: read_parent(browser), preview: read_preview(browser) }
+  App {
+    browser,
+    history: History.new(start),
+    parent: read_parent(browser),
+    preview: read_preview(browser),
+  }
 }
 
 pub fn App.run(edit self, command: Command) {
@@ -47,6 +56,7 @@ pub fn App.run(edit self, command: Command) {
     :move_cursor(motion) => @browser.move_cursor(motion)
     :enter => @enter()
     :leave => @leave()
+    :step(direction) => @step(direction)
     :reload => @go_to(@browser.location)
     :next_order => @browser.sort(@browser.order.next())
     :reverse_order => @browser.sort(@browser.order.reversed())
@@ -76,7 +86,12 @@ fn App.try_list(edit self, folder: Location) -> List<Entry>? {
 
 fn App.go_to(edit self, folder: Location) {
   entries = @try_list(folder) else return
-  @browser.arrive(folder, entries, none)
+  @visit(folder, entries, none)
+}
+
+fn App.visit(edit self, folder: Location, take entries: List<Entry>, through: Text?) {
+  @history.visit(folder)
+  @browser.arrive(folder, entries, through)
 }
 
 fn App.enter(edit self) {
@@ -88,9 +103,27 @@ fn App.enter(edit self) {
 fn App.leave(edit self) {
   var below = @browser.location
   while below.parent() is some((folder, through)) {
-    if @try_list(folder) is some(entries) { return @browser.arrive(folder, entries, through) }
+    if @try_list(folder) is some(entries) { return @visit(folder, entries, through) }
     below = folder
   }
+}
+
+// Like `leave`, this passes over any folder that's gone or can't be read.
+fn App.step(edit self, direction: Direction) {
+  // Stepping doesn't rewrite the history.
+  claim @history.places == old @history.places
+
+  var position = @history.at
+  while @history.step_from(position, direction) is some(next) {
+    position = next
+    folder = @history.places[position]
+    entries = @try_list(folder) else continue
+    @history.move_to(position)
+    through = if direction is :back { @history.way_out(position) } else { none }
+    return @browser.arrive(folder, entries, through)
+  }
+
+  if @notice.is_empty() { @notice = "The history goes no further {direction.name}" }
 }
 
 fn read_parent(browser: Browser) -> Side {

@@ -1,7 +1,8 @@
 import file_details
 import io
 import ./helpers {
-  Driver, disk_with, down, end, escape, left, next_order, reload, reverse_order, right,
+  Driver, back, forward, disk_with, down, end, escape, left, next_order, reload, reverse_order,
+  right,
 }
 
 with Fs, Disk, FileInfo, FileControl = disk_with([
@@ -137,4 +138,29 @@ test "a file that's empty, locked or gone gets a note" {
     expect driver.rows(:preview) == [note]
     _ = driver.press(down)
   }
+}
+
+test "the history steps backward and forward, and says when it ends" {
+  var driver = Driver.open("/top")
+  _ = driver.press(right + left + down + right + reload)
+  for path in ["/top", "/top/art", "/top"] { expect driver.path_after(back) == path }
+  expect driver.press(back).text().contains("no further back")
+  for path in ["/top/art", "/top", "/top/bin"] { expect driver.path_after(forward) == path }
+  expect driver.press(forward).text().contains("no further forward")
+  expect driver.path_after("\x1b[1;3D") == "/top" and driver.path_after("\x1b[1;3C") == "/top/bin"
+}
+
+test "a step back finds the entry that he came through, though he has sorted and filtered since" {
+  var driver = Driver.open("/top")
+  _ = driver.press(right + left + "cat" + right + reverse_order)
+  expect driver.cursor_after(back) == "cat/" and driver.labels() == ["cat/"]
+  expect driver.cursor_after(back + back) == "art/" and driver.labels().size == 4
+}
+
+test "the history passes over a folder that's gone" {
+  var driver = Driver.open("/top/art")
+  _ = driver.press(left + down + right + left + down + right)
+  io.remove_tree("/top/bin")
+  expect driver.press(back + back).text().contains("Can't open /top/bin")
+  expect driver.path() == "/top" and driver.path_after(back) == "/top/art"
 }

@@ -16,6 +16,8 @@ pub const home = "\x1b[H"
 pub const end = "\x1b[F"
 pub const next_order = "\t"
 pub const reverse_order = "\x1b[Z"
+pub const back = "\x0f"
+pub const forward = "\x06"
 pub const reload = "\x12"
 pub const escape = "\x1b"
 
@@ -31,6 +33,11 @@ pub data Driver { app: App, session: ui.Session }
 
 pub fn Driver.open(path: Str, size: (Int, Int) = (80, 12)) -> Driver {
   Driver { app: App.open(Location.parse(path)), session: ui.Session.new(size) }
+}
+
+pub fn Driver.path_after(edit self, keys: Str) -> Text {
+  _ = @press(keys)
+  @path()
 }
 
 pub fn Driver.path(self) -> Text { @app.browser.location.path() }

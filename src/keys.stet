@@ -2,7 +2,7 @@
 import extra/tui { Event }
 import ./app { Command }
 
-pub const hints = "←↓↑→ move  Tab sort  Esc quit"
+pub const hints = "←↓↑→ move  Tab sort  ^O back  ^F forward  Esc quit"
 
 const line_breaks = ascii_set("\r\n")
 
@@ -17,6 +17,8 @@ pub fn command_for(event: Event, page: Size) -> Command? {
     :key(:end, :plain) => :move_cursor(:last)
     :key(:right | :enter, :plain) => :enter
     :key(:left, :plain) => :leave
+    :key(:left, :alt) | :key(:char('o'), :ctrl) => :step(:back)
+    :key(:right, :alt) | :key(:char('f'), :ctrl) => :step(:forward)
     :key(:char('r'), :ctrl) => :reload
     :key(:tab, :plain) => :next_order
     :key(:tab, :shift) => :reverse_order
