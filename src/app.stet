@@ -14,6 +14,7 @@ pub type Command =
   | enter
   | leave
   | step(Direction)
+  | ask(Prompt)
   | reload
   | next_order
   | reverse_order
@@ -23,6 +24,12 @@ pub type Command =
   | escape
   | quit
 
+// A question that the next key answers with a bookmark's letter.
+pub table Prompt | question: Str {
+  mark           | "Bookmark this folder as which letter?"
+  jump           | "Go to which bookmark?"
+}
+
 // What a column beside the current folder shows. A note says why there's nothing more to show.
 pub type Side = nothing | folder(Column) | file(Frozen<Preview>) | note(Text)
 
@@ -30,6 +37,8 @@ pub type Side = nothing | folder(Column) | file(Frozen<Preview>) | note(Text)
 pub type App {
   pub readonly browser: Browser,
   history: History,
+  pub readonly bookmarks: Map<Char, Location> = Map(),
+  pub readonly prompt: Prompt? = none,
   pub readonly parent: Side = :nothing,
   pub readonly preview: Side = :nothing,
   pub readonly notice: Text = "",
@@ -50,13 +59,26 @@ pub fn App.open(start: Location) -> App {
 pub fn App.run(edit self, command: Command) {
   location = @browser.location
   selection = @browser.selection()
-  filter = @browser.column.filter.typed
   @notice = ""
+  if @prompt.take() is some(prompt) and command is not :quit {
+    if letter_of(command) is some(letter) { @answer(prompt, letter) }
+  } else {
+    @carry_out(command)
+  }
+
+  is_stale = command is :reload | :next_order | :reverse_order
+  if is_stale or @browser.location != location { @parent = read_parent(@browser) }
+  if is_stale or @browser.selection() != selection { @preview = read_preview(@browser) }
+}
+
+fn App.carry_out(edit self, command: Command) {
+  filter = @browser.column.filter.typed
   match command {
     :move_cursor(motion) => @browser.move_cursor(motion)
     :enter => @enter()
     :leave => @leave()
     :step(direction) => @step(direction)
+    :ask(prompt) => @prompt = prompt
     :reload => @go_to(@browser.location)
     :next_order => @browser.sort(@browser.order.next())
     :reverse_order => @browser.sort(@browser.order.reversed())
@@ -66,10 +88,44 @@ pub fn App.run(edit self, command: Command) {
     :escape if not filter.is_empty() => @browser.set_filter("")
     :escape | :quit => @wants_to_quit = true
   }
+}
 
-  is_stale = command is :reload | :next_order | :reverse_order
-  if is_stale or @browser.location != location { @parent = read_parent(@browser) }
-  if is_stale or @browser.selection() != selection { @preview = read_preview(@browser) }
+fn letter_of(command: Command) -> Char? {
+  :typed(text) = command else return none
+  if text.char_list() is [char] and unicode.is_letter(char) { char } else { none }
+}
+
+fn App.answer(edit self, prompt: Prompt, letter: Char) {
+  match prompt {
+    :mark => @mark(letter)
+    :jump => @jump(letter)
+  }
+}
+
+fn App.mark(edit self, letter: Char) {
+  claim @bookmarks.get(letter) == @browser.location
+  claim every other: Char {
+    other == letter or @bookmarks.get(other) == (old @bookmarks).get(other)
+  }
+
+  @bookmarks[letter] = @browser.location
+  @notice = "Bookmarked as {letter}"
+}
+
+fn App.jump(edit self, letter: Char) {
+  // He gets to the folder that he marked, or else stays where he is because it can't be listed.
+  claim if @bookmarks.get(letter) is some(folder) {
+    @browser.location == folder
+      or (@browser.location == old @browser.location and disk.list failed _)
+  } else {
+    @browser.location == old @browser.location
+  }
+
+  if @bookmarks.get(letter) is some(folder) {
+    @go_to(folder)
+  } else {
+    @notice = "There's no bookmark {letter}"
+  }
 }
 
 fn without_last_grapheme(text: Str) -> Text {

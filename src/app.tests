@@ -1,8 +1,8 @@
 import file_details
 import io
 import ./helpers {
-  Driver, back, forward, disk_with, down, end, escape, left, next_order, reload, reverse_order,
-  right,
+  Driver, back, forward, disk_with, down, end, escape, jump, left, mark, next_order, reload,
+  reverse_order, right,
 }
 
 with Fs, Disk, FileInfo, FileControl = disk_with([
@@ -163,4 +163,34 @@ test "the history passes over a folder that's gone" {
   io.remove_tree("/top/bin")
   expect driver.press(back + back).text().contains("Can't open /top/bin")
   expect driver.path() == "/top" and driver.path_after(back) == "/top/art"
+}
+
+test "a letter bookmarks a folder, which is as he left it when he jumps there" {
+  var driver = Driver.open("/top/art")
+  _ = driver.press("y{mark}a{left}cat{right}{mark}A")
+  expect driver.press(jump).text().contains("Go to which bookmark?")
+  expect driver.rows(:preview) == ["A  /top/cat", "a  /top/art"]
+  expect driver.path_after("a") == "/top/art" and driver.labels() == ["y"]
+  expect driver.rows(:parent)[0] == "›art/" and driver.rows(:preview) == ["/top/art/y"]
+  expect driver.path_after(back) == "/top/cat"
+}
+
+test "leaving drops a filter that hides the entry he came through" {
+  var driver = Driver.open("/top/art")
+  _ = driver.press("{mark}a{left}cat{jump}a")
+  expect driver.cursor_after(left) == "art/" and driver.labels().size == 4
+}
+
+test "a key that isn't a letter only cancels the question" {
+  var driver = Driver.open("/top")
+  expect driver.cursor_after(each(mark, jump) + each(escape, "1", down, right)) == "art/"
+  expect driver.app.bookmarks.is_empty() and driver.app.prompt is none
+  expect driver.labels().size == 4 and not driver.session.has_quit()
+}
+
+test "a jump to a letter that isn't marked, or a folder that's gone, stays put" {
+  var driver = Driver.open("/top/art")
+  expect driver.press("{mark}a{left}{jump}b").text().contains("There's no bookmark b")
+  io.remove_tree("/top/art")
+  expect driver.press("{jump}a").text().contains("Can't open /top/art") and driver.path() == "/top"
 }

@@ -18,6 +18,8 @@ pub const next_order = "\t"
 pub const reverse_order = "\x1b[Z"
 pub const back = "\x0f"
 pub const forward = "\x06"
+pub const mark = "\x0b"
+pub const jump = "\x07"
 pub const reload = "\x12"
 pub const escape = "\x1b"
 

@@ -2,7 +2,7 @@
 import extra/tui { Event }
 import ./app { Command }
 
-pub const hints = "←↓↑→ move  Tab sort  ^O back  ^F forward  Esc quit"
+pub const hints = "←↓↑→ move  Tab sort  ^O back  ^F forward  ^K mark  ^G go to mark  Esc quit"
 
 const line_breaks = ascii_set("\r\n")
 
@@ -19,6 +19,8 @@ pub fn command_for(event: Event, page: Size) -> Command? {
     :key(:left, :plain) => :leave
     :key(:left, :alt) | :key(:char('o'), :ctrl) => :step(:back)
     :key(:right, :alt) | :key(:char('f'), :ctrl) => :step(:forward)
+    :key(:char('k'), :ctrl) => :ask(:mark)
+    :key(:char('g'), :ctrl) => :ask(:jump)
     :key(:char('r'), :ctrl) => :reload
     :key(:tab, :plain) => :next_order
     :key(:tab, :shift) => :reverse_order

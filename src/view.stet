@@ -7,13 +7,14 @@ import ./app { App, Side }
 import ./column { Column }
 import ./entry { Entry }
 import ./keys
+import ./location { Location }
 import ./order { Order }
 import ./printable
 
 const heading = Style { bold: true }
 const muted = Style { dim: true }
 const accent = Style { color: :cyan, bold: true }
-const warning = Style { color: :red }
+const notice = Style { color: :yellow, bold: true }
 
 // This runs again after every key or timer, so it changes the state only inside a handler.
 pub fn show(edit app: App) {
@@ -56,17 +57,24 @@ fn draw(edit frame: Frame, app: App, now: Moment) {
   put(edit frame, 1, body.rows + 2, keys.hints, muted)
 }
 
-// A path that's too long loses its start, since its end says most about where he is.
+// A path that's too long loses its start, since its end says most about where it is.
+fn path_within(location: Location, width: Int) -> Text {
+  unicode.truncate_start(printable.of(location.path()), width)
+}
+
 fn draw_heading(edit frame: Frame, app: App) {
   order = " {app.browser.order.title()} "
   room = frame.columns - order.size
-  path = unicode.truncate_start(printable.of(app.browser.location.path()), room - 1)
-  put(edit frame, 1, 0, path, heading)
+  put(edit frame, 1, 0, path_within(app.browser.location, room - 1), heading)
   put(edit frame, room, 0, order, muted)
 }
 
 fn draw_status(edit frame: Frame, y: Int, app: App) {
-  if not app.notice.is_empty() { return put_ends(edit frame, y, " {app.notice}", "", warning) }
+  if app.prompt is some(prompt) {
+    return put_ends(edit frame, y, " {prompt.question}", " Esc cancels ", accent)
+  }
+
+  if not app.notice.is_empty() { return put_ends(edit frame, y, " {app.notice}", "", notice) }
 
   column = app.browser.column
   count = column.shown.size
@@ -94,7 +102,11 @@ fn draw_columns(edit frame: Frame, app: App, now: Moment) {
   })
 
   draw_within(edit frame, right_line + 1, frame.columns, (edit part) => {
-    draw_side(edit part, app.preview)
+    if app.prompt is none {
+      draw_side(edit part, app.preview)
+    } else {
+      draw_bookmarks(edit part, app)
+    }
   })
 
   for y in 0..frame.rows {
@@ -108,6 +120,14 @@ fn draw_within(edit frame: Frame, start: Size, end: Size, draw_part: fn(edit Fra
   var part = Frame.new((end - start, frame.rows))
   draw_part(edit part)
   frame.put_frame(start, 0, part)
+}
+
+fn draw_bookmarks(edit frame: Frame, app: App) {
+  if app.bookmarks.is_empty() { put(edit frame, 1, 0, "no bookmarks yet", muted) }
+  for y, bookmark in app.bookmarks.entry_list().sorted_by(bookmark => bookmark.key) {
+    put(edit frame, 1, y, "{bookmark.key}", accent)
+    put(edit frame, 4, y, path_within(bookmark.value, frame.columns - 4), Style {})
+  }
 }
 
 fn draw_side(edit frame: Frame, side: Side) {
