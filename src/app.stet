@@ -8,6 +8,7 @@ import ./history { Direction, History }
 import ./location { Location }
 import ./order { Order }
 import ./preview { Preview, sample_size }
+import ./slide { Slide }
 
 pub type Command =
   | move_cursor(Motion)
@@ -41,6 +42,7 @@ pub type App {
   pub readonly prompt: Prompt? = none,
   pub readonly parent: Side = :nothing,
   pub readonly preview: Side = :nothing,
+  pub slide: Slide = Slide.at_rest(),
   pub readonly notice: Text = "",
   pub readonly wants_to_quit: Bool = false,
 }
@@ -65,6 +67,8 @@ pub fn App.run(edit self, command: Command) {
   } else {
     @carry_out(command)
   }
+
+  if @browser.location != location { @slide = Slide.between(location, @browser.location) }
 
   is_stale = command is :reload | :next_order | :reverse_order
   if is_stale or @browser.location != location { @parent = read_parent(@browser) }

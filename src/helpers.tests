@@ -44,10 +44,17 @@ pub fn Driver.path_after(edit self, keys: Str) -> Text {
 
 pub fn Driver.path(self) -> Text { @app.browser.location.path() }
 
-// Types the keys, and returns what's then on the screen.
+pub fn Driver.render(edit self) -> Frame {
+  @session.render((edit provider) => with ui.View = edit provider { view.show(edit @app) })
+}
+
+// Types the keys, and returns what's on the screen once the columns have come to rest.
 pub fn Driver.press(edit self, keys: Str) -> Frame {
   @session.send_keys(keys)
-  @session.render((edit provider) => with ui.View = edit provider { view.show(edit @app) })
+  loop {
+    frame = @render()
+    @session.advance(@session.next_timeout() else return frame)
+  }
 }
 
 // Types the keys, and returns the label that the cursor is then drawn on.

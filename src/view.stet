@@ -10,6 +10,7 @@ import ./keys
 import ./location { Location }
 import ./order { Order }
 import ./printable
+import ./slide
 
 const heading = Style { bold: true }
 const muted = Style { dim: true }
@@ -18,6 +19,8 @@ const notice = Style { color: :yellow, bold: true }
 
 // This runs again after every key or timer, so it changes the state only inside a handler.
 pub fn show(edit app: App) {
+  if app.slide.is_moving() and ui.every("slide", slide.frame_time) { app.slide.advance() }
+
   ui.with_size((_, rows) => {
     ui.intercept_keys(event => {
       command = keys.command_for(event, max(body_rows(rows), 1)) else return false
@@ -89,19 +92,29 @@ fn draw_status(edit frame: Frame, y: Int, app: App) {
 
 // The parent gets a fifth of the width and the preview half, with a line between each two.
 fn draw_columns(edit frame: Frame, app: App, now: Moment) {
-  left_line = frame.columns / 5
-  right_line = frame.columns / 2
-  draw_within(edit frame, 0, left_line, (edit part) => draw_side(edit part, app.parent))
-  draw_within(edit frame, left_line + 1, right_line, (edit part) => {
+  parent_width = frame.columns / 5
+  middle_width = max(frame.columns / 2 - parent_width - 1, 0)
+  preview_width = frame.columns - parent_width - middle_width - 2
+  offset = app.slide.offset(middle_width)
+  left_line = parent_width + offset
+  right_line = left_line + 1 + middle_width
+
+  parent_start = max(offset, 0)
+  draw_within(edit frame, parent_start, left_line - parent_start, (edit part) => {
+    draw_side(edit part, app.parent)
+  })
+
+  draw_within(edit frame, left_line + 1, middle_width, (edit part) => {
+    order = app.browser.order
     draw_entries(
       edit part,
       app.browser.column,
       is_current: true,
-      entry => detail(entry, app.browser.order, now),
+      entry => detail(entry, order, now),
     )
   })
 
-  draw_within(edit frame, right_line + 1, frame.columns, (edit part) => {
+  draw_within(edit frame, right_line + 1, preview_width, (edit part) => {
     if app.prompt is none {
       draw_side(edit part, app.preview)
     } else {
@@ -115,9 +128,9 @@ fn draw_columns(edit frame: Frame, app: App, now: Moment) {
 }
 
 // Each column is drawn on a frame of its own, so that nothing in it can spill into the next.
-fn draw_within(edit frame: Frame, start: Size, end: Size, draw_part: fn(edit Frame)) {
-  if end <= start { return }
-  var part = Frame.new((end - start, frame.rows))
+fn draw_within(edit frame: Frame, start: Size, width: Int, draw_part: fn(edit Frame)) {
+  if width <= 0 { return }
+  var part = Frame.new((width, frame.rows))
   draw_part(edit part)
   frame.put_frame(start, 0, part)
 }

@@ -35,7 +35,8 @@ test "a long folder scrolls with the cursor" {
 
 test "a screen of any size can be drawn" {
   var driver = Driver.open("/top", (each(1..30), each(1..6)))
-  _ = driver.press(page_down)
+  _ = driver.press(right)
+  _ = driver.press(left + page_down)
   expect driver.app.browser.column.cursor == 1
 }
 
@@ -86,3 +87,20 @@ test "a file's size is shown, or its age when the folder is sorted by that" {
 
 expect [-2h, -1s, 59s, 1m, 90m, 24h * 800].map(age)
   == ["future", "now", "now", "1 min", "1 h", "2 y"]
+
+// Returns where the line left of the middle column is in each frame after a key.
+fn line_positions(edit driver: Driver, key: Str) -> List<Int> {
+  driver.session.send_keys(key)
+  var positions = List<Int>()
+  loop {
+    positions.push(driver.render().text().lines()[5].find_bytes("│") else panic("there's no line"))
+    driver.session.advance(driver.session.next_timeout() else return positions)
+  }
+}
+
+test "the columns slide in from the right on entering, and from the left on leaving" {
+  var driver = Driver.open("/top")
+  expect line_positions(edit driver, right) == [28, 21, 17, 16]
+  expect line_positions(edit driver, left) == [4, 11, 15, 16]
+  expect line_positions(edit driver, down) == [16]
+}
