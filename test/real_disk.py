@@ -1,0 +1,119 @@
+#!/usr/bin/env python3
+"""Runs the built program as `cd "$(browse)"` does, on things that only a real disk has."""
+import fcntl
+import os
+import pty
+import re
+import select
+import struct
+import subprocess
+import termios
+import time
+
+RIGHT, LEFT, DOWN, END, QUIT = b"\x1b[C", b"\x1b[D", b"\x1b[B", b"\x1b[F", b"\x11"
+TOP = os.path.realpath(b".")
+
+
+class Browser:
+    """The program on a terminal of its own, with its standard output in a pipe."""
+
+    def __init__(self, folder):
+        self.terminal, child_end = pty.openpty()
+        fcntl.ioctl(child_end, termios.TIOCSWINSZ, struct.pack("HHHH", 50, 200, 0, 0))
+        self.drawn = b""
+        self.process = subprocess.Popen(
+            [os.environ["PROGRAM"], folder],
+            stdin=child_end,
+            stdout=subprocess.PIPE,
+            stderr=child_end,
+            start_new_session=True,
+            preexec_fn=lambda: fcntl.ioctl(0, termios.TIOCSCTTY, 0),
+        )
+        os.close(child_end)
+        self.press(b"", b"quit")
+
+    def read(self):
+        assert select.select([self.terminal], [], [], 60)[0], f"it's stuck: {self.drawn[-2000:]}"
+        try:
+            output = os.read(self.terminal, 1 << 16)
+        except OSError:  # The program has closed the terminal.
+            return False
+        self.drawn += output
+        return output != b""
+
+    def press(self, keys, expected):
+        """Types the keys, and waits until `expected` is drawn."""
+        start, began = len(self.drawn), time.monotonic()
+        os.write(self.terminal, keys)
+        while expected not in self.drawn[start:]:
+            assert self.read(), f"it ended before {expected}: {self.drawn[-2000:]}"
+        print(f"{time.monotonic() - began:6.3f} s until {expected}")
+
+    def quit(self):
+        os.write(self.terminal, QUIT)
+        while self.read():
+            pass
+        printed, _ = self.process.communicate(timeout=60)
+        assert self.process.returncode == 0
+        return printed
+
+
+def write(path, contents):
+    os.makedirs(os.path.dirname(path), exist_ok=True)
+    with open(path, "wb") as file:
+        file.write(contents)
+
+
+def hostile_names_and_contents():
+    attack = b"\x1b[777m\x1b]0;title\x07\xc2\x9b777m\x0e\x7f\xe2\x80\xae"
+    folder = b"hostile/" + attack + b"\xff\nend"
+    write(folder + b"/a" + attack, attack + b" and then some harmless words" * 4)
+    write(folder + b"/b", attack + b"\x00")
+    browser = Browser("hostile")
+    browser.press(RIGHT, b"harmless")
+    browser.press(DOWN, b"0000")
+    browser.press(b"\x0bx\x07", b"Go")
+    assert browser.quit() == TOP + b"/" + folder + b"\n"
+
+    # Apart from the program's own sequences, only printable UTF-8 and line breaks were sent.
+    assert b"\x1b[777m" not in browser.drawn
+    text = re.sub(r"\x1b\[[0-?]*[A-Za-z]|\r|\n", "", browser.drawn.decode())
+    assert text.isprintable(), [char for char in text if not char.isprintable()]
+
+
+def files_that_would_block_or_never_end():
+    write(b"slow/a", b"first")
+    os.mkfifo("slow/b-pipe")
+    os.symlink("/dev/zero", "slow/c-device")
+    write(b"slow/d-huge", b"")
+    os.truncate("slow/d-huge", 1 << 36)
+    write(b"slow/e-one-line", "wordy héllo ".encode() * 100_000)
+    write(b"slow/f-one-letter", b"accented" + "\u0301".encode() * 100_000)
+    write(b"slow/g-tabs", b"tabbed" + b"\t" * 100_000)
+    browser = Browser("slow")
+    browser.press(DOWN, b"socket")
+    browser.press(DOWN + DOWN, b"0000")
+    for expected in [b"wordy", b"accente", b"tabbed"]:
+        browser.press(DOWN, expected)
+    assert browser.quit() == TOP + b"/slow\n"
+
+
+def huge_folder():
+    write(b"huge/a", b"")
+    write(b"huge/files/zebra", b"stripes")
+    write(b"huge/files/inner/kernel", b"seed")
+    for number in range(100_000):
+        os.close(os.open(f"huge/files/file-{number}", os.O_CREAT))
+    browser = Browser("huge")
+    browser.press(RIGHT, b"kernel")
+    browser.press(END, b"stripes")
+    browser.press(b"\t", b"larg")
+    browser.press(b"inn", b"kernel")
+    browser.press(RIGHT, b"seed")
+    browser.press(LEFT, b"Filter")
+    assert browser.quit() == TOP + b"/huge/files\n"
+
+
+hostile_names_and_contents()
+files_that_would_block_or_never_end()
+huge_folder()
