@@ -191,13 +191,15 @@ fn read_parent(browser: Browser) -> Side {
   read_folder(folder, browser.order, name)
 }
 
+const special_note = "a pipe, socket or device"
+
 fn read_preview(browser: Browser) -> Side {
   entry = browser.column.selected() else return :nothing
   location = browser.location.child(entry.name)
   match entry.kind {
     :folder => read_folder(location, browser.order, browser.spot_at(location).cursor)
     :file => read_file(location)
-    :special => :note("a pipe, socket or device")
+    :special => :note(special_note)
     :unknown =>
       :note(if entry.is_link { "a link that can't be followed" } else { "can't be looked up" })
   }
@@ -216,6 +218,9 @@ fn read_file(location: Location) -> Side {
     }
   }
 
-  sample = disk.read_start(location, sample_size) catch e { return :note("{e.reason}") }
+  sample = disk.read_start(location, sample_size) catch e {
+    return :note(if e.reason is :not_file { special_note } else { "{e.reason}" })
+  }
+
   if sample.is_empty() { :note("empty file") } else { :file(Frozen.of(Preview.of(sample))) }
 }

@@ -1,5 +1,6 @@
 import file_details
 import io
+import system
 import ./helpers {
   Driver, back, forward, disk_with, down, end, escape, jump, left, mark, next_order, reload,
   reverse_order, right,
@@ -193,4 +194,12 @@ test "a jump to a letter that isn't marked, or a folder that's gone, stays put" 
   expect driver.press("{mark}a{left}{jump}b").text().contains("There's no bookmark b")
   io.remove_tree("/top/art")
   expect driver.press("{jump}a").text().contains("Can't open /top/art") and driver.path() == "/top"
+}
+
+test "the kernel's streams aren't read, even through a link" {
+  stream = each("/proc/kmsg", "/sys/kernel/tracing/trace_pipe")
+  Fs.write_file(stream, "meant for someone else")
+  file_details.make_symlink(system.any_path(stream), "/top/art/a-link")
+  var driver = Driver.open("/top/art")
+  expect driver.rows(:preview) == ["a pipe, socket or device"]
 }

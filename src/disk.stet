@@ -16,17 +16,25 @@ pub fn list(folder: Location) -> List<Entry> fails io.Error {
   io.list_names(path_of(folder)).map(name => look_up(folder, name))
 }
 
-// Some files in /proc and /sys have nothing to read until something happens.
+// A file on a network disk, or in /proc or /sys, may never answer.
 const max_read_time = 2s
 
 // Returns the file's first bytes. It refuses a pipe or a device, since reading one takes its data
 // from whoever it was meant for.
 pub fn read_start(location: Location, max_bytes: Size) -> List<u8> fails io.Error {
-  file = file_details.open_regular_file(path_of(location))
+  path = path_of(location)
+  if is_kernel_stream(Location.parse(io.real_path(path))) { fail io.error(path, :not_file) }
+
+  file = file_details.open_regular_file(path)
   var bytes = List.filled(max_bytes, u8(0))
   count = tasks.limit_waits(max_read_time, () => file.read_at(0, edit bytes))
   bytes.truncate(count)
   bytes
+}
+
+// Linux calls these regular files, but they behave as pipes do.
+fn is_kernel_stream(file: Location) -> Bool {
+  file.names is ["proc", "kmsg"] | ["sys", .., "trace_pipe" | "trace_pipe_raw"]
 }
 
 fn look_up(folder: Location, name: Str) -> Entry {
