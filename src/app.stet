@@ -161,8 +161,25 @@ fn App.enter(edit self) {
 
 // Passes over any folder that's gone or can't be read, which would otherwise trap him below it.
 fn App.leave(edit self) {
+  // He ends up in a folder above, on the entry that he came through.
+  claim if @browser.location != old @browser.location {
+    depth = @browser.location.names.size
+    names = (old self).browser.location.names
+    depth < names.size
+      and @browser.location.names == names[..depth]
+      and @browser.column.is_on_if_listed(names[depth])
+  }
+
+  // He only stays where he is at the root, or if a listing has failed.
+  claim @browser.location != old @browser.location
+    or @browser.location.names.is_empty()
+    or disk.list failed _
+
   var below = @browser.location
   while below.parent() is some((folder, through)) {
+    invariant @browser == old @browser and @browser.location.names.starts_with(below.names)
+    invariant below == @browser.location or disk.list failed _
+
     if @try_list(folder) is some(entries) { return @visit(folder, entries, through) }
     below = folder
   }
@@ -172,6 +189,22 @@ fn App.leave(edit self) {
 fn App.step(edit self, direction: Direction) {
   // Stepping doesn't rewrite the history.
   claim @history.places == old @history.places
+
+  // It's exactly one step, unless the history ends there or a listing has failed.
+  claim disk.list failed _
+    or @history.at == match direction {
+      :back => max(old @history.at - 1, 0)
+      :forward => min(old @history.at + 1, @history.places.size - 1)
+    }
+
+  // Back in a folder from which he entered another, the cursor is on that one.
+  claim if @history.at < old @history.at {
+    every name: Text {
+      if @history.places[@history.at + 1] == @browser.location.child(name) {
+        @browser.column.is_on_if_listed(name)
+      }
+    }
+  }
 
   var position = @history.at
   while @history.step_from(position, direction) is some(next) {
@@ -212,10 +245,9 @@ fn read_folder(folder: Location, order: Order, cursor: Text?) -> Side {
 
 fn read_file(location: Location) -> Side {
   // The preview depends on nothing but the bytes that were read.
-  claim if result is :file(preview) {
-    any disk.read_start(file, _) returned sample {
-      file == location and preview.value == Preview.of(sample)
-    }
+  claim disk.read_start failed _ or any disk.read_start(file, _) returned sample {
+    file == location
+      and (sample.is_empty() or (result is :file(preview) and preview.value == Preview.of(sample)))
   }
 
   sample = disk.read_start(location, sample_size) catch e {

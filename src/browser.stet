@@ -36,6 +36,8 @@ pub fn Browser.set_filter(edit self, typed: Str) { @column.set_filter(Filter.new
 
 // The order is the same for every folder.
 pub fn Browser.sort(edit self, order: Order) {
+  claim @order == order and @column.entries == order.sorted(copy old @column.entries.value)
+
   // The cursor stays on its entry, and the filter stays too.
   claim if (old self).column.selected() is some(entry) { @column.is_on(entry.name) }
   claim @column.filter == old @column.filter
@@ -50,9 +52,7 @@ pub fn Browser.arrive(edit self, folder: Location, take entries: List<Entry>, th
   claim @location == folder and is_permutation(@column.entries.value, old entries)
 
   // Going back puts the cursor on the entry that he came through, if it's still there.
-  claim if through is some(name) and (old entries).any(entry => entry.name == name) {
-    @column.is_on(name)
-  }
+  claim if through is some(name) { @column.is_on_if_listed(name) }
 
   // Otherwise the folder is as he left it.
   claim if through is none { @column.has_restored((old self).spot_at(folder)) }

@@ -20,6 +20,10 @@ pub spec fn Column.is_on(self, name: Str) -> Bool {
   @cursor < @shown.size and @shown[@cursor].name == name
 }
 
+pub spec fn Column.is_on_if_listed(self, name: Str) -> Bool {
+  if @entries.any(entry => entry.name == name) { @is_on(name) }
+}
+
 // The column has the spot's filter, and its cursor too unless that entry is gone or hidden.
 pub spec fn Column.has_restored(self, spot: Spot) -> Bool {
   @filter == spot.filter and every entry in @entries.value {

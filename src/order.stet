@@ -22,6 +22,9 @@ pub fn Order.reversed(self) -> Order { Order { ..self, is_reversed: not @is_reve
 // Ties go by name, so the result doesn't depend on the order that the entries were in.
 pub fn Order.sorted(self, take entries: List<Entry>) -> Frozen<List<Entry>> {
   claim is_permutation(result.value, old entries)
+  claim every i in 1..result.size {
+    if result[i].kind is :folder { result[i - 1].kind is :folder }
+  }
 
   entries.sort_by(entry => (@rank(entry), entry.key[..], entry.name[..]))
   if @is_reversed { entries.reverse() }

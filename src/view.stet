@@ -50,6 +50,10 @@ fn put_ends(edit frame: Frame, y: Int, left: Str, right: Str, style: Style) {
 }
 
 fn draw(edit frame: Frame, app: App, now: Moment) {
+  // No control character is ever drawn.
+  claim before tui.Frame.put(_, _, _, text, _) { printable.has_no_controls(text) }
+  claim never uses tui.Frame.append except [tui.Frame.put]
+
   draw_heading(edit frame, app)
 
   var body = Frame.new((frame.columns, body_rows(frame.rows)))
