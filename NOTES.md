@@ -12,3 +12,18 @@
 5. The history takes me through the folders that I visited, in order, and a bookmark takes me to the folder that I marked.
 6. Quitting prints the folder where I ended up, so that my shell can go there.
 7. Looking around changes none of my files.
+
+## Other rules
+- A filter matches anywhere in a name, and ignores case. The cursor stays on its entry while that matches, and otherwise goes to the top, as it does if its entry is gone.
+- Only the middle column is filtered. In the other two, › marks where the cursor would be.
+- Going back clears a remembered filter if it would hide the entry that he came through.
+- One order applies to every folder, with subfolders first and ties by name. Names that begin with a dot are shown like any others.
+- A file is hex if its first 64 KiB have a NUL, or if over a tenth of their characters are invalid UTF-8 or unusual controls. So UTF-16 is hex. The preview doesn't scroll.
+- Pipes, sockets, devices and the kernel's streams, such as /proc/kmsg, are never read. Reading a file's preview is given up after 2 seconds.
+- Control characters are drawn as pictures such as ␛, or as �. In a text preview, line breaks start a row and tab stops are 4 apart.
+- The printed path has those stand-ins if standard output is a terminal. A pipe or a file gets its exact bytes and a newline.
+- A link is marked with @. Once entered it stays in the path, so going up returns through it. Links in the starting path are resolved.
+- A folder that can't be listed isn't entered, and the status line says why. Going up and the history pass over such a folder. If it's the starting folder, the program exits with 1.
+- Going somewhere new drops the history's steps forward. Going up and jumping to a bookmark count as steps.
+- A bookmark is a folder. Any letter will do, capitals are separate, and marking a letter again replaces it. Other commands and characters just cancel the question, except that Ctrl-Q and Ctrl-C still end the program.
+- Changes on the disk show when a folder is next opened, or after Ctrl-R.
