@@ -1,4 +1,5 @@
 // Everything that the browser reads from the disk.
+import cores
 import file_details
 import io
 import system
@@ -23,11 +24,21 @@ const max_read_time = 2s
 // from whoever it was meant for.
 pub fn read_start(location: Location, max_bytes: Size) -> List<u8> fails io.Error {
   path = path_of(location)
+
+  // Looking a file up and opening it ignore time limits, unless another thread makes the calls.
+  tasks.limit_waits(max_read_time, () => {
+    cores.without_blocking(() => read_regular_file(path, max_bytes))
+  }) catch cores.Interrupted(_) {
+    fail io.error(path, :busy)
+  }
+}
+
+fn read_regular_file(path: Path, max_bytes: Size) -> List<u8> fails io.Error {
   if is_kernel_stream(Location.parse(io.real_path(path))) { fail io.error(path, :not_file) }
 
   file = file_details.open_regular_file(path)
   var bytes = List.filled(max_bytes, u8(0))
-  count = tasks.limit_waits(max_read_time, () => file.read_at(0, edit bytes))
+  count = file.read_at(0, edit bytes)
   bytes.truncate(count)
   bytes
 }
