@@ -1,25 +1,44 @@
 // Compares the screen with a plain model of the rules in NOTES.md, after any keys. The model uses
 // none of the program's code.
+import file_details
 import random
+import system { FakeDisk }
 import ./helpers {
-  Driver, back, disk_with, down, forward, jump, left, mark, reverse_order, right, up,
+  Driver, back, down, forward, jump, left, mark, next_order, reverse_order, right, up,
 }
 
-// /t holds these folders and a file, and so does each of them. The next level has only the file.
-const folders: List<Text> = ["a", "ab", "b"]
-const file = "ba"
+// /t holds three folders and two files, and so does each of those folders. The next level has only
+// the files. They're listed here in each order that Tab goes through.
+table Sorting | folders: Str | files: Str | title: Str      | reversed_title: Str {
+  name        | "a ab b"     | "ba bb"    | "A to Z"        | "Z to A"
+  size        | "a ab b"     | "bb ba"    | "largest first" | "smallest first"
+  age         | "ab b a"     | "ba bb"    | "newest first"  | "oldest first"
+}
 
-fn tree() -> List<Text> {
-  var paths: List<Text> = ["/t/{file}"]
-  for outer in folders {
-    paths.push("/t/{outer}/{file}")
-    for inner in folders { paths.push("/t/{outer}/{inner}/{file}") }
+fn is_file(name: Str) -> Bool { Sorting.name.files.words().has(name) }
+
+fn names_in(folder: Str, sorting: Sorting, is_reversed: Bool) -> List<Text> {
+  var folders = sorting.folders.words().map(name => Text(name))
+  var files = sorting.files.words().map(name => Text(name))
+  if folder.count("/") == 3 { folders = [] }
+  if is_reversed { folders.reversed() + files.reversed() } else { folders + files }
+}
+
+// Each file begins with its own path.
+fn lines_of(file: Str) -> List<Text> {
+  if file.ends_with("bb") { [file, "more"] } else { [file] }
+}
+
+fn fill(folder: Str) {
+  for hours, name in names_in(folder, :age, false) {
+    path = "{folder}/{name}"
+    if is_file(name) { Fs.write_file(path, lines_of(path).join("\n")) } else { fill(path) }
+    then = system.FileTime.of(Clock.now() - 1h * hours)
+    file_details.set_times(system.any_path(path), then, then)
   }
-
-  paths
 }
 
-with Fs, Disk, FileInfo, FileControl = disk_with(tree().map(path => path[..]))
+with Fs, Disk, FileInfo, FileControl = FakeDisk.new()
 
 type Letter = a | b
 
@@ -30,6 +49,7 @@ type Step =
   | leave
   | typed(Letter)
   | erase
+  | sort
   | reverse
   | back
   | forward
@@ -44,6 +64,7 @@ fn keys_for(step: Step) -> Text {
     :leave => left
     :typed(letter) => letter.name
     :erase => "\x7f"
+    :sort => next_order
     :reverse => reverse_order
     :back => back
     :forward => forward
@@ -59,20 +80,36 @@ type Model {
   cursors: Map<Text, Text> = Map(),
   filters: Map<Text, Text> = Map(),
   bookmarks: Map<Letter, Text> = Map(),
+  sorting: Sorting = :name,
   is_reversed: Bool = false,
 }
 
 fn Model.filter(self) -> Text { @filters.get(@path) else "" }
 
 fn Model.shown(self) -> List<Text> {
-  var names = if @path.count("/") < 3 { folders } else { List<Text>() }
-  if @is_reversed { names.reverse() }
-  names.push(file)
-  names.filter(name => name.contains(@filter()))
+  names_in(@path, @sorting, @is_reversed).filter(name => name.contains(@filter()))
 }
 
 fn Model.row(self) -> Int {
   @shown().find_where(name => name == @cursors.get(@path)) else 0
+}
+
+fn label(name: Str) -> Text {
+  if is_file(name) { name } else { "{name}/" }
+}
+
+// A column beside the middle one isn't filtered.
+fn Model.side(self, folder: Str, cursor: Text?) -> List<Text> {
+  names = names_in(folder, @sorting, @is_reversed)
+  marked = cursor else names[0]
+  names.map(name => if name == marked { "›{label(name)}" } else { label(name) })
+}
+
+fn Model.preview(self) -> List<Text> {
+  shown = @shown()
+  name = shown.get(@row()) else return []
+  path = "{@path}/{name}"
+  if is_file(name) { lines_of(path) } else { @side(path, @cursors.get(path)) }
 }
 
 fn Model.select(edit self, row: Int) {
@@ -97,13 +134,16 @@ fn Model.apply(edit self, step: Step) {
   match step {
     :up => @select(@row() - 1)
     :down => @select(@row() + 1)
-    :enter => if @shown().get(@row()) is some(name) and name != file { @visit("{from}/{name}") }
+    :enter => if @shown().get(@row()) is some(name) and not is_file(name) {
+      @visit("{from}/{name}")
+    }
     :leave => {
       @visit(from.cut_last('/').0)
       @come_back_from(from)
     }
     :typed(letter) => @filters[from] = @filter() + letter.name
     :erase => @filters[from] = Text(@filter().first_bytes(max(@filter().size - 1, 0)))
+    :sort => (@sorting, @is_reversed) = (Sorting.all[(Int(@sorting) + 1) % 3], false)
     :reverse => @is_reversed = not @is_reversed
     :back => if @earlier.pop() is some(path) {
       @later.push(replace(edit @path, path))
@@ -117,21 +157,35 @@ fn Model.apply(edit self, step: Step) {
   @select(@row())
 }
 
+fn compare(edit driver: Driver, model: Model) {
+  lines = driver.press("").text().lines().map(line => Text(line.trim()))
+  title = if model.is_reversed { model.sorting.reversed_title } else { model.sorting.title }
+  expect lines[0].words().first() == model.path and lines[0].ends_with(title)
+
+  labels = model.shown().map(label)
+  expect driver.cursor_after("") == (labels.get(model.row()) else "")
+  if labels.is_empty() {
+    expect driver.rows(:middle) == ["nothing matches"]
+  } else {
+    expect driver.labels() == labels
+  }
+
+  expect driver.rows(:preview) == model.preview()
+  if model.path != "/t" {
+    (above, name) = model.path.cut_last('/')
+    expect driver.rows(:parent) == model.side(above, name)
+  }
+}
+
 fn check(steps: [Step]) {
-  var driver = Driver.open("/t", (60, 7)), model = Model {}
+  fill("/t")
+  var driver = Driver.open("/t", (60, 8)), model = Model {}
   model.select(0)
   for step in steps {
     if step is :leave and model.path == "/t" { continue }  // The model doesn't know what's above.
     model.apply(step)
-    cursor = driver.cursor_after(keys_for(step))
-    shown = model.shown()
-    expect driver.press("").text().words().first() == model.path
-    expect cursor.trim_suffix("/") == (shown.get(model.row()) else "")
-    if shown.is_empty() {
-      expect driver.rows(:middle) == ["nothing matches"]
-    } else {
-      expect driver.labels().map(label => Text(label.trim_suffix("/"))) == shown
-    }
+    _ = driver.press(keys_for(step))
+    compare(edit driver, model)
   }
 }
 
@@ -153,6 +207,7 @@ test "the screen agrees with the model on a long walk" {
     :erase,
     :erase,
     :erase,
+    :sort,
     :reverse,
     :back,
     :forward,
