@@ -21,6 +21,7 @@ pub const forward = "\x06"
 pub const mark = "\x0b"
 pub const jump = "\x07"
 pub const reload = "\x12"
+pub const clear_filter = "\x15"
 pub const escape = "\x1b"
 
 // A disk with these files. Each holds its own path.

@@ -4,7 +4,8 @@ import file_details
 import random
 import system { FakeDisk }
 import ./helpers {
-  Driver, back, down, forward, jump, left, mark, next_order, reverse_order, right, up,
+  Driver, back, clear_filter, down, end, escape, forward, home, jump, left, mark, next_order,
+  reload, reverse_order, right, up,
 }
 
 // /t holds three folders and two files, and so does each of those folders. The next level has only
@@ -42,34 +43,46 @@ with Fs, Disk, FileInfo, FileControl = FakeDisk.new()
 
 type Letter = a | b
 
+// `lock` makes the folder /t/a or /t/b unlistable, or listable again, and then reloads.
 type Step =
   | up
   | down
+  | first
+  | last
   | enter
   | leave
   | typed(Letter)
   | erase
+  | clear_filter
+  | escape
   | sort
   | reverse
   | back
   | forward
   | mark(Letter)
   | jump(Letter)
+  | reload
+  | lock(Letter)
 
 fn keys_for(step: Step) -> Text {
   match step {
     :up => up
     :down => down
+    :first => home
+    :last => end
     :enter => right
     :leave => left
     :typed(letter) => letter.name
     :erase => "\x7f"
+    :clear_filter => clear_filter
+    :escape => escape
     :sort => next_order
     :reverse => reverse_order
     :back => back
     :forward => forward
     :mark(letter) => mark + letter.name
     :jump(letter) => jump + letter.name
+    :reload | :lock(_) => reload
   }
 }
 
@@ -82,6 +95,7 @@ type Model {
   bookmarks: Map<Letter, Text> = Map(),
   sorting: Sorting = :name,
   is_reversed: Bool = false,
+  locked: Set<Text> = Set(),
 }
 
 fn Model.filter(self) -> Text { @filters.get(@path) else "" }
@@ -100,6 +114,7 @@ fn label(name: Str) -> Text {
 
 // A column beside the middle one isn't filtered.
 fn Model.side(self, folder: Str, cursor: Text?) -> List<Text> {
+  if @locked.has(folder) { return ["access is denied"] }
   names = names_in(folder, @sorting, @is_reversed)
   marked = cursor else names[0]
   names.map(name => if name == marked { "›{label(name)}" } else { label(name) })
@@ -117,16 +132,46 @@ fn Model.select(edit self, row: Int) {
 }
 
 fn Model.visit(edit self, take path: Text) {
-  if path == @path { return }
+  if path == @path or @locked.has(path) { return }
   @earlier.push(replace(edit @path, path))
   @later = []
 }
 
+fn above(path: Str) -> Text { path.cut_last('/').0 }
+
 fn Model.come_back_from(edit self, below: Str) {
-  (above, some(name)) = below.cut_last('/') else panic("a path has a slash")
-  if above != @path { return }
+  (folder, some(name)) = below.cut_last('/') else panic("a path has a slash")
+  if folder != @path { return }
   @cursors[@path] = name
   if not name.contains(@filter()) { @filters[@path] = "" }
+}
+
+fn Model.leave(edit self) {
+  below = if @locked.has(above(@path)) { above(@path) } else { @path }
+  @visit(above(below))
+  @come_back_from(below)
+}
+
+fn Model.go_back(edit self) {
+  if @earlier.all(path => @locked.has(path)) { return }
+  while @earlier.pop() is some(path) {
+    from = replace(edit @path, path)
+    @later.push(from)
+    if not @locked.has(@path) { return @come_back_from(from) }
+  }
+}
+
+fn Model.go_forward(edit self) {
+  if @later.all(path => @locked.has(path)) { return }
+  while @later.pop() is some(path) {
+    @earlier.push(replace(edit @path, path))
+    if not @locked.has(@path) { return }
+  }
+}
+
+fn Model.toggle_lock(edit self, folder: Str) {
+  if @locked.has(folder) { _ = @locked.swap_remove(folder) } else { @locked.add(folder) }
+  file_details.chmod(system.any_path(folder), if @locked.has(folder) { 0o100 } else { 0o700 })
 }
 
 fn Model.apply(edit self, step: Step) {
@@ -134,24 +179,23 @@ fn Model.apply(edit self, step: Step) {
   match step {
     :up => @select(@row() - 1)
     :down => @select(@row() + 1)
+    :first => @select(0)
+    :last => @select(@shown().size - 1)
     :enter => if @shown().get(@row()) is some(name) and not is_file(name) {
       @visit("{from}/{name}")
     }
-    :leave => {
-      @visit(from.cut_last('/').0)
-      @come_back_from(from)
-    }
+    :leave => @leave()
     :typed(letter) => @filters[from] = @filter() + letter.name
     :erase => @filters[from] = Text(@filter().first_bytes(max(@filter().size - 1, 0)))
+    :clear_filter | :escape => @filters[from] = ""
     :sort => (@sorting, @is_reversed) = (Sorting.all[(Int(@sorting) + 1) % 3], false)
     :reverse => @is_reversed = not @is_reversed
-    :back => if @earlier.pop() is some(path) {
-      @later.push(replace(edit @path, path))
-      @come_back_from(from)
-    }
-    :forward => if @later.pop() is some(path) { @earlier.push(replace(edit @path, path)) }
+    :back => @go_back()
+    :forward => @go_forward()
     :mark(letter) => @bookmarks[letter] = from
     :jump(letter) => if @bookmarks.get(letter) is some(path) { @visit(path) }
+    :reload => {}
+    :lock(letter) => @toggle_lock("/t/{letter.name}")
   }
 
   @select(@row())
@@ -172,21 +216,27 @@ fn compare(edit driver: Driver, model: Model) {
 
   expect driver.rows(:preview) == model.preview()
   if model.path != "/t" {
-    (above, name) = model.path.cut_last('/')
-    expect driver.rows(:parent) == model.side(above, name)
+    (folder, name) = model.path.cut_last('/')
+    expect driver.rows(:parent) == model.side(folder, name)
   }
 }
 
 fn check(steps: [Step]) {
   fill("/t")
-  var driver = Driver.open("/t", (60, 8)), model = Model {}
+  var driver = Driver.open("/t", (90, 8)), model = Model {}
   model.select(0)
   for step in steps {
     if step is :leave and model.path == "/t" { continue }  // The model doesn't know what's above.
+    if step is :escape and model.filter().is_empty() { continue }  // That would quit.
     model.apply(step)
     _ = driver.press(keys_for(step))
     compare(edit driver, model)
+    expect not driver.session.has_quit()
   }
+
+  _ = driver.press(jump)
+  listed = Letter.all.filter_map(letter => "{letter.name}  {try model.bookmarks.get(letter)}")
+  expect driver.rows(:preview) == if listed.is_empty() { ["no bookmarks yet"] } else { listed }
 }
 
 test "the screen agrees with the model" (steps: List<Step>) {
@@ -197,22 +247,11 @@ test "the screen agrees with the model" (steps: List<Step>) {
 // Generated lists are mostly short, and their filters soon match nothing.
 test "the screen agrees with the model on a long walk" {
   set_time_limit(120s)
-  var rng = random.new(each(1..=4))
-  moves: List<Step> = [
-    :up,
-    :down,
-    :enter,
-    :enter,
-    :leave,
-    :erase,
-    :erase,
-    :erase,
-    :sort,
-    :reverse,
-    :back,
-    :forward,
-  ]
-  with_letters = Letter.all.flat_map(letter => [Step.typed(letter), :mark(letter), :jump(letter)])
-  choices = moves + with_letters
+  var rng = random.new(each(1..=8))
+  moves: List<Step> = [:up, :down, :first, :last, :enter, :enter, :enter, :leave, :back, :forward]
+  others: List<Step> = [:erase, :erase, :clear_filter, :escape, :sort, :reverse, :reload]
+  with_letters =
+    Letter.all.flat_map(letter => [Step.typed(letter), :mark(letter), :jump(letter), :lock(letter)])
+  choices = moves + moves + others + with_letters
   check(List.filled_by(500, _ => choices[rng.below(choices.size)]))
 }
