@@ -58,7 +58,25 @@ pub fn App.open(start: Location) -> App {
   }
 }
 
+// The letter that the command marks, if it answers the question that Ctrl-K asks.
+spec fn App.letter_marked_by(self, command: Command) -> Char? {
+  if @prompt is some(:mark) { letter_of(command) } else { none }
+}
+
 pub fn App.run(edit self, command: Command) {
+  // Marking sets that letter's bookmark. Nothing else adds, moves or loses one.
+  claim every letter: Char {
+    @bookmarks.get(letter)
+      == if (old self).letter_marked_by(command) == letter {
+        some(old @browser.location)
+      } else {
+        (old @bookmarks).get(letter)
+      }
+  }
+
+  // A question is only open straight after it's asked, so ordinary typing never marks or jumps.
+  claim @prompt == if old @prompt is none and command is :ask(asked) { some(asked) } else { none }
+
   location = @browser.location
   selection = @browser.selection()
   @notice = ""
@@ -95,6 +113,11 @@ fn App.carry_out(edit self, command: Command) {
 }
 
 fn letter_of(command: Command) -> Char? {
+  claim every char: Char {
+    (result == char)
+      == (command is :typed(text) and text.chars.remaining() == [char] and unicode.is_letter(char))
+  }
+
   :typed(text) = command else return none
   if text.char_list() is [char] and unicode.is_letter(char) { char } else { none }
 }
