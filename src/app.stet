@@ -63,6 +63,15 @@ spec fn App.letter_marked_by(self, command: Command) -> Char? {
   if @prompt is some(:mark) { letter_of(command) } else { none }
 }
 
+// The folder that the command asks for: the one under the cursor, or a bookmark.
+spec fn App.goal_of(self, command: Command) -> Location? {
+  match (@prompt, command) {
+    (none, :enter) if @browser.column.selected()?.kind == :folder => @browser.selection()
+    (some(:jump), _) if letter_of(command) is some(letter) => @bookmarks.get(letter)
+    else => none
+  }
+}
+
 pub fn App.run(edit self, command: Command) {
   // Marking sets that letter's bookmark. Nothing else adds, moves or loses one.
   claim every letter: Char {
@@ -76,6 +85,19 @@ pub fn App.run(edit self, command: Command) {
 
   // A question is only open straight after it's asked, so ordinary typing never marks or jumps.
   claim @prompt == if old @prompt is none and command is :ask(asked) { some(asked) } else { none }
+
+  // Each command takes him where it should, and no other command takes him anywhere.
+  claim match (old @prompt, command) {
+    (none, :leave) => has_gone_up(@browser, old @browser.location)
+    (none, :step(direction)) => has_stepped(direction, old @history, @history)
+    else => has_gone_to((old self).goal_of(command), @browser, old @browser.location)
+  }
+
+  claim if old @prompt is none and command is :step(_) {
+    if @history.at < old @history.at { @is_on_way_out() }
+  } else {
+    @history.has_visited(@browser.location, old @history)
+  }
 
   location = @browser.location
   selection = @browser.selection()
@@ -139,14 +161,17 @@ fn App.mark(edit self, letter: Char) {
   @notice = "Bookmarked as {letter}"
 }
 
-fn App.jump(edit self, letter: Char) {
-  // He gets to the folder that he marked, or else stays where he is because it can't be listed.
-  claim if @bookmarks.get(letter) is some(folder) {
-    @browser.location == folder
-      or (@browser.location == old @browser.location and disk.list failed _)
+// He's at the goal. He's only still at `start` if there's no goal, or it can't be listed.
+spec fn has_gone_to(goal: Location?, browser: Browser, start: Location) -> Bool {
+  if goal is some(folder) {
+    browser.location == folder or (browser.location == start and is_unlistable(folder.names))
   } else {
-    @browser.location == old @browser.location
+    browser.location == start
   }
+}
+
+fn App.jump(edit self, letter: Char) {
+  claim has_gone_to(@bookmarks.get(letter), @browser, old @browser.location)
 
   if @bookmarks.get(letter) is some(folder) {
     @go_to(folder)
@@ -182,55 +207,73 @@ fn App.enter(edit self) {
   if entry.kind is :folder { @go_to(@browser.location.child(entry.name)) }
 }
 
+// It was tried, and couldn't be listed.
+spec fn is_unlistable(names: [Text]) -> Bool {
+  any disk.list(folder) failed _ { folder.names == names }
+}
+
+// He's in the nearest folder above `start` that can be listed, on the entry that he came through.
+// He's only still at `start` if there's no such folder.
+spec fn has_gone_up(browser: Browser, start: Location) -> Bool {
+  names = start.names
+  depth = browser.location.names.size
+  if browser.location == start {
+    every above in 0..depth { is_unlistable(names[..above]) }
+  } else {
+    depth < names.size
+      and browser.location.names == names[..depth]
+      and browser.column.is_on_if_listed(names[depth])
+      and every passed in depth + 1..names.size { is_unlistable(names[..passed]) }
+  }
+}
+
 // Passes over any folder that's gone or can't be read, which would otherwise trap him below it.
 fn App.leave(edit self) {
-  // He ends up in a folder above, on the entry that he came through.
-  claim if @browser.location != old @browser.location {
-    depth = @browser.location.names.size
-    names = (old self).browser.location.names
-    depth < names.size
-      and @browser.location.names == names[..depth]
-      and @browser.column.is_on_if_listed(names[depth])
-  }
-
-  // He only stays where he is at the root, or if a listing has failed.
-  claim @browser.location != old @browser.location
-    or @browser.location.names.is_empty()
-    or disk.list failed _
+  claim has_gone_up(@browser, old @browser.location)
 
   var below = @browser.location
   while below.parent() is some((folder, through)) {
     invariant @browser == old @browser and @browser.location.names.starts_with(below.names)
-    invariant below == @browser.location or disk.list failed _
+    invariant every passed in below.names.size..@browser.location.names.size {
+      is_unlistable(@browser.location.names[..passed])
+    }
 
     if @try_list(folder) is some(entries) { return @visit(folder, entries, through) }
     below = folder
   }
 }
 
-// Like `leave`, this passes over any folder that's gone or can't be read.
-fn App.step(edit self, direction: Direction) {
-  // Stepping doesn't rewrite the history.
-  claim @history.places == old @history.places
-
-  // It's exactly one step, unless the history ends there or a listing has failed.
-  claim disk.list failed _
-    or @history.at == match direction {
-      :back => max(old @history.at - 1, 0)
-      :forward => min(old @history.at + 1, @history.places.size - 1)
+// He's at the nearest place in that direction that can be listed. He only stays if there's none.
+spec fn has_stepped(direction: Direction, was: History, now: History) -> Bool {
+  has_stayed = now.at == was.at
+  now.places == was.places and match direction {
+    :back => now.at <= was.at and every passed in 0..was.at {
+      if has_stayed or now.at < passed { is_unlistable(was.places[passed].names) }
     }
-
-  // Back in a folder from which he entered another, the cursor is on that one.
-  claim if @history.at < old @history.at {
-    every name: Text {
-      if @history.places[@history.at + 1] == @browser.location.child(name) {
-        @browser.column.is_on_if_listed(name)
-      }
+    :forward => now.at >= was.at and every passed in was.at + 1..was.places.size {
+      if has_stayed or passed < now.at { is_unlistable(was.places[passed].names) }
     }
   }
+}
+
+// If he went from this folder into one of its entries, the cursor is on that entry.
+spec fn App.is_on_way_out(self) -> Bool {
+  if @history.way_out(@history.at) is some(name) { @browser.column.is_on_if_listed(name) }
+}
+
+// Like `leave`, this passes over any folder that's gone or can't be read.
+fn App.step(edit self, direction: Direction) {
+  claim has_stepped(direction, old @history, @history)
+  claim if @history.at < old @history.at { @is_on_way_out() }
 
   var position = @history.at
   while @history.step_from(position, direction) is some(next) {
+    invariant @history == old @history and position < @history.places.size
+    invariant if direction is :back { position <= @history.at } else { position >= @history.at }
+    invariant every passed in min(position, @history.at)..=max(position, @history.at) {
+      passed == @history.at or is_unlistable(@history.places[passed].names)
+    }
+
     position = next
     folder = @history.places[position]
     entries = @try_list(folder) else continue

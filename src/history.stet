@@ -11,13 +11,16 @@ pub fn History.new(start: Location) -> History { History { places: [start], at: 
 pub fn History.current(self) -> read Location { @places[@at] }
 
 // Going somewhere new drops the steps forward. Staying in the same folder isn't a step.
-pub fn History.visit(edit self, folder: Location) {
-  claim @current() == folder
-  claim if folder == old @current() {
-    self == old self
+pub spec fn History.has_visited(self, folder: Location, was: History) -> Bool {
+  if folder == was.current() {
+    self == was
   } else {
-    @places == (old @places)[..=old @at] + [folder] and @at == old @at + 1
+    @places == was.places[..=was.at] + [folder] and @at == was.at + 1
   }
+}
+
+pub fn History.visit(edit self, folder: Location) {
+  claim @current() == folder and @has_visited(folder, old self)
 
   if folder == @current() { return }
   @places.truncate(@at + 1)
@@ -43,6 +46,12 @@ pub fn History.move_to(edit self, position: Size) {
 
 // Returns the entry that he entered from the folder at `position`, if that's how he left it.
 pub fn History.way_out(self, position: Size) -> Text? {
+  claim every name: Text {
+    if position + 1 < @places.size {
+      (result == name) == (@places[position + 1] == @places[position].child(name))
+    }
+  }
+
   (parent, name) = try (try @places.get(position + 1)).parent()
   if parent == @places[position] { name } else { none }
 }
