@@ -72,6 +72,22 @@ spec fn App.goal_of(self, command: Command) -> Location? {
   }
 }
 
+// The folder where he ends up is as he left it, apart from what the command is meant to change.
+spec fn App.keeps_spot(self, command: Command, was: App) -> Bool {
+  column = @browser.column
+  spot = was.browser.spot_at(@browser.location)
+  match (was.prompt, command) {
+    (none, :move_cursor(_)) => column.filter == spot.filter
+    (none, :typed(_) | :erase | :clear_filter | :escape) =>
+      column.has_restored(Spot { ..spot, filter: column.filter })
+    (none, :leave) if @browser.location != was.browser.location => column.has_kept(spot.filter)
+    (none, :step(_))
+      if @history.at < was.history.at and @history.way_out(@history.at) is not none =>
+        column.has_kept(spot.filter)
+    else => column.has_restored(spot)
+  }
+}
+
 pub fn App.run(edit self, command: Command) {
   // Marking sets that letter's bookmark. Nothing else adds, moves or loses one.
   claim every letter: Char {
@@ -98,6 +114,13 @@ pub fn App.run(edit self, command: Command) {
   } else {
     @history.has_visited(@browser.location, old @history)
   }
+
+  // No command changes the cursor or filter of any folder but the one where he ends up.
+  claim every folder: Location {
+    folder == @browser.location or @browser.spot_at(folder) == (old self).browser.spot_at(folder)
+  }
+
+  claim @keeps_spot(command, old self)
 
   location = @browser.location
   selection = @browser.selection()

@@ -24,6 +24,12 @@ pub fn Browser.new(start: Location, take entries: List<Entry>) -> Browser {
 }
 
 pub fn Browser.spot_at(self, folder: Location) -> Spot {
+  // The current folder's spot is what's on the screen, so that's what is kept when he leaves.
+  claim if folder == @location {
+    result.filter == @column.filter
+      and if @column.selected() is some(entry) { result.cursor == entry.name }
+  }
+
   if folder == @location { @column.spot() } else { @spots.get(folder) else Spot {} }
 }
 
@@ -53,6 +59,7 @@ pub fn Browser.arrive(edit self, folder: Location, take entries: List<Entry>, th
 
   // Going back puts the cursor on the entry that he came through, if it's still there.
   claim if through is some(name) { @column.is_on_if_listed(name) }
+  claim @column.has_kept((old self).spot_at(folder).filter)
 
   // Otherwise the folder is as he left it.
   claim if through is none { @column.has_restored((old self).spot_at(folder)) }

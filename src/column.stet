@@ -31,6 +31,11 @@ pub spec fn Column.has_restored(self, spot: Spot) -> Bool {
   }
 }
 
+// The column has this filter, unless that would hide the entry under the cursor.
+pub spec fn Column.has_kept(self, filter: Filter) -> Bool {
+  @filter == filter or @entries.any(entry => @is_on(entry.name) and not filter.accepts(entry))
+}
+
 // If the spot's entry is gone or hidden, the cursor starts at the top.
 pub fn Column.new(take entries: Frozen<List<Entry>>, spot: Spot) -> Column {
   claim result.entries == old entries and result.has_restored(spot)
