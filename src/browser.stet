@@ -12,6 +12,7 @@ pub type Browser {
   pub readonly order: Order,
   spots: Map<Location, Spot>,
 }
+  claim @order.is_sorted(@column.entries.value)
 
 pub fn Browser.new(start: Location, take entries: List<Entry>) -> Browser {
   order = Order {}

@@ -19,12 +19,36 @@ pub fn Order.next(self) -> Order {
 
 pub fn Order.reversed(self) -> Order { Order { ..self, is_reversed: not @is_reversed } }
 
+// Whether `a` may be above `b` when the order isn't reversed. This mustn't use `rank`, which it
+// checks.
+spec fn may_precede(key: SortKey, a: Entry, b: Entry) -> Bool {
+  by_name = a.key < b.key or (a.key == b.key and a.name <= b.name)
+  (a_amount, b_amount) = match key {
+    :name => return by_name
+    :size => (a.size else 0, b.size else 0)
+    :modified => (a.modified?.micros() else 0, b.modified?.micros() else 0)
+  }
+
+  a_amount > b_amount or (a_amount == b_amount and by_name)
+}
+
+pub spec fn Order.is_sorted(self, entries: [Entry]) -> Bool {
+  every i in 1..entries.size {
+    (above, below) = (entries[i - 1], entries[i])
+    if (above.kind is :folder) != (below.kind is :folder) {
+      above.kind is :folder
+    } else if @is_reversed {
+      may_precede(@key, below, above)
+    } else {
+      may_precede(@key, above, below)
+    }
+  }
+}
+
 // Ties go by name, so the result doesn't depend on the order that the entries were in.
 pub fn Order.sorted(self, take entries: List<Entry>) -> Frozen<List<Entry>> {
   claim is_permutation(result.value, old entries)
-  claim every i in 1..result.size {
-    if result[i].kind is :folder { result[i - 1].kind is :folder }
-  }
+  claim @is_sorted(result.value)
 
   entries.sort_by(entry => (@rank(entry), entry.key[..], entry.name[..]))
   if @is_reversed { entries.reverse() }
