@@ -49,6 +49,13 @@ pub type App {
   claim @history.current() == @browser.location
 
 pub fn App.open(start: Location) -> App {
+  claim if succeeds {
+    result.browser.location == start
+      and has_listing(result.browser.column, start)
+      and shows_parent(result.parent, result.browser)
+      and shows_selection(result.preview, result.browser)
+  }
+
   browser = Browser.new(start, disk.list(start))
   App {
     browser,
@@ -121,6 +128,24 @@ pub fn App.run(edit self, command: Command) {
   }
 
   claim @keeps_spot(command, old self)
+
+  // No column is stale. Each has just been read, or else nothing that it depends on has changed.
+  spec was = (old self).browser
+  spec is_reload = old @prompt is none and command is :reload
+  claim has_listing(@browser.column, @browser.location)
+    or (@browser.location == was.location
+      and is_permutation(@browser.column.entries.value, was.column.entries.value)
+      and (not is_reload or is_unlistable(was.location.names)))
+  claim shows_parent(@parent, @browser)
+    or (not is_reload
+      and @browser.order == was.order
+      and @browser.location == was.location
+      and @parent == old @parent)
+  claim shows_selection(@preview, @browser)
+    or (not is_reload
+      and @browser.order == was.order
+      and @browser.selection() == was.selection()
+      and @preview == old @preview)
 
   location = @browser.location
   selection = @browser.selection()
@@ -308,7 +333,62 @@ fn App.step(edit self, direction: Direction) {
   if @notice.is_empty() { @notice = "The history goes no further {direction.name}" }
 }
 
+// The column has what a listing of that folder returned.
+spec fn has_listing(column: Column, folder: Location) -> Bool {
+  any disk.list(listed) returned entries {
+    listed == folder and is_permutation(column.entries.value, entries)
+  }
+}
+
+// The side has all of the folder, in this order and with this cursor, unless it can't be listed.
+spec fn shows_folder(side: Side, folder: Location, order: Order, cursor: Text?) -> Bool {
+  match side {
+    :folder(column) => has_listing(column, folder)
+      and order.is_sorted(column.entries.value)
+      and column.has_restored(Spot { cursor })
+    :note(_) => is_unlistable(folder.names)
+    :nothing | :file(_) => false
+  }
+}
+
+// The side depends on nothing but the file's first 64 KiB, unless those can't be read. The number
+// is from NOTES.md, and is repeated here so that it checks `sample_size`.
+spec fn shows_file(side: Side, file: Location) -> Bool {
+  (side is :note(_) and disk.read_start(file) failed _)
+    or any disk.read_start(read, max_bytes) returned sample {
+      read == file
+        and max_bytes == 65_536
+        and if sample.is_empty() {
+          side is :note("empty file")
+        } else {
+          side is :file(preview) and preview.value == Preview.of(sample)
+        }
+    }
+}
+
+spec fn shows_parent(side: Side, browser: Browser) -> Bool {
+  match browser.location.parent() {
+    some((folder, name)) => shows_folder(side, folder, browser.order, name)
+    none => side is :nothing
+  }
+}
+
+spec fn shows_selection(side: Side, browser: Browser) -> Bool {
+  if browser.column.selected() is some(entry) {
+    location = browser.location.child(entry.name)
+    match entry.kind {
+      :folder => shows_folder(side, location, browser.order, browser.spot_at(location).cursor)
+      :file => shows_file(side, location)
+      :special | :unknown => side is :note(_)
+    }
+  } else {
+    side is :nothing
+  }
+}
+
 fn read_parent(browser: Browser) -> Side {
+  claim shows_parent(result, browser)
+
   (folder, name) = browser.location.parent() else return :nothing
   read_folder(folder, browser.order, name)
 }
@@ -316,6 +396,8 @@ fn read_parent(browser: Browser) -> Side {
 const special_note = "a pipe, socket or device"
 
 fn read_preview(browser: Browser) -> Side {
+  claim shows_selection(result, browser)
+
   entry = browser.column.selected() else return :nothing
   location = browser.location.child(entry.name)
   match entry.kind {
@@ -333,11 +415,7 @@ fn read_folder(folder: Location, order: Order, cursor: Text?) -> Side {
 }
 
 fn read_file(location: Location) -> Side {
-  // The preview depends on nothing but the bytes that were read.
-  claim disk.read_start failed _ or any disk.read_start(file, _) returned sample {
-    file == location
-      and (sample.is_empty() or (result is :file(preview) and preview.value == Preview.of(sample)))
-  }
+  claim shows_file(result, location)
 
   sample = disk.read_start(location, sample_size) catch e {
     return :note(if e.reason is :not_file { special_note } else { "{e.reason}" })
