@@ -114,7 +114,32 @@ test "sorting keeps the cursor on its entry" {
 }
 
 test "a file's contents decide its preview, whatever its name says" {
-  name = each("a.txt", "a.png", "a")
+  expect_contents_decide(
+    each(
+      "a.txt",
+      "a.png",
+      "a",
+      ".a",
+      "a.tar.gz",
+      "A.ZIP",
+      "a.pdf",
+      "a.exe",
+      "a~",
+      "core",
+      "kmsg",
+      "trace_pipe",
+      "a\nb",
+      "a│b",
+    )
+  )
+}
+
+// Generated text favors the strings in the code, so this meets any suffix that's made special.
+test "no ending of a name decides a preview" (suffix: Text) {
+  expect_contents_decide("a" + suffix.replace("/", "").replace("\x00", "").first_bytes(200))
+}
+
+fn expect_contents_decide(name: Str) {
   Fs.write_file("/files/{name}", "Dear Ann,\nhello")
   var driver = Driver.open("/files")
   expect driver.rows(:preview) == ["Dear Ann,", "hello"]
@@ -127,6 +152,21 @@ test "only a file's first bytes are inspected" {
   Fs.write_file("/files/long", "line\n".repeat(20_000) + "\x00")
   var driver = Driver.open("/files")
   expect driver.rows(:preview) == List.filled(9, Text("line"))
+}
+
+test "a NUL makes a file hex if it's in the first 64 KiB, and not if it's just after them" {
+  (offset, first_row) =
+    each((65_535, "0000  61 61 61 61 61 61 61 61 aaaaaaaa"), (65_536, "a".repeat(38)))
+  Fs.write_file("/files/long", "a".repeat(offset) + "\x00")
+  var driver = Driver.open("/files")
+  expect driver.rows(:preview)[0] == first_row
+}
+
+test "a long file's preview fills a large screen" {
+  line = "word ".repeat(39) + "end"
+  Fs.write_file("/files/long", "{line}\n".repeat(500))
+  var driver = Driver.open("/files", (420, 123))
+  expect driver.rows(:preview) == List.filled(120, line)
 }
 
 test "a file that's empty, locked or gone gets a note" {

@@ -14,6 +14,15 @@ pub fn locate(path: Path) -> Location fails io.Error { Location.parse(io.real_pa
 
 // This doesn't use `io.list`, which fails altogether if one name can't be looked up.
 pub fn list(folder: Location) -> List<Entry> fails io.Error {
+  // No name is left out, and a folder is only refused if the system refuses it.
+  claim if succeeds {
+    any io.list_names(_) returned names {
+      result.size == names.size and every i in 0..names.size { result[i].name == names[i] }
+    }
+  } else {
+    io.list_names failed _
+  }
+
   io.list_names(path_of(folder)).map(name => look_up(folder, name))
 }
 
@@ -23,6 +32,10 @@ const max_read_time = 2s
 // Returns the file's first bytes. It refuses a pipe or a device, since reading one takes its data
 // from whoever it was meant for.
 pub fn read_start(location: Location, max_bytes: Size) -> List<u8> fails io.Error {
+  claim if succeeds {
+    any read_regular_file(_, limit) returned bytes { limit == max_bytes and bytes == result }
+  }
+
   path = path_of(location)
 
   // Looking a file up and opening it ignore time limits, unless another thread makes the calls.
@@ -34,6 +47,14 @@ pub fn read_start(location: Location, max_bytes: Size) -> List<u8> fails io.Erro
 }
 
 fn read_regular_file(path: Path, max_bytes: Size) -> List<u8> fails io.Error {
+  // Only the kernel's streams are refused by their names.
+  claim if fails {
+    is_kernel_stream returned true
+      or io.real_path failed _
+      or file_details.open_regular_file failed _
+      or io.File.read_at failed _
+  }
+
   if is_kernel_stream(Location.parse(io.real_path(path))) { fail io.error(path, :not_file) }
 
   file = file_details.open_regular_file(path)
@@ -45,10 +66,18 @@ fn read_regular_file(path: Path, max_bytes: Size) -> List<u8> fails io.Error {
 
 // Linux calls these regular files, but they behave as pipes do.
 fn is_kernel_stream(file: Location) -> Bool {
+  claim if result { file.names.first() is some("proc" | "sys") }
+
   file.names is ["proc", "kmsg"] | ["sys", .., "trace_pipe" | "trace_pipe_raw"]
 }
 
 fn look_up(folder: Location, name: Str) -> Entry {
+  // It's a file if the system says so, whatever it's called.
+  claim result.name == name and io.stat_no_follow called
+  claim (result.kind is :file)
+    == (any io.stat_no_follow(_) returned own { own?.kind == :file }
+      or any io.stat(_) returned target { target?.kind == :file })
+
   path = path_of(folder.child(name))
   own = io.stat_no_follow(path) catch _ { none }
   is_link = own?.kind == :link

@@ -73,7 +73,11 @@ pub fn Driver.rows(edit self, third: Third) -> List<Text> {
   frame = @press("")
   var rows = List<Text>()
   for row in frame.text().lines()[1..frame.rows - 2] {
-    rows.push(row.split_text("│").list()[Int(third)].trim())
+    // A name in the middle column may have a │ of its own.
+    parts = row.split_text("│").map(part => Text(part))
+    last = parts.size - 1
+    thirds = [parts[0], parts[1..last].join("│"), parts[last]]
+    rows.push(thirds[Int(third)].trim())
   }
 
   while rows.last() == "" { _ = rows.pop() }

@@ -9,6 +9,12 @@ expect not is_text("almost all text, but for one NUL\x00")
 expect not is_text([0xff, 0xd8, 0xff, 0xe0, 'J', 'F', 'I', 'F'])
 expect is_text("123456789\x01") and not is_text("12345678\x01")
 
+test "the only controls that a text file may be full of are those in manuals and logs" {
+  char = Char.of(u32(each(0..=0xff))) else panic("it's a character")
+  is_usual = "\x08\t\n\x0b\x0c\r\x1b".chars.has(char)
+  expect is_text("{char}") == (is_usual or char is ' '..='~' | '\u{a0}'..='\u{ff}')
+}
+
 test "noise is shown as hex, even with no NUL in it" {
   var rng = random.new(7)
   expect not is_text(List.filled_by(500, _ => u8(1 + rng.below(255))))
