@@ -15,6 +15,11 @@ import ./view
 
 // Looking around changes no file.
 claim never uses files except [files.read]
+claim never uses programs
+
+// Nothing is written except by these, which each keep control characters off the screen.
+claim never uses Stdout except [run_on_screen, print_location, cli.read, cli.report]
+claim never uses Log except [run_on_screen, cli.report, io.report]
 
 // Browses folders in three columns, starting in FOLDER or the current one. Esc quits, and prints
 // the folder where you ended up.
@@ -44,11 +49,24 @@ fn run_on_screen(edit app: App) -> ui.Ending {
 
 // A shell needs the path's exact bytes, but a terminal mustn't get its control characters.
 fn print_location(location: Location) {
+  claim system.print_name.calls.size == 1
+  claim before system.print_name(line) {
+    (last Terminal.is_terminal(:output) returned false and line == location.path())
+      or (last Terminal.is_terminal(:output) returned true
+        and line == printable.of(location.path()))
+  }
+
   path = location.path()
   system.print_name(if Terminal.is_terminal(:output) { printable.of(path) } else { path })
 }
 
 fn main() -> u8 {
+  // Quitting prints the folder where he ended up, once. Any other ending prints no folder.
+  claim print_location.calls.size == if run_on_screen returned :quit { 1 } else { 0 }
+  claim before print_location(location) {
+    any run_on_screen(app) returned :quit { location == app.browser.location }
+  }
+
   options = cli.read<Options>("browse") catch e { return cli.report(e) }
   start: Path = if options.folder is some(folder) { folder.path() } else { "." }
   var app = App.open(disk.locate(start)) catch e { return io.report(1, "browse: {e}") }

@@ -1,8 +1,9 @@
 // These tests run the real main on a fake terminal. Time is simulated, so waiting takes no time.
+import file_details
 import sockets { FakeSignals }
 import system { FakeEnv, FakeLog, FakeStdin, FakeStdout }
 import unix { FakeTerminal }
-import ./helpers { disk_with, escape, left, right }
+import ./helpers { disk_with, escape, jump, left, mark, right }
 
 with Env = FakeEnv.new(),
   Log = FakeLog.new(),
@@ -66,4 +67,35 @@ test "it says so if there's no terminal" {
   run_as_written()
   Terminal.attached = false
   expect main() == 1 and Log.lines.any(line => line.contains("can't use the terminal"))
+}
+
+test "a wrong command line is refused without its control characters" {
+  run_as_written()
+  Env.arguments = each(["--\x1b[2J\u{9b}"], ["/here", "\x1b[2J\u{9b}"])
+  expect main() == 2 and Stdout.out.is_empty() and not Log.lines.is_empty()
+  expect not Log.lines.any(line => line.contains("\x1b") or line.contains("\u{9b}"))
+}
+
+test "a question about a bookmark doesn't stop Ctrl-Q or Ctrl-C" {
+  run_as_written()
+  (key, exit_code) = each(("\x11", 0), ("\x03", 130))
+  Stdin.after(1s, each(mark, jump) + key)
+  expect main() == exit_code and Stdout.out.ends_with("/here\n") == (exit_code == 0)
+}
+
+test "links in the starting path are resolved, but one that's entered is printed" {
+  run_as_written()
+  file_details.make_symlink("/here", "/way")
+  file_details.make_symlink("/tmp", "/here/link")
+  Env.arguments = ["/way/../way/."]
+  Terminal.has_piped_output = true
+  Stdin.after(1s, right + "\x11")
+  expect main() == 0 and Stdout.out.ends_with("/here/link\n")
+}
+
+test "it says so if the folder can't be listed, or is a file" {
+  run_as_written()
+  file_details.chmod("/here", 0o100)
+  Env.arguments = [each("/here", "/here/notes")]
+  expect main() == 1 and Stdout.out.is_empty() and Log.lines.size == 1
 }

@@ -19,6 +19,12 @@ const notice = Style { color: :yellow, bold: true }
 
 // This runs again after every key or timer, so it changes the state only inside a handler.
 pub fn show(edit app: App) {
+  // Everything on the screen comes from `draw`, whose claims keep control characters off it.
+  claim never uses ui.View except [ui.every, ui.with_size, ui.intercept_keys, ui.quit, ui.canvas]
+  claim never uses tui.Frame.append except [draw]
+  claim never uses Stdout
+  claim never uses Log
+
   if app.slide.is_moving() and ui.every("slide", slide.frame_time) { app.slide.advance() }
 
   ui.with_size((_, rows) => {
