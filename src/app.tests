@@ -17,6 +17,12 @@ test "leaving puts the cursor on the folder that was left, even on a first visit
   expect driver.cursor_after(left + left) == "top/" and driver.path() == "/"
 }
 
+test "going up from deep down stops at every folder on the way" {
+  Fs.write_file("/d".repeat(20) + "/file", "")
+  var driver = Driver.open("/d".repeat(20))
+  for depth in reverse 1..20 { expect driver.path_after(left) == "/d".repeat(depth) }
+}
+
 test "each folder remembers its own cursor" {
   var driver = Driver.open("/top")
   expect driver.cursor_after(right + down) == "y"
@@ -75,6 +81,26 @@ test "typing narrows the middle column, and Backspace widens it again" {
   expect driver.rows(:middle) == ["nothing matches"] and driver.rows(:preview) == []
   expect driver.cursor_after("\x7f\x7f") == "notes" and driver.labels().size == 3
   expect driver.cursor_after("\x7f\x7f") == "notes" and driver.labels().size == 4
+}
+
+test "Backspace and Ctrl-H erase a whole character, with its accents" {
+  var driver = Driver.open("/top")
+  expect driver.press("ca" + each("é", "e\u{301}", "🇳🇴")).text().contains(" 0/0 of 4")
+  expect driver.cursor_after(each("\x7f", "\x08")) == "cat/"
+  expect driver.app.browser.column.filter.typed == "ca"
+}
+
+test "spaces in a filter count, whether they're typed or pasted" {
+  for name in ["a b", "ab", "b a"] { Fs.write_file("/files/{name}", "") }
+  var driver = Driver.open("/files")
+  _ = driver.press(each("a ", "\x1b[200~a \x1b[201~"))
+  expect driver.app.browser.column.shown.map(entry => entry.name) == ["a b"]
+}
+
+test "Ctrl-Q quits even if there's a filter" {
+  var driver = Driver.open("/top")
+  _ = driver.press("cat\x11")
+  expect driver.session.has_quit()
 }
 
 test "a paste is typed, without its line break" {
@@ -216,6 +242,12 @@ test "a letter bookmarks a folder, which is as he left it when he jumps there" {
   expect driver.path_after(back) == "/top/cat"
 }
 
+test "a letter of any alphabet will do for a bookmark" {
+  var driver = Driver.open("/top/art")
+  letter = each("é", "ж", "日")
+  expect driver.path_after("{mark}{letter}{left}{jump}{letter}") == "/top/art"
+}
+
 test "leaving drops a filter that hides the entry he came through" {
   var driver = Driver.open("/top/art")
   _ = driver.press("{mark}a{left}cat{jump}a")
@@ -237,9 +269,21 @@ test "a jump to a letter that isn't marked, or a folder that's gone, stays put" 
 }
 
 test "the kernel's streams aren't read, even through a link" {
-  stream = each("/proc/kmsg", "/sys/kernel/tracing/trace_pipe")
+  stream = each(
+    "/proc/kmsg",
+    "/sys/kernel/tracing/trace_pipe",
+    "/sys/kernel/debug/tracing/per_cpu/cpu0/trace_pipe_raw",
+  )
   Fs.write_file(stream, "meant for someone else")
   file_details.make_symlink(system.any_path(stream), "/top/art/a-link")
   var driver = Driver.open("/top/art")
   expect driver.rows(:preview) == ["a pipe, socket or device"]
+}
+
+test "a device isn't opened" {
+  Fs.write_file("/dev/tape", "meant for someone else")
+  var driver = Driver.open("/dev")
+  expect driver.cursor_after("tape") == "tape"
+  expect driver.rows(:preview) == ["a pipe, socket or device"]
+  expect driver.app.browser.column.selected()?.kind == :special and Disk.open never called
 }

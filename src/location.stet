@@ -14,6 +14,9 @@ pub fn Location.parse(absolute_path: Str) -> Location {
 pub fn Location.path(self) -> Text { "/" + @names.join("/") }
 
 pub fn Location.child(self, name: Str) -> Location {
+  claim result.names.size == @names.size + 1
+  claim result.names.starts_with(@names) and result.names.last() == name
+
   var names = @names
   names.push(name)
   Location { names }

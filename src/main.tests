@@ -43,6 +43,16 @@ test "a pipe gets the folder's exact name" {
   expect main() == 0 and Stdout.out.ends_with("/odd\x1b]0;x\x07\n")
 }
 
+test "a pipe gets the exact path, whatever the names in it" (text: Text) {
+  run_as_written()
+  name = each(". ", " a") + text.replace("/", "").replace("\x00", "").first_bytes(200)
+  Fs.write_file("/{name}/{name}/file", "")
+  Env.arguments = ["/{name}"]
+  Terminal.has_piped_output = true
+  Stdin.after(1s, right + "\x11")
+  expect main() == 0 and Stdout.out.ends_with("/{name}/{name}\n")
+}
+
 test "Ctrl-C isn't a success, and prints no folder" {
   run_as_written()
   Stdin.after(1s, "\x03")

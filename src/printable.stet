@@ -13,7 +13,7 @@ pub spec fn has_no_controls(text: Str) -> Bool {
 const first_picture = 0x2400
 
 fn stand_in(char: Char) -> Char {
-  claim not is_control(result)
+  claim not is_control(result) and not result.is_unsafe_to_print()
   claim result == char or char.is_unsafe_to_print()
 
   match Int(char) {

@@ -85,6 +85,17 @@ test "a file's size is shown, or its age when the folder is sorted by that" {
   expect driver.rows(:middle)[0].ends_with(" 2 d")
 }
 
+test "a link has the size and age of the file that it leads to" {
+  then = system.FileTime.of(Clock.now() - 50h)
+  file_details.set_times("/top/notes", then, then)
+  file_details.make_symlink("../notes", "/top/docs/link")
+  var driver = Driver.open("/top/docs")
+  _ = driver.press("link")
+  expect driver.rows(:middle)[0].ends_with(" 10 B") and driver.rows(:preview) == ["/top/notes"]
+  _ = driver.press(next_order + next_order)
+  expect driver.rows(:middle)[0].ends_with(" 2 d")
+}
+
 expect [-2h, -1s, 59s, 1m, 90m, 24h * 800].map(age)
   == ["future", "now", "now", "1 min", "1 h", "2 y"]
 
