@@ -1,4 +1,6 @@
 // Carries out the user's commands, reading the disk as they need.
+part app_rules
+
 import unicode
 import ./browser { Browser }
 import ./column { Column, Motion, Spot }
@@ -65,36 +67,6 @@ pub fn App.open(start: Location) -> App {
   }
 }
 
-// The letter that the command marks, if it answers the question that Ctrl-K asks.
-spec fn App.letter_marked_by(self, command: Command) -> Char? {
-  if @prompt is some(:mark) { letter_of(command) } else { none }
-}
-
-// The folder that the command asks for: the one under the cursor, or a bookmark.
-spec fn App.goal_of(self, command: Command) -> Location? {
-  match (@prompt, command) {
-    (none, :enter) if @browser.column.selected()?.kind == :folder => @browser.selection()
-    (some(:jump), _) if letter_of(command) is some(letter) => @bookmarks.get(letter)
-    else => none
-  }
-}
-
-// The folder where he ends up is as he left it, apart from what the command is meant to change.
-spec fn App.keeps_spot(self, command: Command, was: App) -> Bool {
-  column = @browser.column
-  spot = was.browser.spot_at(@browser.location)
-  match (was.prompt, command) {
-    (none, :move_cursor(_)) => column.filter == spot.filter
-    (none, :typed(_) | :erase | :clear_filter | :escape) =>
-      column.has_restored(Spot { ..spot, filter: column.filter })
-    (none, :leave) if @browser.location != was.browser.location => column.has_kept(spot.filter)
-    (none, :step(_))
-      if @history.at < was.history.at and @history.way_out(@history.at) is not none =>
-        column.has_kept(spot.filter)
-    else => column.has_restored(spot)
-  }
-}
-
 pub fn App.run(edit self, command: Command) {
   // Marking sets that letter's bookmark. Nothing else adds, moves or loses one.
   claim every letter: Char {
@@ -116,6 +88,7 @@ pub fn App.run(edit self, command: Command) {
     else => has_gone_to((old self).goal_of(command), @browser, old @browser.location)
   }
 
+  // A step back lands on the entry he came through. Any other move is added to the history.
   claim if old @prompt is none and command is :step(_) {
     if @history.at < old @history.at { @is_on_way_out() }
   } else {
@@ -129,7 +102,7 @@ pub fn App.run(edit self, command: Command) {
 
   claim @keeps_spot(command, old self)
 
-  // No column is stale. Each has just been read, or else nothing that it depends on has changed.
+  // No column is stale. Each has just been read, or else the command changed nothing that it shows.
   spec was = (old self).browser
   spec is_reload = old @prompt is none and command is :reload
   claim has_listing(@browser.column, @browser.location)
@@ -209,15 +182,6 @@ fn App.mark(edit self, letter: Char) {
   @notice = "Bookmarked as {letter}"
 }
 
-// He's at the goal. He's only still at `start` if there's no goal, or it can't be listed.
-spec fn has_gone_to(goal: Location?, browser: Browser, start: Location) -> Bool {
-  if goal is some(folder) {
-    browser.location == folder or (browser.location == start and is_unlistable(folder.names))
-  } else {
-    browser.location == start
-  }
-}
-
 fn App.jump(edit self, letter: Char) {
   claim has_gone_to(@bookmarks.get(letter), @browser, old @browser.location)
 
@@ -255,26 +219,6 @@ fn App.enter(edit self) {
   if entry.kind is :folder { @go_to(@browser.location.child(entry.name)) }
 }
 
-// It was tried, and couldn't be listed.
-spec fn is_unlistable(names: [Text]) -> Bool {
-  any disk.list(folder) failed _ { folder.names == names }
-}
-
-// He's in the nearest folder above `start` that can be listed, on the entry that he came through.
-// He's only still at `start` if there's no such folder.
-spec fn has_gone_up(browser: Browser, start: Location) -> Bool {
-  names = start.names
-  depth = browser.location.names.size
-  if browser.location == start {
-    every above in 0..depth { is_unlistable(names[..above]) }
-  } else {
-    depth < names.size
-      and browser.location.names == names[..depth]
-      and browser.column.is_on_if_listed(names[depth])
-      and every passed in depth + 1..names.size { is_unlistable(names[..passed]) }
-  }
-}
-
 // Passes over any folder that's gone or can't be read, which would otherwise trap him below it.
 fn App.leave(edit self) {
   claim has_gone_up(@browser, old @browser.location)
@@ -289,24 +233,6 @@ fn App.leave(edit self) {
     if @try_list(folder) is some(entries) { return @visit(folder, entries, through) }
     below = folder
   }
-}
-
-// He's at the nearest place in that direction that can be listed. He only stays if there's none.
-spec fn has_stepped(direction: Direction, was: History, now: History) -> Bool {
-  has_stayed = now.at == was.at
-  now.places == was.places and match direction {
-    :back => now.at <= was.at and every passed in 0..was.at {
-      if has_stayed or now.at < passed { is_unlistable(was.places[passed].names) }
-    }
-    :forward => now.at >= was.at and every passed in was.at + 1..was.places.size {
-      if has_stayed or passed < now.at { is_unlistable(was.places[passed].names) }
-    }
-  }
-}
-
-// If he went from this folder into one of its entries, the cursor is on that entry.
-spec fn App.is_on_way_out(self) -> Bool {
-  if @history.way_out(@history.at) is some(name) { @browser.column.is_on_if_listed(name) }
 }
 
 // Like `leave`, this passes over any folder that's gone or can't be read.
@@ -331,59 +257,6 @@ fn App.step(edit self, direction: Direction) {
   }
 
   if @notice.is_empty() { @notice = "The history goes no further {direction.name}" }
-}
-
-// The column has what a listing of that folder returned.
-spec fn has_listing(column: Column, folder: Location) -> Bool {
-  any disk.list(listed) returned entries {
-    listed == folder and is_permutation(column.entries.value, entries)
-  }
-}
-
-// The side has all of the folder, in this order and with this cursor, unless it can't be listed.
-spec fn shows_folder(side: Side, folder: Location, order: Order, cursor: Text?) -> Bool {
-  match side {
-    :folder(column) => has_listing(column, folder)
-      and order.is_sorted(column.entries.value)
-      and column.has_restored(Spot { cursor })
-    :note(_) => is_unlistable(folder.names)
-    :nothing | :file(_) => false
-  }
-}
-
-// The side depends on nothing but the file's first 64 KiB, unless those can't be read. The number
-// is from NOTES.md, and is repeated here so that it checks `sample_size`.
-spec fn shows_file(side: Side, file: Location) -> Bool {
-  (side is :note(_) and disk.read_start(file) failed _)
-    or any disk.read_start(read, max_bytes) returned sample {
-      read == file
-        and max_bytes == 65_536
-        and if sample.is_empty() {
-          side is :note("empty file")
-        } else {
-          side is :file(preview) and preview.value == Preview.of(sample)
-        }
-    }
-}
-
-spec fn shows_parent(side: Side, browser: Browser) -> Bool {
-  match browser.location.parent() {
-    some((folder, name)) => shows_folder(side, folder, browser.order, name)
-    none => side is :nothing
-  }
-}
-
-spec fn shows_selection(side: Side, browser: Browser) -> Bool {
-  if browser.column.selected() is some(entry) {
-    location = browser.location.child(entry.name)
-    match entry.kind {
-      :folder => shows_folder(side, location, browser.order, browser.spot_at(location).cursor)
-      :file => shows_file(side, location)
-      :special | :unknown => side is :note(_)
-    }
-  } else {
-    side is :nothing
-  }
 }
 
 fn read_parent(browser: Browser) -> Side {
