@@ -24,19 +24,33 @@ A folder browser for the terminal. It shows the parent folder, the current folde
 | Ctrl-C | Give up: print nothing, and exit with 130 |
 
 ## What's proved
-- After going up, or stepping back to a folder from which you entered another, the cursor is on the entry that you came through, in any order and under any filter, as long as that entry is still listed.
-- Changing folders loses no other folder's cursor or filter. A folder that's opened with no entry to come back through gets its own again, unless the cursor's entry is gone.
-- Sorting keeps every entry, the filter and the cursor's entry.
-- A step in the history is exactly one step, and a jump reaches the folder that was marked, unless a listing fails.
-- A file that has been read is previewed by a function of its first bytes alone. If those have a NUL it's hex, and if they're ordinary UTF-8 it's text.
-- No text that the browser draws has a control character in it.
+The first five hold after every command. They're about the browser's state, and stop short of which key gives which command, and of how that state is drawn.
 
-The compiler also checks that the program only reads files, and never changes one.
+- **Going back.** After going up, or stepping back to a folder from which you entered another, the cursor is on the entry that you came through, in any order and under any filter, as long as that entry is still listed.
+- **Cursors and filters.** No command changes the cursor or filter of any folder but the one where you end up. That one is as you left it, unless you moved the cursor, edited the filter or went back to it, or the cursor's entry is gone or filtered out. Going back only drops a filter that would hide the entry you came through.
+- **Moving.** Going up reaches the nearest folder above, and a step the nearest place in the history. Each passes over a folder only if listing that folder failed. Entering and jumping reach the folder that you asked for, unless listing it failed. No other command moves you, and each move that isn't a step is added to the history.
+- **Bookmarks.** Marking sets that letter to the current folder. Nothing else adds, changes or loses a bookmark.
+- **The columns.** A column for a folder has every entry of that folder's listing, in the chosen order, before any filter. The left one is the parent's, and the right one is for the entry under the cursor. Both are read again when the order changes, and on a reload.
+- **Previews.** For a file under the cursor, the first 64 KiB are asked for, and the preview is a function of the bytes that come back, unless the read fails. If those have a NUL it's hex, and if they're ordinary UTF-8 it's text. Looking a name up calls it a file exactly when the system does.
+- **Control characters.** No text that the browser draws has one. Nor has the path that's printed to a terminal.
+- **Quitting.** If the screen ends by quitting, the path of the folder where you ended up is printed, once. No other ending prints it.
+
+The compiler also checks that the program only reads files and runs no other program, that the view draws only through the function that's proved, and that nothing else is printed but the help and the error messages.
+
+The proofs trust Stet's libraries, and say nothing of a call that panics or never returns.
 
 ## What's only tested
-Which key does what, reading the disk, which names a filter matches, the sort orders, previews of files that are neither of those two kinds, wrapping, hex rows, the layout and the slide. So are the path that's printed on quitting and the error messages, including their control characters. src/model.tests compares the screen with a plain model after random keys, and the scripts in test/ run the built program on hostile names, pipes and a folder of 100,000 files.
+- Which key gives which command, and what the commands do to the cursor, the filter's text and the choice of order.
+- Which names a filter matches, and how case and accents are ignored in matching and sorting.
+- Spelling a folder as a path, for the disk and for printing.
+- Reading the disk: that the bytes are the file's first ones, that no file is refused for its name other than the kernel's streams, that pipes and devices aren't read, and entries' sizes and ages.
+- Giving up on a file after 2 seconds. That's tested on a simulated disk that stops answering, and not on a real one.
+- Previews of files that are neither of the two kinds above, wrapping, hex rows, the layout and the slide.
+- The exit codes and error messages, including their control characters.
 
-The disk is read between keys, so the screen waits for a slow one. A folder of 100,000 files takes about a third of a second. The time limit on reading a preview isn't tested.
+src/model.tests compares all three columns and the heading with a plain model after random keys, while folders are locked and unlocked. The scripts in test/ run the built program on hostile names, pipes and a folder of 100,000 files.
+
+The disk is read between keys, so the screen waits for a slow one. Listing a folder has no such time limit, so a mount that hangs then freezes the screen. A folder of 100,000 files takes about a third of a second.
 
 ## The code
 | In src/ | What it has |
@@ -44,6 +58,7 @@ The disk is read between keys, so the screen waits for a slow one. A folder of 1
 | main | The command line, the terminal and the printed path |
 | keys, view, slide | What each key does, and what's drawn |
 | app | Carrying out each command, and the bookmarks |
+| app_rules | The terms that app's claims use |
 | browser, column, history | Where the user is, and what's remembered |
 | location, entry, order | Paths, entries, filters and sorting |
 | preview, printable | Text or hex, and stand-ins for control characters |
