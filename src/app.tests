@@ -1,6 +1,7 @@
 import file_details
 import io
 import system
+import unix
 import ./helpers {
   Driver, back, forward, disk_with, down, end, escape, jump, left, mark, next_order, reload,
   reverse_order, right,
@@ -279,6 +280,16 @@ test "the kernel's streams aren't read, even through a link" {
   var driver = Driver.open("/top/art")
   expect driver.rows(:preview) == ["a pipe, socket or device"]
 }
+
+test "a kernel stream isn't read where /proc is mounted somewhere else" {
+  Fs.write_file("/host/proc/kmsg", "")
+  FileInfo.disk_space.answer_next(:ok(no_storage))
+  var driver = Driver.open("/host/proc")
+  expect Disk.open never called and driver.rows(:preview) == ["a pipe, socket or device"]
+}
+
+// What Linux says of the disk under /proc and /sys.
+const no_storage = unix.DiskSpace { total: 0, free: 0, available: 0, files: 0, files_free: 0 }
 
 test "a device isn't opened" {
   Fs.write_file("/dev/tape", "meant for someone else")

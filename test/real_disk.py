@@ -98,6 +98,17 @@ def files_that_would_block_or_never_end():
     assert browser.quit() == TOP + b"/slow\n"
 
 
+def files_reached_through_proc():
+    write(b"proc/a", b"first")
+    write(b"proc/removed", b"lingering")
+    with open("proc/removed") as still_open:
+        os.remove("proc/removed")
+        os.symlink(f"/proc/{os.getpid()}/fd/{still_open.fileno()}", "proc/b-removed")
+        browser = Browser("proc")
+        browser.press(DOWN, b"lingering")
+        assert browser.quit() == TOP + b"/proc\n"
+
+
 def huge_folder():
     write(b"huge/a", b"")
     write(b"huge/files/zebra", b"stripes")
@@ -116,4 +127,5 @@ def huge_folder():
 
 hostile_names_and_contents()
 files_that_would_block_or_never_end()
+files_reached_through_proc()
 huge_folder()
