@@ -269,27 +269,32 @@ test "a jump to a letter that isn't marked, or a folder that's gone, stays put" 
   expect driver.press("{jump}a").text().contains("Can't open /top/art") and driver.path() == "/top"
 }
 
-test "the kernel's streams aren't read, even through a link" {
-  stream = each(
-    "/proc/kmsg",
-    "/sys/kernel/tracing/trace_pipe",
-    "/sys/kernel/debug/tracing/per_cpu/cpu0/trace_pipe_raw",
-  )
-  Fs.write_file(stream, "meant for someone else")
-  file_details.make_symlink(system.any_path(stream), "/top/art/a-link")
-  var driver = Driver.open("/top/art")
-  expect driver.rows(:preview) == ["a pipe, socket or device"]
-}
-
-test "a kernel stream isn't read where /proc is mounted somewhere else" {
-  Fs.write_file("/host/proc/kmsg", "")
-  FileInfo.disk_space.answer_next(:ok(no_storage))
-  var driver = Driver.open("/host/proc")
-  expect Disk.open never called and driver.rows(:preview) == ["a pipe, socket or device"]
-}
-
-// What Linux says of the disk under /proc and /sys.
+// What Linux says of the disk under /proc and /sys, where the streams have no size either.
 const no_storage = unix.DiskSpace { total: 0, free: 0, available: 0, files: 0, files_free: 0 }
+
+const streams: List<Text> = [
+  "/proc/kmsg",
+  "/sys/kernel/tracing/trace_pipe",
+  "/sys/kernel/debug/tracing/per_cpu/cpu0/trace_pipe_raw",
+]
+
+test "the kernel's streams aren't read, wherever they're mounted and even through a link" {
+  stream = each("", "/host", "/srv/chroot") + each(streams)
+  Fs.write_file(stream, "")
+  file_details.make_symlink(system.any_path(stream), "/top/art/a-link")
+  FileInfo.disk_space.answer_next(:ok(no_storage))
+  opened = Disk.open.calls.size
+  var driver = Driver.open(each("/top/art", stream.cut_last('/').0))
+  expect driver.rows(:preview) == ["a pipe, socket or device"] and Disk.open.calls.size == opened
+}
+
+test "an ordinary file isn't taken for a kernel stream, wherever it is" {
+  file = each("", "/report") + each(streams)
+  (contents, row) = each(("a copy", "a copy"), ("", "empty file"))
+  Fs.write_file(file, contents)
+  var driver = Driver.open(file.cut_last('/').0)
+  expect driver.rows(:preview) == [row]
+}
 
 test "a device isn't opened" {
   Fs.write_file("/dev/tape", "meant for someone else")

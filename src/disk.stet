@@ -47,10 +47,9 @@ pub fn read_start(location: Location, max_bytes: Size) -> List<u8> fails io.Erro
 }
 
 fn read_regular_file(path: Path, max_bytes: Size) -> List<u8> fails io.Error {
-  // Only the kernel's streams are refused by their names.
+  // A file that has a size is only refused if the system won't open or read it.
   claim if fails {
-    is_kernel_stream returned true
-      or io.real_path failed _
+    (is_kernel_stream returned true and any io.stat(_) returned stat { stat?.size == 0 })
       or file_details.open_regular_file failed _
       or io.File.read_at failed _
   }
