@@ -4,6 +4,7 @@ import file_details
 import io
 import system
 import tasks
+import unix { FileInfo }
 import ./entry { Entry, Kind }
 import ./location { Location }
 
@@ -54,7 +55,7 @@ fn read_regular_file(path: Path, max_bytes: Size) -> List<u8> fails io.Error {
       or io.File.read_at failed _
   }
 
-  if is_kernel_stream(Location.parse(io.real_path(path))) { fail io.error(path, :not_file) }
+  if is_kernel_stream(path) { fail io.error(path, :not_file) }
 
   file = file_details.open_regular_file(path)
   var bytes = List.filled(max_bytes, u8(0))
@@ -63,11 +64,23 @@ fn read_regular_file(path: Path, max_bytes: Size) -> List<u8> fails io.Error {
   bytes
 }
 
-// Linux calls these regular files, but they behave as pipes do.
-fn is_kernel_stream(file: Location) -> Bool {
-  claim if result { file.names.first() is some("proc" | "sys") }
+// Linux calls these regular files, but they behave as pipes do. /proc and /sys can be mounted
+// anywhere, so they're known by having no size and no disk under them, and only then by name.
+fn is_kernel_stream(path: Path) -> Bool {
+  stat = io.stat(path) catch _ { none }  // Opening it will say what's wrong.
+  if stat?.size != 0 { return false }
+  if FileInfo.disk_space(path) is :ok(space) and space.total > 0 { return false }
 
-  file.names is ["proc", "kmsg"] | ["sys", .., "trace_pipe" | "trace_pipe_raw"]
+  // A link that can't be resolved may lead to a stream in another process's mounts.
+  name = target_name(path) catch _ { return true }
+  name is "kmsg" | "trace_pipe" | "trace_pipe_raw"
+}
+
+// Returns the file's own name, or if it's a link, the name of what it leads to.
+fn target_name(path: Path) -> Text fails io.Error {
+  is_link = io.stat_no_follow(path)?.kind == :link
+  target = Location.parse(if is_link { io.real_path(path) } else { path.display() })
+  target.names.last() else ""  // The root has no name.
 }
 
 fn look_up(folder: Location, name: Str) -> Entry {
