@@ -243,6 +243,26 @@ test "a letter bookmarks a folder, which is as he left it when he jumps there" {
   expect driver.path_after(back) == "/top/cat"
 }
 
+test "a jump to the folder that he's in reads all three columns again" {
+  var driver = Driver.open("/top/cat")
+  _ = driver.press("{mark}a")
+  Fs.write_file("/top/cat/z", "new")
+  io.remove("/top/notes")
+  _ = driver.press("{jump}a")
+  expect driver.rows(:middle)[0].ends_with(" 3 B") and driver.rows(:preview) == ["new"]
+  expect driver.rows(:parent) == ["art/", "bin/", "›cat/"]
+}
+
+test "so does a step that passes over a folder, and ends where it began" {
+  var driver = Driver.open("/top/cat")
+  _ = driver.press("{mark}a{left}{jump}a")
+  file_details.chmod("/top", 0o100)
+  Fs.write_file("/top/cat/z", "new")
+  expect driver.path_after(back) == "/top/cat"
+  expect driver.rows(:middle)[0].ends_with(" 3 B") and driver.rows(:preview) == ["new"]
+  expect driver.rows(:parent) == ["access is denied"]
+}
+
 test "a letter of any alphabet will do for a bookmark" {
   var driver = Driver.open("/top/art")
   letter = each("é", "ж", "日")
