@@ -109,13 +109,17 @@ pub fn App.run(edit self, command: Command) {
     or (@browser.location == was.location
       and is_permutation(@browser.column.entries.value, was.column.entries.value)
       and (not is_reload or is_unlistable(was.location.names)))
+
+  // Opening a folder reads the sides too, even if it's the one that he was in.
   claim shows_parent(@parent, @browser)
     or (not is_reload
+      and Browser.arrive never called
       and @browser.order == was.order
       and @browser.location == was.location
       and @parent == old @parent)
   claim shows_selection(@preview, @browser)
     or (not is_reload
+      and Browser.arrive never called
       and @browser.order == was.order
       and @browser.selection() == was.selection()
       and @preview == old @preview)
