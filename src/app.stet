@@ -126,6 +126,7 @@ pub fn App.run(edit self, command: Command) {
 
   location = @browser.location
   selection = @browser.selection()
+  may_reopen = command is :reload | :step(_) or @prompt is some(:jump)  // They can end where he is.
   @notice = ""
   if @prompt.take() is some(prompt) and command is not :quit {
     if letter_of(command) is some(letter) { @answer(prompt, letter) }
@@ -135,8 +136,8 @@ pub fn App.run(edit self, command: Command) {
 
   if @browser.location != location { @slide = Slide.between(location, @browser.location) }
 
-  is_stale = command is :reload | :next_order | :reverse_order
-  if is_stale or @browser.location != location { @parent = read_parent(@browser) }
+  is_stale = may_reopen or @browser.location != location or command is :next_order | :reverse_order
+  if is_stale { @parent = read_parent(@browser) }
   if is_stale or @browser.selection() != selection { @preview = read_preview(@browser) }
 }
 

@@ -254,7 +254,7 @@ test "a jump to the folder that he's in reads all three columns again" {
 }
 
 test "so does a step that passes over a folder, and ends where it began" {
-  var driver = Driver.open("/top/cat")
+  var driver = Driver.open("/top/cat", (90, 12))
   _ = driver.press("{mark}a{left}{jump}a")
   file_details.chmod("/top", 0o100)
   Fs.write_file("/top/cat/z", "new")
