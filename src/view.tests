@@ -76,6 +76,14 @@ test "the preview says why it has nothing to show" {
   }
 }
 
+test "the status line says why a folder isn't entered, even if its path is long" {
+  folder = "/home/someone/projects/customer-portal/node_modules/@babel/plugin-transform"
+  Fs.write_file("{folder}/lib/index.js", "")
+  var driver = Driver.open(folder)
+  io.remove_tree(system.any_path("{folder}/lib"))
+  expect driver.press(right).text().contains("plugin-transform/lib: no such file or folder")
+}
+
 test "a file's size is shown, or its age when the folder is sorted by that" {
   then = system.FileTime.of(Clock.now() - 50h)
   file_details.set_times("/top/docs/a.txt", then, then)
