@@ -1,6 +1,7 @@
 // Carries out the user's commands, reading the disk as they need.
 part app_rules
 
+import system { FsError }
 import unicode
 import ./browser { Browser }
 import ./column { Column, Motion, Spot }
@@ -36,7 +37,13 @@ pub table Prompt | question: Str {
 // What a column beside the current folder shows. A note says why there's nothing more to show.
 pub type Side = nothing | folder(Column) | file(Frozen<Preview>) | note(Text)
 
-// `notice` is a message for the user, which lasts until his next command.
+// A message for the user, which lasts until his next command.
+pub type Notice =
+  | bookmarked(Char)
+  | no_bookmark(Char)
+  | history_ends(Direction)
+  | cant_open(Location, FsError)
+
 pub type App {
   pub readonly browser: Browser,
   history: History,
@@ -45,7 +52,7 @@ pub type App {
   pub readonly parent: Side = :nothing,
   pub readonly preview: Side = :nothing,
   pub slide: Slide = Slide.at_rest(),
-  pub readonly notice: Text = "",
+  pub readonly notice: Notice? = none,
   pub readonly wants_to_quit: Bool = false,
 }
   claim @history.current() == @browser.location
@@ -127,7 +134,7 @@ pub fn App.run(edit self, command: Command) {
   location = @browser.location
   selection = @browser.selection()
   may_reopen = command is :reload | :step(_) or @prompt is some(:jump)  // They can end where he is.
-  @notice = ""
+  @notice = none
   if @prompt.take() is some(prompt) and command is not :quit {
     if letter_of(command) is some(letter) { @answer(prompt, letter) }
   } else {
@@ -184,7 +191,7 @@ fn App.mark(edit self, letter: Char) {
   }
 
   @bookmarks[letter] = @browser.location
-  @notice = "Bookmarked as {letter}"
+  @notice = :bookmarked(letter)
 }
 
 fn App.jump(edit self, letter: Char) {
@@ -193,7 +200,7 @@ fn App.jump(edit self, letter: Char) {
   if @bookmarks.get(letter) is some(folder) {
     @go_to(folder)
   } else {
-    @notice = "There's no bookmark {letter}"
+    @notice = :no_bookmark(letter)
   }
 }
 
@@ -204,7 +211,7 @@ fn without_last_grapheme(text: Str) -> Text {
 // Returns the folder's entries, or else tells the user why it can't.
 fn App.try_list(edit self, folder: Location) -> List<Entry>? {
   disk.list(folder) catch e {
-    @notice = "Can't open {folder.path()}: {e.reason}"
+    @notice = :cant_open(folder, e.reason)
     none
   }
 }
@@ -261,7 +268,7 @@ fn App.step(edit self, direction: Direction) {
     return @browser.arrive(folder, entries, through)
   }
 
-  if @notice.is_empty() { @notice = "The history goes no further {direction.name}" }
+  if @notice is none { @notice = :history_ends(direction) }
 }
 
 fn read_parent(browser: Browser) -> Side {

@@ -3,11 +3,10 @@ import printf
 import unicode
 import extra/term_ui as ui
 import extra/tui { Frame, Style }
-import ./app { App, Side }
+import ./app { App, Notice, Side }
 import ./column { Column }
 import ./entry { Entry }
 import ./keys
-import ./location { Location }
 import ./order { Order }
 import ./printable
 import ./slide
@@ -15,7 +14,7 @@ import ./slide
 const heading = Style { bold: true }
 const muted = Style { dim: true }
 const accent = Style { color: :cyan, bold: true }
-const notice = Style { color: :yellow, bold: true }
+const warning = Style { color: :yellow, bold: true }
 
 // This runs again after every key or timer, so it changes the state only inside a handler.
 pub fn show(edit app: App) {
@@ -70,15 +69,13 @@ fn draw(edit frame: Frame, app: App, now: Moment) {
   put(edit frame, 1, body.rows + 2, keys.hints, muted)
 }
 
-// A path that's too long loses its start, since its end says most about where it is.
-fn path_within(location: Location, width: Int) -> Text {
-  unicode.truncate_start(printable.of(location.path()), width)
-}
+// A path or a filter that's too long loses its start, since its end is what he has just changed.
+fn end_within(text: Str, width: Int) -> Text { unicode.truncate_start(printable.of(text), width) }
 
 fn draw_heading(edit frame: Frame, app: App) {
   order = " {app.browser.order.title()} "
   room = frame.columns - order.size
-  put(edit frame, 1, 0, path_within(app.browser.location, room - 1), heading)
+  put(edit frame, 1, 0, end_within(app.browser.location.path(), room - 1), heading)
   put(edit frame, room, 0, order, muted)
 }
 
@@ -87,7 +84,9 @@ fn draw_status(edit frame: Frame, y: Int, app: App) {
     return put_ends(edit frame, y, " {prompt.question}", " Esc cancels ", accent)
   }
 
-  if not app.notice.is_empty() { return put_ends(edit frame, y, " {app.notice}", "", notice) }
+  if app.notice is some(notice) {
+    return put_ends(edit frame, y, " {notice_text(notice, frame.columns - 1)}", "", warning)
+  }
 
   column = app.browser.column
   count = column.shown.size
@@ -96,7 +95,21 @@ fn draw_status(edit frame: Frame, y: Int, app: App) {
     put_ends(edit frame, y, " Type to filter", " {position}/{count} ", muted)
   } else {
     counts = " {position}/{count} of {column.entries.size} "
-    put_ends(edit frame, y, " Filter: {column.filter.typed}", counts, accent)
+    title = " Filter: "
+    typed = end_within(column.filter.typed, frame.columns - title.size - counts.size)
+    put_ends(edit frame, y, title + typed, counts, accent)
+  }
+}
+
+fn notice_text(notice: Notice, width: Int) -> Text {
+  match notice {
+    :bookmarked(letter) => "Bookmarked as {letter}"
+    :no_bookmark(letter) => "There's no bookmark {letter}"
+    :history_ends(direction) => "The history goes no further {direction.name}"
+    :cant_open(folder, reason) => {
+      (start, end) = ("Can't open ", ": {reason}")
+      start + end_within(folder.path(), width - start.size - end.size) + end
+    }
   }
 }
 
@@ -149,7 +162,7 @@ fn draw_bookmarks(edit frame: Frame, app: App) {
   if app.bookmarks.is_empty() { put(edit frame, 1, 0, "no bookmarks yet", muted) }
   for y, bookmark in app.bookmarks.entry_list().sorted_by(bookmark => bookmark.key) {
     put(edit frame, 1, y, "{bookmark.key}", accent)
-    put(edit frame, 4, y, path_within(bookmark.value, frame.columns - 4), Style {})
+    put(edit frame, 4, y, end_within(bookmark.value.path(), frame.columns - 4), Style {})
   }
 }
 
