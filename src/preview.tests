@@ -9,6 +9,12 @@ expect not is_text("almost all text, but for one NUL\x00")
 expect not is_text([0xff, 0xd8, 0xff, 0xe0, 'J', 'F', 'I', 'F'])
 expect is_text("123456789\x01") and not is_text("12345678\x01")
 
+test "a replacement character that's really in the file isn't invalid UTF-8" {
+  expect is_text("Jos\u{fffd}\n") and is_text("name: \u{fffd}\u{fffd}\u{fffd}\u{fffd}\n")
+  expect is_text(concat(["\u{fffd}".repeat(9), [0xff]]))
+  expect not is_text(concat(["\u{fffd}".repeat(8), [0xff]]))
+}
+
 test "the only controls that a text file may be full of are those in manuals and logs" {
   char = Char.of(u32(each(0..=0xff))) else panic("it's a character")
   is_usual = "\x08\t\n\x0b\x0c\r\x1b".chars.has(char)
