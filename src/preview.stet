@@ -26,7 +26,7 @@ pub fn Preview.of(sample: [u8]) -> Preview {
 
 spec fn is_ordinary(text: Str) -> Bool {
   every char in text.chars.remaining() {
-    char is '\t' | '\n' | '\r' or not (printable.is_control(char) or char == '\u{fffd}')
+    char is '\t' | '\n' | '\r' or not printable.is_control(char)
   }
 }
 
