@@ -21,7 +21,14 @@ pub fn Preview.of(sample: [u8]) -> Preview {
   if sample.has(0) { return :hex(sample) }
   text = sample.utf8_lossy()
   chars = text.char_list()
-  if chars.count(is_odd) * 10 > chars.size { :hex(sample) } else { :text(text) }
+  odd_count = chars.count(is_odd_control) + count_invalid(sample)
+  if odd_count * 10 > chars.size { :hex(sample) } else { :text(text) }
+}
+
+// Decoding puts U+FFFD for each sequence that isn't UTF-8, but the file may have some of its own.
+fn count_invalid(sample: [u8]) -> Size {
+  if sample.utf8() is not none { return 0 }
+  sample.replace("\u{fffd}", "?").utf8_lossy().count("\u{fffd}")
 }
 
 spec fn is_ordinary(text: Str) -> Bool {
@@ -31,12 +38,10 @@ spec fn is_ordinary(text: Str) -> Bool {
 }
 
 // Backspace, form feed and Escape aren't odd, since manuals and colored logs are full of them.
-// U+FFFD stands for bytes that aren't UTF-8.
-table is_odd(char: Char) -> Bool {
+table is_odd_control(char: Char) -> Bool {
   '\x08'..='\r' or '\x1b' => false
   '\x00'..='\x1f'         => true
   '\x7f'..='\u{9f}'       => true
-  '\u{fffd}'              => true
   else                    => false
 }
 
