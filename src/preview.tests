@@ -37,6 +37,10 @@ test "tabs become spaces, and other control characters pictures" {
   expect Preview.of("\x1b[2Jover\rwritten\x0c").rows(40, 5) == ["␛[2Jover␍written␌"]
 }
 
+test "a direction mark doesn't move the tab stops" {
+  expect Preview.of("\u{200e}ab\tc").rows(40, 5) == ["\u{fffd}ab c"]
+}
+
 test "hex has as many bytes in a row as fit" {
   preview = Preview.of("\x7fELF\x02\x01\x01\x00\x1b[")
   expect preview.rows(38, 5)
