@@ -41,6 +41,13 @@ test "a direction mark doesn't move the tab stops" {
   expect Preview.of("\u{200e}ab\tc").rows(40, 5) == ["\u{fffd}ab c"]
 }
 
+test "a tab reaches a tab stop, whatever is drawn before it" (cells: List<Text>) {
+  line = cells.map(cell => cell.replace("\n", "") + "\t").join("")
+  expect text_rows(line + "end", 1_000_000, 1) is [row]
+    and row.ends_with("end")
+    and tui.display_width(row) % 4 == 3
+}
+
 test "hex has as many bytes in a row as fit" {
   preview = Preview.of("\x7fELF\x02\x01\x01\x00\x1b[")
   expect preview.rows(38, 5)
