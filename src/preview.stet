@@ -57,7 +57,7 @@ fn text_rows(text: Str, width: Size, height: Size) -> List<Text> {
   var rows = List<Text>()
   for line in text.lines() {
     if rows.size >= height { break }
-    wrapped = tui.wrap([tui.Run { text: printable.of(expand_tabs(line)) }], width)
+    wrapped = tui.wrap([tui.Run { text: printable_line(line) }], width)
     if wrapped.is_empty() { rows.push("") }
     for runs in wrapped { rows.push(runs.map(run => run.text).join("").trim_end()) }
   }
@@ -69,9 +69,10 @@ fn text_rows(text: Str, width: Size, height: Size) -> List<Text> {
 // The preview is narrow, so its tab stops are closer than a terminal's.
 const tab_width = 4
 
-fn expand_tabs(line: Str) -> Text {
+// Turns tabs into spaces and other controls into stand-ins, which take up room before a tab stop.
+fn printable_line(line: Str) -> Text {
   var expanded = "", gap = 0
-  for piece in line.split('\t') {
+  for piece in line.split('\t').map(piece => printable.of(piece)) {
     expanded.add(" ".repeat(gap) + piece)
     gap = tab_width - tui.display_width(piece) % tab_width
   }
