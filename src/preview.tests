@@ -32,6 +32,12 @@ test "text wraps between words, and inside a word that's too long" {
   expect preview.rows(9, 1) == ["one two"]
 }
 
+test "characters that are joined into something wider than a row are wrapped too" {
+  joined = each("😀" + "\u{200d}😀".repeat(8), "क्".repeat(30))
+  rows = Preview.of(joined).rows(10, 20)
+  expect rows.all(row => tui.display_width(row) <= 10) and rows.join("") == joined
+}
+
 test "tabs become spaces, and other control characters pictures" {
   expect Preview.of("\ta\tbcde\tf").rows(40, 5) == ["    a   bcde    f"]
   expect Preview.of("\x1b[2Jover\rwritten\x0c").rows(40, 5) == ["␛[2Jover␍written␌"]
