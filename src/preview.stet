@@ -59,11 +59,19 @@ fn text_rows(text: Str, width: Size, height: Size) -> List<Text> {
     if rows.size >= height { break }
     wrapped = tui.wrap([tui.Run { text: printable_line(line) }], width)
     if wrapped.is_empty() { rows.push("") }
-    for runs in wrapped { rows.push(runs.map(run => run.text).join("").trim_end()) }
+    for runs in wrapped {
+      rows.append(split_if_wide(runs.map(run => run.text).join("").trim_end(), width))
+    }
   }
 
   rows.truncate(height)
   rows
+}
+
+// `tui.wrap` never splits a grapheme, however wide it is. No character takes over two columns.
+fn split_if_wide(row: Str, width: Size) -> List<Text> {
+  if tui.display_width(row) <= width { return [row] }
+  row.char_list().chunks(max(width / 2, 1)).map(chars => chars.map(char => "{char}").join(""))
 }
 
 // The preview is narrow, so its tab stops are closer than a terminal's.
