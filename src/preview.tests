@@ -61,6 +61,12 @@ test "hex has as many bytes in a row as fit" {
   expect preview.rows(37, 2) == ["0000  7f 45 4c 46 .ELF", "0004  02 01 01 00 ...."]
 }
 
+test "hex shows each printable ASCII byte as itself, and any other as a dot" {
+  byte = u8(each(0..=0xff))
+  letter = if 0x20 <= byte <= 0x7e { "{Char(byte)}" } else { "." }
+  expect hex_rows([byte], 10, 1) == ["0000  {Int(byte).hex(2)} {letter}"]
+}
+
 type Width = Int where 10 <= it <= 100
 
 test "wrapping loses nothing but spaces, and every row fits" (text: Text, width: Width) {

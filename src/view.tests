@@ -90,6 +90,12 @@ type Depth = Int where 0 <= it <= 15
 
 fn status_line(frame: Frame) -> Text { frame.text().lines()[frame.rows - 2].trim() }
 
+test "a filter's status line has the cursor's place, the matches and the total" {
+  for name in ["ab", "b", "ca", "da"] { Fs.write_file("/files/{name}", "") }
+  var driver = Driver.open("/files")
+  expect status_line(driver.press("a" + down)).ends_with(" 2/3 of 4")
+}
+
 test "any path is cut to fit, and the reason isn't" (text: Text, depth: Depth, width: Width) {
   folder = "/a{text.replace("/", "").replace("\x00", "").first_bytes(200)}".repeat(depth) + "/in"
   Fs.write_file("{folder}/shut/file", "")
