@@ -48,7 +48,7 @@ table is_odd_control(char: Char) -> Bool {
 // Returns the rows that fill a space of this size.
 pub fn Preview.rows(self, width: Size, height: Size) -> List<Text> {
   match self {
-    :text(text) => text_rows(text.trim_prefix("\u{feff}"), width, height)
+    :text(text) => text_rows(text, width, height)
     :hex(bytes) => hex_rows(bytes, width, height)
   }
 }
