@@ -1,8 +1,10 @@
 # Notes
 
 ## Open questions
+- **Should a folder that doesn't answer be given up?** Today it isn't. Moving the cursor onto a hung mount freezes the screen until the mount answers, and even Ctrl-C waits. The 2 seconds that a file gets would also shut him out of a large folder on a slow disk. The alternative is to list folders in the background, show "reading…" and let any key cancel, which changes what keys that are typed ahead do.
 - **Should bookmarks outlast a run?** The spec doesn't say, and doesn't ask for anything to be saved. They last until he quits, as the cursors, filters and history do, so the program writes no file.
 - **Is "going back" leaving a folder, or a step back in the history?** It's taken to mean both.
+- **Should a folder whose name ends in a line break be printed differently?** Its exact path is printed, but `cd "$(browse)"` strips the break, and so fails or goes to a folder that has the shorter name. A final / would mend that, but change what scripts get.
 
 ## Rules that must always hold
 1. Going back puts my cursor on the entry that I came through, however the folder has been sorted or filtered since.
@@ -14,7 +16,7 @@
 7. Looking around changes none of my files.
 
 ## Other rules
-- A filter matches anywhere in a name, and ignores case. The cursor stays on its entry while that matches, and otherwise goes to the top, as it does if its entry is gone.
+- A filter matches anywhere in a name, and ignores case but not accents. The cursor stays on its entry while that matches, and otherwise goes to the top, as it does if its entry is gone.
 - Only the middle column is filtered. In the other two, › marks where the cursor would be.
 - Going back clears a remembered filter if it would hide the entry that he came through.
 - One order applies to every folder, with subfolders first and ties by name. Names that begin with a dot are shown like any others.
@@ -26,4 +28,5 @@
 - A folder that can't be listed isn't entered, and the status line says why. Going up and the history pass over such a folder. If it's the starting folder, the program exits with 1.
 - Going somewhere new drops the history's steps forward. Going up and jumping to a bookmark count as steps.
 - A bookmark is a folder. Any letter will do, capitals are separate, and marking a letter again replaces it. Other commands and characters just cancel the question, except that Ctrl-Q and Ctrl-C still end the program.
-- Changes on the disk show when a folder is next opened, or after Ctrl-R.
+- Changes on the disk show when a folder is next opened, or after Ctrl-R. If the current folder is gone by then, the status line says so and its old entries stay.
+- A path or a filter that's too long for its row loses its start.

@@ -30,8 +30,8 @@ The first five hold after every command. They're about the browser's state, and 
 - **Cursors and filters.** No command changes the cursor or filter of any folder but the one where you end up. That one is as you left it, unless you moved the cursor, edited the filter or went back to it, or the cursor's entry is gone or filtered out. Going back only drops a filter that would hide the entry you came through.
 - **Moving.** Going up reaches the nearest folder above, and a step the nearest place in the history. Each passes over a folder only if listing that folder failed. Entering and jumping reach the folder that you asked for, unless listing it failed. No other command moves you, and each move that isn't a step is added to the history.
 - **Bookmarks.** Marking sets that letter to the current folder. Nothing else adds, changes or loses a bookmark.
-- **The columns.** A column for a folder has every entry of that folder's listing, in the chosen order, before any filter. The left one is the parent's, and the right one is for the entry under the cursor. Both are read again when the order changes, and on a reload.
-- **Previews.** For a file under the cursor, the first 64 KiB are asked for, and the preview is a function of the bytes that come back, unless the read fails. If those have a NUL it's hex, and if they're ordinary UTF-8 it's text. Looking a name up calls it a file exactly when the system does.
+- **The columns.** A column for a folder has every entry of that folder's listing, in the chosen order, before any filter. The left one is the parent's, and the right one is for the entry under the cursor. Both are read again when the order changes, on a reload, and whenever a folder is opened, even the one that you were in.
+- **Previews.** For a file under the cursor, the first 64 KiB are asked for, and the preview is a function of the bytes that come back, unless the read fails. If those have a NUL it's hex, and if they're UTF-8 with no control characters but tabs and line breaks it's text. Looking a name up calls it a file exactly when the system does.
 - **Control characters.** No text that the browser draws has one. Nor has the path that's printed to a terminal.
 - **Quitting.** If the screen ends by quitting, the path of the folder where you ended up is printed, once. No other ending prints it.
 
@@ -41,16 +41,16 @@ The proofs trust Stet's libraries, and say nothing of a call that panics or neve
 
 ## What's only tested
 - Which key gives which command, and what the commands do to the cursor, the filter's text and the choice of order.
-- Which names a filter matches, and how case and accents are ignored in matching and sorting.
+- Which names a filter matches, and how case is ignored in matching and sorting.
 - Spelling a folder as a path, for the disk and for printing.
-- Reading the disk: that the bytes are the file's first ones, that no file is refused for its name other than the kernel's streams, that pipes and devices aren't read, and entries' sizes and ages.
+- Reading the disk: that the bytes are the file's first ones, that no file is refused for its name other than the kernel's streams, that pipes and devices aren't read, which entries are folders, and their sizes and ages.
 - Giving up on a file after 2 seconds. That's tested on a simulated disk that stops answering, and not on a real one.
 - Previews of files that are neither of the two kinds above, wrapping, hex rows, the layout and the slide.
 - The exit codes and error messages, including their control characters.
 
-src/model.tests compares all three columns and the heading with a plain model after random keys, while folders are locked and unlocked. The scripts in test/ run the built program on hostile names, pipes and a folder of 100,000 files.
+src/model.tests compares all three columns and the heading with a plain model after random keys, while folders are locked and unlocked. The scripts in test/ run the built program on hostile names, pipes, a removed file that's still open and a folder of 100,000 files.
 
-The disk is read between keys, so the screen waits for a slow one. Listing a folder has no such time limit, so a mount that hangs then freezes the screen. A folder of 100,000 files takes about a third of a second.
+The disk is read between keys, so the screen waits for a slow one. Listing a folder has no such time limit, so a mount that hangs then freezes the screen, and Ctrl-C doesn't end that. A folder of 100,000 files takes about a third of a second.
 
 ## The code
 | In src/ | What it has |
