@@ -3,7 +3,7 @@ import file_details
 import sockets { FakeSignals }
 import system { FakeEnv, FakeLog, FakeStdin, FakeStdout }
 import unix { FakeTerminal }
-import ./helpers { disk_with, escape, jump, left, mark, right }
+import ./helpers { disk_with, down, escape, jump, left, mark, right }
 
 with Env = FakeEnv.new(),
   Log = FakeLog.new(),
@@ -41,6 +41,28 @@ test "a pipe gets the folder's exact name" {
   Terminal.has_piped_output = true
   Stdin.after(1s, escape)
   expect main() == 0 and Stdout.out.ends_with("/odd\x1b]0;x\x07\n")
+}
+
+test "a pipe gets a slash after a final line feed, and after nothing else" {
+  run_as_written()
+  for folder in ["data/a\nb", "data\n"] { Fs.write_file("/top/{folder}/file", "") }
+  (keys, printed) = each(
+    (down + right, "/top/data\n/\n"),
+    (right, "/top/data\n"),
+    (right + right, "/top/data/a\nb\n"),
+  )
+  Env.arguments = ["/top"]
+  Terminal.has_piped_output = true
+  Stdin.after(1s, keys + "\x11")
+  expect main() == 0 and Stdout.out.ends_with(printed)
+}
+
+test "a terminal gets no slash after a final line feed" {
+  run_as_written()
+  Fs.write_file("/data\n/file", "")
+  Env.arguments = ["/data\n"]
+  Stdin.after(1s, escape)
+  expect main() == 0 and Stdout.out.ends_with("/data␊\n")
 }
 
 test "a pipe gets the exact path, whatever the names in it" (text: Text) {
