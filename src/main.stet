@@ -47,11 +47,17 @@ fn run_on_screen(edit app: App) -> ui.Ending {
   ending
 }
 
+// `cd "$(browse)"` drops every line feed at the end of the line, and ignores a final slash. That's
+// only added where it's needed, since other scripts read the path too.
+spec fn leads_shell_to(line: Str, path: Str) -> Bool {
+  not line.ends_with("\n") and (line == path or (path.ends_with("\n") and line == path + "/"))
+}
+
 // A shell needs the path's exact bytes, but a terminal mustn't get its control characters.
 fn print_location(location: Location) {
   claim system.print_name.calls.size == 1
   claim before system.print_name(line) {
-    (last Terminal.is_terminal(:output) returned false and line == location.path())
+    (last Terminal.is_terminal(:output) returned false and leads_shell_to(line, location.path()))
       or (last Terminal.is_terminal(:output) returned true
         and line == printable.of(location.path()))
   }

@@ -65,14 +65,21 @@ test "a terminal gets no slash after a final line feed" {
   expect main() == 0 and Stdout.out.ends_with("/data␊\n")
 }
 
-test "a pipe gets the exact path, whatever the names in it" (text: Text) {
+test "a shell gets to the folder where he ended up, whatever the names in its path" (text: Text) {
   run_as_written()
-  name = each(". ", " a") + text.replace("/", "").replace("\x00", "").first_bytes(200)
+  middle = text.replace("/", "").replace("\x00", "").first_bytes(200)
+  name = each(". ", " a") + middle + each("", "\n", "\n\n", "\r")
   Fs.write_file("/{name}/{name}/file", "")
   Env.arguments = ["/{name}"]
   Terminal.has_piped_output = true
   Stdin.after(1s, right + "\x11")
-  expect main() == 0 and Stdout.out.ends_with("/{name}/{name}\n")
+  expect main() == 0
+
+  // `$(browse)` drops every line feed at the end, and `cd` ignores a final slash.
+  var substituted = copy Stdout.out
+  while substituted.ends_with("\n") { _ = substituted.pop() }
+  expect substituted.ends_with("/{name}/{name}") or substituted.ends_with("/{name}/{name}/")
+  expect name.ends_with("\n") or Stdout.out.ends_with("/{name}/{name}\n")
 }
 
 test "Ctrl-C isn't a success, and prints no folder" {
