@@ -4,7 +4,6 @@
 - **Should a folder that doesn't answer be given up?** Today it isn't. Moving the cursor onto a hung mount freezes the screen until the mount answers, and even Ctrl-C waits. The 2 seconds that a file gets would also shut him out of a large folder on a slow disk. The alternative is to list folders in the background, show "reading…" and let any key cancel, which changes what keys that are typed ahead do.
 - **Should bookmarks outlast a run?** The spec doesn't say, and doesn't ask for anything to be saved. They last until he quits, as the cursors, filters and history do, so the program writes no file.
 - **Is "going back" leaving a folder, or a step back in the history?** It's taken to mean both.
-- **Should a folder whose name ends in a line break be printed differently?** Its exact path is printed, but `cd "$(browse)"` strips the break, and so fails or goes to a folder that has the shorter name. A final / would mend that, but change what scripts get.
 
 ## Rules that must always hold
 1. Going back puts my cursor on the entry that I came through, however the folder has been sorted or filtered since.
@@ -12,7 +11,7 @@
 3. A file's contents decide its preview, whatever its name says.
 4. No control character in a name or a file reaches my screen raw.
 5. The history takes me through the folders that I visited, in order, and a bookmark takes me to the folder that I marked.
-6. Quitting prints the folder where I ended up, so that my shell can go there.
+6. Quitting prints the folder where I ended up. After `cd "$(browse)"`, my shell is in it.
 7. Looking around changes none of my files.
 
 ## Other rules
@@ -23,7 +22,7 @@
 - A file is hex if its first 64 KiB have a NUL, or if over a tenth of their characters are invalid UTF-8 or unusual controls. So UTF-16 is hex. The preview doesn't scroll.
 - Pipes, sockets, devices and the kernel's streams kmsg, trace_pipe and trace_pipe_raw are never read, wherever /proc and /sys are mounted. A file that isn't found, opened and read within 2 seconds is given up, and its preview says that it's busy. Listing a folder has no such limit.
 - Control characters are drawn as pictures such as ␛, or as �. In a text preview, line breaks start a row and tab stops are 4 apart.
-- The printed path has those stand-ins if standard output is a terminal. A pipe or a file gets its exact bytes and a newline.
+- The printed path has those stand-ins if standard output is a terminal. A pipe or a file gets its exact bytes and a newline, with a / between them if the path ends in a line feed.
 - A link is marked with @. Once entered it stays in the path, so going up returns through it. Links in the starting path are resolved.
 - A folder that can't be listed isn't entered, and the status line says why. Going up and the history pass over such a folder. If it's the starting folder, the program exits with 1.
 - Going somewhere new drops the history's steps forward. Going up and jumping to a bookmark count as steps.

@@ -33,7 +33,7 @@ The first five hold after every command. They're about the browser's state, and 
 - **The columns.** A column for a folder has every entry of that folder's listing, in the chosen order, before any filter. The left one is the parent's, and the right one is for the entry under the cursor. Both are read again when the order changes, on a reload, and whenever a folder is opened, even the one that you were in.
 - **Previews.** For a file under the cursor, the first 64 KiB are asked for, and the preview is a function of the bytes that come back, unless the read fails. If those have a NUL it's hex, and if they're UTF-8 with no control characters but tabs and line breaks it's text. Looking a name up calls it a file exactly when the system does.
 - **Control characters.** No text that the browser draws has one. Nor has the path that's printed to a terminal.
-- **Quitting.** If the screen ends by quitting, the path of the folder where you ended up is printed, once. No other ending prints it.
+- **Quitting.** If the screen ends by quitting, the path of the folder where you ended up is printed, once. No other ending prints it. A pipe or a file gets the exact path, with a / after it just when it ends in a line feed, so `$(…)` strips nothing from it.
 
 The compiler also checks that the program only reads files and runs no other program, that the view draws only through the function that's proved, and that nothing else is printed but the help and the error messages.
 

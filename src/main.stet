@@ -63,7 +63,8 @@ fn print_location(location: Location) {
   }
 
   path = location.path()
-  system.print_name(if Terminal.is_terminal(:output) { printable.of(path) } else { path })
+  if Terminal.is_terminal(:output) { return system.print_name(printable.of(path)) }
+  system.print_name(if path.ends_with("\n") { path + "/" } else { path })
 }
 
 fn main() -> u8 {

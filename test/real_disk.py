@@ -81,6 +81,16 @@ def hostile_names_and_contents():
     assert text.isprintable(), [char for char in text if not char.isprintable()]
 
 
+def name_that_ends_in_a_line_feed():
+    write(b"twins/data/plain", b"")
+    write(b"twins/data\n/fed", b"")
+    browser = Browser("twins")
+    browser.press(DOWN, b"fed")
+    os.write(browser.terminal, RIGHT)
+    shell = subprocess.run(["sh", "-c", 'cd "$(cat)" && ls'], input=browser.quit(), capture_output=True)
+    assert shell.stdout == b"fed\n", shell
+
+
 def files_that_would_block_or_never_end():
     write(b"slow/a", b"first")
     os.mkfifo("slow/b-pipe")
@@ -126,6 +136,7 @@ def huge_folder():
 
 
 hostile_names_and_contents()
+name_that_ends_in_a_line_feed()
 files_that_would_block_or_never_end()
 files_reached_through_proc()
 huge_folder()
