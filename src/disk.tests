@@ -2,7 +2,9 @@
 import extra/term_ui as ui
 import extra/tui
 import server/scenarios { HostProcess, becomes_true, main_host, start_command, wait, write_file }
-import ./helpers { Third, down, escape, left, reload, up }
+import ./helpers {
+  Third, back, down, escape, forward, jump, left, mark, next_order, reload, right, up,
+}
 import ./main
 
 fn frame(browser: HostProcess) -> tui.Frame {
@@ -130,5 +132,50 @@ test "Ctrl-C ends the wait for the starting folder" with scenarios {
     expect browser.wait_for_exit(20s) is none
     browser.signal(:int)  // The terminal sends this for Ctrl-C until the screen is up.
     expect browser.wait_for_exit(1s) == 130 and browser.stdout() == ""
+  })
+}
+
+table Dead | path: Str {
+  mount    | "/mnt/nfs"
+  file     | "/mnt/nfs/f"
+  holder   | "/mnt"
+  all      | "/"
+}
+
+table Key  | bytes: Str {
+  up       | up
+  down     | down
+  enter    | right
+  leave    | left
+  back     | back
+  forward  | forward
+  reload   | reload
+  sort     | next_order
+  filter   | "z"
+  bookmark | "\x07n"
+}
+
+type Keys = List<Key> where it.size <= 8
+
+test "whatever stalls, the screen answers within 5 seconds of any key" (dead: Dead, keys: Keys)
+    with scenarios {
+  set_time_limit(120s)
+  scenarios.run(main.main, autostart: false, () => {
+    make_mounts()
+    browser = start_in("/mnt/nfs")
+    press(browser, "", "inside nfs/f")
+    press(browser, "{mark}n{left}", "›f")
+    stall(dead.path)
+    for key in keys {
+      browser.type_text(key.bytes)
+      wait(5s)
+      if screen(browser).contains("Opening") { press(browser, escape, "") }
+      press(browser, jump, "Go to which bookmark?")
+      press(browser, "1", "")
+    }
+
+    folder = heading(browser)
+    browser.type_text("\x11")
+    expect browser.wait_for_exit(1s) == 0 and browser.stdout() == "{folder}\n"
   })
 }
