@@ -20,7 +20,8 @@
 - Going back clears a remembered filter if it would hide the entry that he came through.
 - One order applies to every folder, with subfolders first and ties by name. Names that begin with a dot are shown like any others.
 - A file is hex if its first 64 KiB have a NUL, or if over a tenth of their characters are invalid UTF-8 or unusual controls. So UTF-16 is hex. The preview doesn't scroll.
-- Pipes, sockets, devices and the kernel's streams kmsg, trace_pipe and trace_pipe_raw are never read, wherever /proc and /sys are mounted. A file that isn't found, opened and read within 2 seconds is given up, and its preview says that it's busy. Listing a folder has no such limit.
+- Pipes, sockets, devices and the kernel's streams kmsg, trace_pipe and trace_pipe_raw are never read, wherever /proc and /sys are mounted. A file that isn't found, opened and read within 2 seconds is given up, and its preview says that it's busy.
+- A side column whose folder isn't listed within 2 seconds says that it's busy, and is tried again when it's next read. In a folder that he opens, a name that isn't looked up within 2 seconds is listed as one that can't be looked up.
 - Control characters are drawn as pictures such as ␛, or as �. In a text preview, line breaks start a row and tab stops are 4 apart.
 - The printed path has those stand-ins if standard output is a terminal. A pipe or a file gets its exact bytes and a newline, with a / between them if the path ends in a line feed.
 - A link is marked with @. Once entered it stays in the path, so going up returns through it. Links in the starting path are resolved.

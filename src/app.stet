@@ -2,6 +2,7 @@
 part app_rules
 
 import system { FsError }
+import tasks
 import unicode
 import ./browser { Browser }
 import ./column { Column, Motion, Spot }
@@ -66,12 +67,8 @@ pub fn App.open(start: Location) -> App {
   }
 
   browser = Browser.new(start, disk.list(start))
-  App {
-    browser,
-    history: History.new(start),
-    parent: read_parent(browser),
-    preview: read_preview(browser),
-  }
+  (parent, preview) = read_sides(browser)
+  App { browser, history: History.new(start), parent, preview }
 }
 
 pub fn App.run(edit self, command: Command) {
@@ -144,8 +141,11 @@ pub fn App.run(edit self, command: Command) {
   if @browser.location != location { @slide = Slide.between(location, @browser.location) }
 
   is_stale = may_reopen or @browser.location != location or command is :next_order | :reverse_order
-  if is_stale { @parent = read_parent(@browser) }
-  if is_stale or @browser.selection() != selection { @preview = read_preview(@browser) }
+  if is_stale {
+    (@parent, @preview) = read_sides(@browser)
+  } else if @browser.selection() != selection {
+    @preview = read_preview(@browser)
+  }
 }
 
 fn App.carry_out(edit self, command: Command) {
@@ -271,6 +271,13 @@ fn App.step(edit self, direction: Direction) {
   if @notice is none { @notice = :history_ends(direction) }
 }
 
+// They're read together, so that a dead disk costs one wait and not two.
+fn read_sides(browser: Browser) -> (Side, Side) {
+  claim shows_parent(result.0, browser) and shows_selection(result.1, browser)
+
+  tasks.all(() => read_parent(browser), () => read_preview(browser))
+}
+
 fn read_parent(browser: Browser) -> Side {
   claim shows_parent(result, browser)
 
@@ -295,7 +302,10 @@ fn read_preview(browser: Browser) -> Side {
 }
 
 fn read_folder(folder: Location, order: Order, cursor: Text?) -> Side {
-  entries = disk.list(folder) catch e { return :note("{e.reason}") }
+  entries = tasks.limit_waits(disk.patience, () => disk.list(folder)) catch e {
+    return :note("{e.reason}")
+  }
+
   :folder(Column.new(order.sorted(entries), Spot { cursor }))
 }
 

@@ -13,22 +13,76 @@ fn path_of(location: Location) -> Path { system.any_path(location.path()) }
 
 pub fn locate(path: Path) -> Location fails io.Error { Location.parse(io.real_path(path)) }
 
-// This doesn't use `io.list`, which fails altogether if one name can't be looked up.
+// How long anything but opening a folder is waited for. A network disk, or a file in /proc or /sys,
+// may never answer.
+pub const patience = 2s
+
+// Calls on files ignore time limits and cancels, and hold up every task, unless another thread
+// makes them. This has it do so, and fails with `busy` if the wait is cut short.
+fn interruptibly<R: Owned>(path: Path, read: concurrent fn() -> R fails io.Error) -> R
+    fails io.Error {
+  cores.without_blocking(read) catch cores.Interrupted(_) { fail io.error(path, :busy) }
+}
+
+// This waits for the folder for as long as its task may, but gives up on a name that doesn't
+// answer.
 pub fn list(folder: Location) -> List<Entry> fails io.Error {
-  // No name is left out, and a folder is only refused if the system refuses it.
+  // No name is left out, and a folder is only refused if the system refuses it or the wait is cut
+  // short.
   claim if succeeds {
-    any io.list_names(_) returned names {
+    any read_names(_) returned names {
       result.size == names.size and every i in 0..names.size { result[i].name == names[i] }
     }
   } else {
-    io.list_names failed _
+    read_names failed _ or is_cut_short returned true
   }
 
-  io.list_names(path_of(folder)).map(name => look_up(folder, name))
+  path = path_of(folder)
+  entries = look_up_all(folder.path().trim_suffix("/"), read_names(path))
+  if is_cut_short() { fail io.error(path, :busy) }
+  entries
 }
 
-// A file on a network disk, or in /proc or /sys, may never answer.
-const max_read_time = 2s
+// If so, lookups were given up before they'd had their time.
+fn is_cut_short() -> Bool { tasks.is_canceled() }
+
+fn read_names(path: Path) -> List<Text> fails io.Error {
+  interruptibly(path, () => {
+    io.list_names(path) catch io.Error { reason: :busy, .. } { read_names_patiently(path) }
+  })
+}
+
+// `io.list_names` gives up after 30 seconds. This never does, but it can't open some folders that
+// that can list, such as one that may not be searched.
+fn read_names_patiently(path: Path) -> List<Text> fails io.Error {
+  folder = io.Folder.open_to_read(path)
+  match FileInfo.read_folder(folder.handle) {
+    :ok(found) => found.map(entry => entry.text()).sorted()
+    :failed(reason) => fail io.error(path, reason)
+  }
+}
+
+// A few dead names are waited for together. Many more at once could queue up on a slow disk, until
+// healthy ones ran out of time. In a large folder, one at a time is quicker.
+const max_lookups = 8
+const large_folder_size = 10_000
+
+fn look_up_all(folder: Str, names: [Text]) -> List<Entry> {
+  claim result.size == names.size and every i in 0..names.size { result[i].name == names[i] }
+
+  if names.size >= large_folder_size { return names.map(name => look_up_in_time(folder, name)) }
+  tasks.map(names, max_tasks: max_lookups, name => look_up_in_time(folder, name))
+}
+
+fn look_up_in_time(folder: Str, name: Str) -> Entry {
+  claim result.name == name
+
+  tasks.limit_waits(patience, () => {
+    cores.without_blocking(() => look_up(folder, name))
+  }) catch cores.Interrupted(_) {
+    Entry.new(name, :unknown)
+  }
+}
 
 // Returns the file's first bytes. It refuses a pipe or a device, since reading one takes its data
 // from whoever it was meant for.
@@ -38,13 +92,7 @@ pub fn read_start(location: Location, max_bytes: Size) -> List<u8> fails io.Erro
   }
 
   path = path_of(location)
-
-  // Looking a file up and opening it ignore time limits, unless another thread makes the calls.
-  tasks.limit_waits(max_read_time, () => {
-    cores.without_blocking(() => read_regular_file(path, max_bytes))
-  }) catch cores.Interrupted(_) {
-    fail io.error(path, :busy)
-  }
+  tasks.limit_waits(patience, () => interruptibly(path, () => read_regular_file(path, max_bytes)))
 }
 
 fn read_regular_file(path: Path, max_bytes: Size) -> List<u8> fails io.Error {
@@ -83,14 +131,15 @@ fn target_name(path: Path) -> Text fails io.Error {
   target.names.last() else ""  // The root has no name.
 }
 
-fn look_up(folder: Location, name: Str) -> Entry {
+// `folder` is a path with no slash at its end.
+fn look_up(folder: Str, name: Str) -> Entry {
   // It's a file if the system says so, whatever it's called.
   claim result.name == name and io.stat_no_follow called
   claim (result.kind is :file)
     == (any io.stat_no_follow(_) returned own { own?.kind == :file }
       or any io.stat(_) returned target { target?.kind == :file })
 
-  path = path_of(folder.child(name))
+  path = system.any_path("{folder}/{name}")
   own = io.stat_no_follow(path) catch _ { none }
   is_link = own?.kind == :link
   target = if is_link {

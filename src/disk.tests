@@ -116,6 +116,32 @@ test "a name that doesn't answer keeps him out of no other folder" with scenario
   })
 }
 
+test "a dead name spoils no other, in a small folder or a large one" with scenarios {
+  set_time_limit(120s)
+  file_count = each(1, large_folder_size)
+  scenarios.run(main.main, autostart: false, () => {
+    make_mounts()
+    main_host().edit_disk(
+      disk => for number in 0..file_count { disk.write_file("/mnt/nfs/x{number}", "12345") }
+    )
+    stall("/mnt/nfs/f")
+    browser = start_in("/mnt/nfs")
+    press(browser, "", "can't be looked up", 4500ms)
+    expect column(browser, :middle)[0] == "f" and column(browser, :middle)[2].ends_with(" 5 B")
+    browser.type_text("\x11")
+    expect browser.wait_for_exit(1s) == 0 and browser.stdout() == "/mnt/nfs\n"
+  })
+}
+
+test "a folder that he opens is waited for, however long it takes" with scenarios {
+  scenarios.run(main.main, autostart: false, () => {
+    browser = start_beside_dead_mount()
+    press(browser, "nf\r", "", 10m)
+    stall(none)
+    press(browser, "", "inside nfs/f")
+  })
+}
+
 test "Ctrl-C ends a wait for a folder, even if it's pressed at once" with scenarios {
   scenarios.run(main.main, autostart: false, () => {
     browser = start_beside_dead_mount()

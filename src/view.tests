@@ -16,6 +16,12 @@ test "the screen shows the folder and what's in it" {
   expect driver.labels() == ["docs/", "link@/", "lost@", "notes"]
 }
 
+test "a folder that can be read but not searched has its names listed" {
+  file_details.chmod("/top/docs", 0o400)
+  var driver = Driver.open("/top/docs")
+  expect driver.labels() == ["a.txt"] and driver.rows(:preview) == ["can't be looked up"]
+}
+
 test "control characters in names are drawn as pictures" {
   Fs.write_file("/odd\x07/\x1b[2J\n", "")
   var driver = Driver.open("/odd\x07")
