@@ -12,7 +12,6 @@ import ./history { Direction, History }
 import ./location { Location }
 import ./order { Order }
 import ./preview { Preview, sample_size }
-import ./slide { Slide }
 
 pub type Command =
   | move_cursor(Motion)
@@ -44,6 +43,7 @@ pub type Notice =
   | no_bookmark(Char)
   | history_ends(Direction)
   | cant_open(Location, FsError)
+  | bug
 
 pub type App {
   pub readonly browser: Browser,
@@ -52,7 +52,6 @@ pub type App {
   pub readonly prompt: Prompt? = none,
   pub readonly parent: Side = :nothing,
   pub readonly preview: Side = :nothing,
-  pub slide: Slide = Slide.at_rest(),
   pub readonly notice: Notice? = none,
   pub readonly wants_to_quit: Bool = false,
 }
@@ -138,8 +137,6 @@ pub fn App.run(edit self, command: Command) {
     @carry_out(command)
   }
 
-  if @browser.location != location { @slide = Slide.between(location, @browser.location) }
-
   is_stale = may_reopen or @browser.location != location or command is :next_order | :reverse_order
   if is_stale {
     (@parent, @preview) = read_sides(@browser)
@@ -147,6 +144,10 @@ pub fn App.run(edit self, command: Command) {
     @preview = read_preview(@browser)
   }
 }
+
+// Returns the app as it is after a command that didn't finish. That has still answered any
+// question.
+pub fn App.interrupted(self, notice: Notice?) -> App { App { ..self, prompt: none, notice } }
 
 fn App.carry_out(edit self, command: Command) {
   filter = @browser.column.filter.typed

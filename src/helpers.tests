@@ -3,6 +3,7 @@ import system { FakeDisk }
 import extra/term_ui as ui
 import extra/tui { Frame }
 import ./app { App }
+import ./desk { Desk, DeskState }
 import ./location { Location }
 import ./view
 
@@ -32,10 +33,11 @@ pub fn disk_with(paths: [Str]) -> FakeDisk {
 }
 
 // The browser on a screen with no terminal.
-pub data Driver { app: App, session: ui.Session }
+pub data Driver { app: App, desk: DeskState, session: ui.Session }
 
 pub fn Driver.open(path: Str, size: (Int, Int) = (80, 12)) -> Driver {
-  Driver { app: App.open(Location.parse(path)), session: ui.Session.new(size) }
+  app = App.open(Location.parse(path))
+  Driver { app, desk: DeskState.new(app), session: ui.Session.new(size) }
 }
 
 pub fn Driver.path_after(edit self, keys: Str) -> Text {
@@ -45,8 +47,15 @@ pub fn Driver.path_after(edit self, keys: Str) -> Text {
 
 pub fn Driver.path(self) -> Text { @app.browser.location.path() }
 
+// Carries out the keys that have been sent, and draws the screen.
 pub fn Driver.render(edit self) -> Frame {
-  @session.render((edit provider) => with ui.View = edit provider { view.show(edit @app) })
+  with Desk = copy @desk {
+    _ = @session.render((edit provider) => with ui.View = edit provider { view.show() })
+    while Desk.start_next() is some(command) { desk.carry_out(command) }
+    frame = @session.render((edit provider) => with ui.View = edit provider { view.show() })
+    (@app, @desk) = (Desk.app().value, Desk.state())
+    frame
+  }
 }
 
 // Types the keys, and returns what's on the screen once the columns have come to rest.

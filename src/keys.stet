@@ -6,6 +6,8 @@ pub const hints = "←↓↑→ move  Tab sort  ^O back  ^F forward  ^K mark  ^G
 
 const line_breaks = ascii_set("\r\n")
 
+pub fn gives_up(event: Event) -> Bool { event is :key(:char('c'), :ctrl) }
+
 // `page` is how many entries fit on the screen.
 pub fn command_for(event: Event, page: Size) -> Command? {
   match event {

@@ -5,9 +5,11 @@ import cli
 import io
 import screen_io { ScreenIo }
 import system
+import tasks
 import terminal
 import extra/term_ui as ui
 import ./app { App }
+import ./desk { Desk, DeskState }
 import ./disk
 import ./location { Location }
 import ./printable
@@ -33,18 +35,30 @@ const time_to_stop = 5s
 // Takes over the terminal, runs the view until it ends, and then puts the terminal back. It draws
 // on the terminal even if standard output is a pipe, as it is in `cd "$(browse)"`.
 fn run_on_screen(edit app: App) -> ui.Ending {
-  options = ui.Options { uses_mouse: false }
   (ending, received) = terminal.take_over_output(() => {
-    terminal.full_screen(time_to_stop, screen => with ScreenIo = screen.io() {
-      ui.run(edit app, options, (edit draft, edit provider) => with ui.View = edit provider {
-        view.show(edit draft)
-      })
-    })
+    terminal.full_screen(time_to_stop, screen => with ScreenIo = screen.io() { browse(edit app) })
   })
 
   // If a signal stopped the program, it exits by that signal once main has returned.
   if received is some(signal) { Signals.exit_with_signal(signal) }
   ending
+}
+
+// Runs the view beside the task that carries out its commands, and leaves `app` as it was last
+// shown.
+fn browse(edit app: App) -> ui.Ending {
+  options = ui.Options { uses_mouse: false, redraw_on: desk.changed, frame_interval: 2ms }
+  with Desk = DeskState.new(app) {
+    var no_state = false  // The view's is all on the desk.
+    ending = tasks.cancel_when(
+      () => ui.run(edit no_state, options, (edit _, edit provider) => with ui.View = edit provider {
+        view.show()
+      }),
+      desk.serve,
+    )
+    app = Desk.app().value
+    if app.wants_to_quit { ending } else { :interrupted }
+  }
 }
 
 // `cd "$(browse)"` drops every line feed at the end of the line, and ignores a final slash. That's

@@ -88,6 +88,14 @@ test "Ctrl-C isn't a success, and prints no folder" {
   expect main() == 130 and not Stdout.out.ends_with("/here\n")
 }
 
+test "of Ctrl-C and a key that quits, the one that's typed first wins" {
+  run_as_written()
+  (keys, exit_code) =
+    each(("\x11\x03", 0), ("\x03\x11", 130), ("n\x1b[27u\x03", 130), ("\x1b[27u\x03", 0))
+  Stdin.after(1s, keys)
+  expect main() == exit_code and Stdout.out.ends_with("/here\n") == (exit_code == 0)
+}
+
 test "the terminal is put back after SIGTERM" {
   run_as_written()  // If the signal were lost, the program would rightly keep running.
   Signals.after(1s, :term)

@@ -5,37 +5,43 @@ import extra/term_ui as ui
 import extra/tui { Frame, Style }
 import ./app { App, Notice, Side }
 import ./column { Column }
+import ./desk { Desk }
 import ./entry { Entry }
 import ./keys
 import ./order { Order }
 import ./printable
-import ./slide
+import ./slide { Slide }
 
 const heading = Style { bold: true }
 const muted = Style { dim: true }
 const accent = Style { color: :cyan, bold: true }
 const warning = Style { color: :yellow, bold: true }
 
-// This runs again after every key or timer, so it changes the state only inside a handler.
-pub fn show(edit app: App) {
+// This runs again after every key, timer or command, so it changes the desk only inside a handler.
+pub fn show() {
   // Everything on the screen comes from `draw`, whose claims keep control characters off it.
   claim never uses ui.View except [ui.every, ui.with_size, ui.intercept_keys, ui.quit, ui.canvas]
   claim never uses tui.Frame.append except [draw]
   claim never uses Stdout
   claim never uses Log
 
-  if app.slide.is_moving() and ui.every("slide", slide.frame_time) { app.slide.advance() }
+  if Desk.slide().is_moving() and ui.every("slide", slide.frame_time) { Desk.advance_slide() }
 
   ui.with_size((_, rows) => {
     ui.intercept_keys(event => {
-      command = keys.command_for(event, max(body_rows(rows), 1)) else return false
-      app.run(command)
-      if app.wants_to_quit { ui.quit() }
+      if keys.gives_up(event) {
+        Desk.give_up()
+      } else {
+        Desk.press(keys.command_for(event, max(body_rows(rows), 1)) else return false)
+      }
+
       true
     })
 
-    ui.canvas((edit frame) => draw(edit frame, app, Clock.now()))
+    ui.canvas((edit frame) => draw(edit frame, Desk.app().value, Desk.slide(), Clock.now()))
   })
+
+  if Desk.is_over() { ui.quit() }
 }
 
 // One row above the columns and two below them are taken.
@@ -54,7 +60,7 @@ fn put_ends(edit frame: Frame, y: Int, left: Str, right: Str, style: Style) {
   put(edit frame, room, y, right, style)
 }
 
-fn draw(edit frame: Frame, app: App, now: Moment) {
+fn draw(edit frame: Frame, app: App, sliding: Slide, now: Moment) {
   // No control character is ever drawn.
   claim before tui.Frame.put(_, _, _, text, _) { printable.has_no_controls(text) }
   claim never uses tui.Frame.append except [tui.Frame.put]
@@ -62,7 +68,7 @@ fn draw(edit frame: Frame, app: App, now: Moment) {
   draw_heading(edit frame, app)
 
   var body = Frame.new((frame.columns, body_rows(frame.rows)))
-  draw_columns(edit body, app, now)
+  draw_columns(edit body, app, sliding, now)
   frame.put_frame(0, 1, body)
 
   draw_status(edit frame, body.rows + 1, app)
@@ -106,6 +112,7 @@ fn notice_text(notice: Notice, width: Int) -> Text {
     :bookmarked(letter) => "Bookmarked as {letter}"
     :no_bookmark(letter) => "There's no bookmark {letter}"
     :history_ends(direction) => "The history goes no further {direction.name}"
+    :bug => "That key met a bug in this program, and was undone"
     :cant_open(folder, reason) => {
       (start, end) = ("Can't open ", ": {reason}")
       start + end_within(folder.path(), width - start.size - end.size) + end
@@ -114,11 +121,11 @@ fn notice_text(notice: Notice, width: Int) -> Text {
 }
 
 // The parent gets a fifth of the width and the preview half, with a line between each two.
-fn draw_columns(edit frame: Frame, app: App, now: Moment) {
+fn draw_columns(edit frame: Frame, app: App, sliding: Slide, now: Moment) {
   parent_width = frame.columns / 5
   middle_width = max(frame.columns / 2 - parent_width - 1, 0)
   preview_width = frame.columns - parent_width - middle_width - 2
-  offset = app.slide.offset(middle_width)
+  offset = sliding.offset(middle_width)
   left_line = parent_width + offset
   right_line = left_line + 1 + middle_width
 
