@@ -1,10 +1,5 @@
 # Notes
 
-## Open questions
-- **Should a folder that doesn't answer be given up?** Today it isn't. Moving the cursor onto a hung mount freezes the screen until the mount answers, and even Ctrl-C waits. The 2 seconds that a file gets would also shut him out of a large folder on a slow disk. The alternative is to list folders in the background, show "reading…" and let any key cancel, which changes what keys that are typed ahead do.
-- **Should bookmarks outlast a run?** The spec doesn't say, and doesn't ask for anything to be saved. They last until he quits, as the cursors, filters and history do, so the program writes no file.
-- **Is "going back" leaving a folder, or a step back in the history?** It's taken to mean both.
-
 ## Rules that must always hold
 1. Going back puts my cursor on the entry that I came through, however the folder has been sorted or filtered since.
 2. Every place that I've visited keeps its own cursor and filter.
@@ -13,6 +8,8 @@
 5. The history takes me through the folders that I visited, in order, and a bookmark takes me to the folder that I marked.
 6. Quitting prints the folder where I ended up. After `cd "$(browse)"`, my shell is in it.
 7. Looking around changes none of my files.
+8. A disk that doesn't answer never freezes the screen for more than a few seconds for any one key.
+9. Cancelling a wait changes nothing, even if the folder answers afterwards.
 
 ## Other rules
 - A filter matches anywhere in a name, and ignores case but not accents. The cursor stays on its entry while that matches, and otherwise goes to the top, as it does if its entry is gone.
@@ -22,6 +19,8 @@
 - A file is hex if its first 64 KiB have a NUL, or if over a tenth of their characters are invalid UTF-8 or unusual controls. So UTF-16 is hex. The preview doesn't scroll.
 - Pipes, sockets, devices and the kernel's streams kmsg, trace_pipe and trace_pipe_raw are never read, wherever /proc and /sys are mounted. A file that isn't found, opened and read within 2 seconds is given up, and its preview says that it's busy.
 - A side column whose folder isn't listed within 2 seconds says that it's busy, and is tried again when it's next read. In a folder that he opens, a name that isn't looked up within 2 seconds is listed as one that can't be looked up.
+- Opening a folder has no time limit. Keys typed ahead act afterwards, in order, if it's listed within 2 seconds. Otherwise the status line says "Opening" until he arrives, and of all the keys that are waiting or typed meanwhile, Esc cancels, Ctrl-Q quits where he still is, and the rest are dropped. Cancelling a jump also closes its question.
+- Ctrl-C doesn't wait for the keys typed before it, unless Esc or Ctrl-Q is among them. It also ends the wait for the starting folder.
 - Control characters are drawn as pictures such as ␛, or as �. In a text preview, line breaks start a row and tab stops are 4 apart.
 - The printed path has those stand-ins if standard output is a terminal. A pipe or a file gets its exact bytes and a newline, with a / between them if the path ends in a line feed.
 - A link is marked with @. Once entered it stays in the path, so going up returns through it. Links in the starting path are resolved.

@@ -6,6 +6,7 @@ import tasks
 import unicode
 import ./browser { Browser }
 import ./column { Column, Motion, Spot }
+import ./desk { Desk }
 import ./disk
 import ./entry { Entry }
 import ./history { Direction, History }
@@ -147,7 +148,7 @@ pub fn App.run(edit self, command: Command) {
 
 // Returns the app as it is after a command that didn't finish. That has still answered any
 // question.
-pub fn App.interrupted(self, notice: Notice?) -> App { App { ..self, prompt: none, notice } }
+pub fn App.interrupted(take self, notice: Notice?) -> App { App { ..self, prompt: none, notice } }
 
 fn App.carry_out(edit self, command: Command) {
   filter = @browser.column.filter.typed
@@ -211,10 +212,14 @@ fn without_last_grapheme(text: Str) -> Text {
 
 // Returns the folder's entries, or else tells the user why it can't.
 fn App.try_list(edit self, folder: Location) -> List<Entry>? {
-  disk.list(folder) catch e {
+  Desk.set_opening(folder)
+  entries: List<Entry>? = disk.list(folder) catch e {
     @notice = :cant_open(folder, e.reason)
     none
   }
+
+  Desk.set_opening(none)
+  entries
 }
 
 fn App.go_to(edit self, folder: Location) {

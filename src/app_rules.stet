@@ -130,3 +130,8 @@ spec fn shows_selection(side: Side, browser: Browser) -> Bool {
     side is :nothing
   }
 }
+
+// All that he can see or come back to is the same, apart from a question or a message.
+pub spec fn App.is_as_before(self, was: App) -> Bool {
+  identical(self, App { ..was, prompt: @prompt, notice: @notice })
+}

@@ -2,6 +2,8 @@
 // read and the screen is drawn, however long the disk takes.
 import tasks
 import ./app { App, Command }
+import ./disk
+import ./location { Location }
 import ./slide { Slide }
 
 pub shared port Desk = DeskState {
@@ -13,6 +15,10 @@ pub shared port Desk = DeskState {
   give_up,
   is_over,
   start_next,
+  set_opening,
+  begin_wait,
+  awaited,
+  is_canceled,
   finish,
 }
 
@@ -26,10 +32,18 @@ pub type DeskState {
   sliding: Slide = Slide.at_rest(),
   typed: Deque<Command> = Deque(),
   stage: Stage = :idle,
+  opening: Location? = none,  // the folder that the command is listing in order to go there
   is_giving_up: Bool = false,
 }
+  // Once he has cancelled, nothing that's shown changes until that command has been dropped.
+  claim every method {
+    if old @stage is :canceled {
+      identical(@shown, old @shown) and @stage is :canceled | :idle
+    }
+  }
 
-type Stage = idle | running(Command)
+// A command is `waiting` once it has taken too long to open a folder, and he may then cancel it.
+type Stage = idle | running(Command) | waiting(Location) | canceled
 
 pub fn DeskState.new(take app: App) -> DeskState { DeskState { shown: Frozen.of(app) } }
 
@@ -41,9 +55,29 @@ fn DeskState.slide(self) -> Slide { @sliding }
 
 fn DeskState.advance_slide(edit self) { @sliding.advance() }
 
-fn DeskState.press(edit self, take command: Command) {
-  if not @is_giving_up { @typed.push_back(command) }
+fn DeskState.awaited(self) -> Location? {
+  if @stage is :waiting(folder) { folder } else { none }
+}
+
+fn DeskState.is_canceled(self) -> Bool { @stage is :canceled }
+
+fn DeskState.press(edit self, command: Command) {
+  claim identical(@shown, old @shown)
+
+  // During a wait Esc only cancels, Ctrl-Q cancels and then quits, and other keys are dropped.
+  claim if old @stage is :waiting(_) and not @is_giving_up {
+    (@stage is :canceled) == (command is :escape | :quit)
+      and @typed.size == old @typed.size + if command is :quit { 1 } else { 0 }
+  }
+
+  if @is_giving_up { return }
+  if @stage is :waiting(_) { @interrupt(command) } else { @typed.push_back(command) }
   changed.wake_all()
+}
+
+fn DeskState.interrupt(edit self, command: Command) {
+  if may_quit(command) { @stage = :canceled }
+  if command is :quit { @typed.push_back(command) }
 }
 
 fn DeskState.give_up(edit self) { @is_giving_up = true }
@@ -60,17 +94,40 @@ fn DeskState.may_still_quit(self) -> Bool {
 fn may_quit(command: Command) -> Bool { command is :escape | :quit }
 
 fn DeskState.start_next(edit self) -> Command? {
-  if @is_over() { return none }
+  if @stage is not :idle or @is_over() { return none }
   command = try @typed.pop_front()
   @stage = :running(command)
   command
 }
 
+fn DeskState.set_opening(edit self, folder: Location?) {
+  @opening = folder
+  if @stage is :waiting(_) and folder is some(further) { @stage = :waiting(further) }
+  changed.wake_all()
+}
+
+// If a folder is being opened, says so, and treats the keys typed ahead as typed during the wait.
+fn DeskState.begin_wait(edit self) {
+  claim @shown.is_as_before(old @shown.value)
+
+  if @stage is not :running(_) { return }
+  @stage = :waiting(@opening else return)
+  @shown = Frozen.of(@shown.interrupted(none))
+  typed_ahead = replace(edit @typed, Deque())
+  for command in typed_ahead { @interrupt(command) }
+  changed.wake_all()
+}
+
 fn DeskState.finish(edit self, take outcome: App) {
-  (from, to) = (@shown.browser.location, outcome.browser.location)
-  if from != to { @sliding = Slide.between(from, to) }
-  @shown = Frozen.of(outcome)
-  @stage = :idle
+  claim old @stage is :canceled or identical(@shown.value, old outcome)
+
+  if @stage is not :canceled {
+    (from, to) = (@shown.browser.location, outcome.browser.location)
+    if from != to { @sliding = Slide.between(from, to) }
+    @shown = Frozen.of(outcome)
+  }
+
+  (@stage, @opening) = (:idle, none)
   changed.wake_all()
 }
 
@@ -79,16 +136,22 @@ pub fn serve() {
   while changed.wait_for_item(() => Desk.start_next()) is :ok(command) { carry_out(command) }
 }
 
-// The command works on a copy, so the screen shows nothing of it until it has finished, and a panic
-// loses only that command.
+// The command works on a copy, so the screen shows nothing of it until it has finished, and a
+// cancel or a panic leaves no trace of it.
 pub fn carry_out(command: Command) {
   outcome = tasks.isolated(() => {
     var draft = Desk.app().value
-    draft.run(command)
+    tasks.cancel_when(() => draft.run(command), wait_for_cancel)
     draft
   }) catch tasks.StopReport(_) {
     Desk.app().interrupted(:bug)
   }
 
   Desk.finish(outcome)
+}
+
+// A command opens its folder first and reads the sides after, so one look is enough.
+fn wait_for_cancel() {
+  if tasks.sleep(disk.patience) is :woke { Desk.begin_wait() }
+  _ = changed.wait_until(() => Desk.is_canceled())
 }

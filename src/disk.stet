@@ -65,7 +65,7 @@ fn read_names_patiently(path: Path) -> List<Text> fails io.Error {
 // A few dead names are waited for together. Many more at once could queue up on a slow disk, until
 // healthy ones ran out of time. In a large folder, one at a time is quicker.
 const max_lookups = 8
-const large_folder_size = 10_000
+const large_folder_size = 2000
 
 fn look_up_all(folder: Str, names: [Text]) -> List<Entry> {
   claim result.size == names.size and every i in 0..names.size { result[i].name == names[i] }

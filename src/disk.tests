@@ -3,7 +3,7 @@ import extra/term_ui as ui
 import extra/tui
 import server/scenarios { HostProcess, becomes_true, main_host, start_command, wait, write_file }
 import ./helpers {
-  Third, back, down, escape, forward, jump, left, mark, next_order, reload, right, up,
+  Third, back, down, end, escape, forward, jump, left, mark, next_order, reload, right, up,
 }
 import ./main
 
@@ -133,6 +133,134 @@ test "a dead name spoils no other, in a small folder or a large one" with scenar
   })
 }
 
+// Filters down to nfs, and presses Enter and then these keys.
+fn open_dead_mount(keys: Str = "") -> HostProcess {
+  browser = start_beside_dead_mount()
+  press(browser, "nf", "busy", 2300ms)
+  browser.type_text("\r{keys}")
+  wait(1900ms)
+  expect not screen(browser).contains("Opening") and browser.exit_code() is none
+  wait(300ms)
+  browser
+}
+
+fn is_opening(browser: HostProcess, folder: Str) -> Bool {
+  status = screen(browser).lines()[22].words().list().join(" ")
+  status == "Opening {folder} Esc cancels"
+}
+
+test "Esc cancels a wait, which changes nothing even if the folder answers later" with scenarios {
+  scenarios.run(main.main, autostart: false, () => {
+    browser = open_dead_mount()
+    expect is_opening(browser, "/mnt/nfs") and is_on(browser, "/mnt", "nfs/")
+    press(browser, escape, "Filter: nf")
+    stall(none)
+    press(browser, "", "Filter: nf", 5s)
+    expect is_on(browser, "/mnt", "nfs/")
+    press(browser, back, "The history goes no further back")
+  })
+}
+
+test "an Esc that's typed ahead cancels too, and the keys around it are dropped" with scenarios {
+  scenarios.run(main.main, autostart: false, () => {
+    browser = open_dead_mount(left + "\x1b[27u".repeat(each(1..=3)) + "x" + left)
+    expect screen(browser).contains("Filter: nf ") and is_on(browser, "/mnt", "nfs/")
+    expect browser.wait_for_exit(5s) is none
+  })
+}
+
+test "other keys are dropped during a wait, and he arrives when the folder answers" with scenarios {
+  scenarios.run(main.main, autostart: false, () => {
+    browser = open_dead_mount(each("", down))
+    press(browser, "h", "Opening", 10s)
+    stall(none)
+    press(browser, "", "Type to filter")
+    expect is_on(browser, "/mnt/nfs", "f")
+    press(browser, left, "Filter: nf")
+    expect is_on(browser, "/mnt", "nfs/")
+  })
+}
+
+test "Ctrl-Q and Ctrl-C end the program during a wait" with scenarios {
+  (key, exit_code, printed) = each(("\x11", 0, "/mnt\n"), ("\x03", 130, ""))
+  scenarios.run(main.main, autostart: false, () => {
+    browser = open_dead_mount()
+    browser.type_text(key)
+    expect browser.wait_for_exit(300ms) == exit_code and browser.stdout() == printed
+  })
+}
+
+test "so does a Ctrl-Q that's typed ahead" with scenarios {
+  scenarios.run(main.main, autostart: false, () => {
+    browser = open_dead_mount(each("", left, "\x1b[27u") + "\x11")
+    expect browser.wait_for_exit(300ms) == 0 and browser.stdout() == "/mnt\n"
+  })
+}
+
+test "keys typed ahead act in order if the folder answers within 2 seconds" with scenarios {
+  scenarios.run(main.main, autostart: false, () => {
+    browser = start_beside_dead_mount()
+    press(browser, "nf", "busy", 2300ms)
+    press(browser, "\rh", "Filter: nf", 1800ms)
+    stall(none)
+    press(browser, "", "Filter: h")
+    expect is_on(browser, "/mnt/nfs", "h")
+  })
+}
+
+test "a slow side column isn't a wait, so it drops no keys" with scenarios {
+  scenarios.run(main.main, autostart: false, () => {
+    browser = start_beside_dead_mount()
+    browser.type_text("{down}{down}{right}g\x11")
+    expect browser.wait_for_exit(10s) == 0 and browser.stdout() == "/mnt/z\n"
+  })
+}
+
+test "keys that arrive together on a healthy disk all act" with scenarios {
+  scenarios.run(main.main, autostart: false, () => {
+    make_mounts()
+    browser = start_in("/mnt")
+    browser.type_text("{end}{right}g\x11")
+    expect browser.wait_for_exit(1s) == 0 and browser.stdout() == "/mnt/z\n"
+  })
+}
+
+test "cancelling a jump closes its question, and keeps the steps forward" with scenarios {
+  scenarios.run(main.main, autostart: false, () => {
+    make_mounts()
+    browser = start_in("/mnt")
+    press(browser, "{down}{right}{mark}n{left}{down}{right}", "inside z/g")
+    stall("/mnt/nfs")
+    press(browser, back, "›g", 2400ms)
+    expect is_on(browser, "/mnt", "z/")
+    press(browser, "{jump}n", "›g", 2200ms)
+    expect is_opening(browser, "/mnt/nfs")
+    press(browser, escape, "Type to filter")
+    press(browser, forward, "inside z/g", 2300ms)
+    expect is_on(browser, "/mnt/z", "g")
+  })
+}
+
+test "cancelling doesn't go on to a further folder, or change the screen" with scenarios {
+  (key, folder) = each((left, "/mnt/nfs"), (back, "/mnt/nfs"), (reload, "/mnt/nfs/deep"))
+  scenarios.run(main.main, autostart: false, () => {
+    make_mounts()
+    write_file("/mnt/nfs/deep/er", "inside er")
+    browser = start_in("/mnt")
+    press(browser, down + right + right, "inside er")
+    before = screen(browser)
+    stall("/mnt/nfs")
+    press(browser, key, "inside er", 2200ms)
+    expect is_opening(browser, folder)
+    press(browser, escape, "Type to filter")
+    stall(none)
+    wait(5s)
+    expect screen(browser) == before
+    press(browser, back, "›er")
+    expect is_on(browser, "/mnt/nfs", "deep/")
+  })
+}
+
 test "a folder that he opens is waited for, however long it takes" with scenarios {
   scenarios.run(main.main, autostart: false, () => {
     browser = start_beside_dead_mount()
@@ -193,10 +321,15 @@ test "whatever stalls, the screen answers within 5 seconds of any key" (dead: De
     press(browser, "{mark}n{left}", "›f")
     stall(dead.path)
     for key in keys {
+      before = screen(browser)
       browser.type_text(key.bytes)
       wait(5s)
-      if screen(browser).contains("Opening") { press(browser, escape, "") }
-      press(browser, jump, "Go to which bookmark?")
+      if screen(browser).contains("Opening") {
+        press(browser, escape, "")
+        expect screen(browser) == before
+      }
+
+      press(browser, mark, "as which letter?")
       press(browser, "1", "")
     }
 

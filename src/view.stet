@@ -8,6 +8,7 @@ import ./column { Column }
 import ./desk { Desk }
 import ./entry { Entry }
 import ./keys
+import ./location { Location }
 import ./order { Order }
 import ./printable
 import ./slide { Slide }
@@ -38,7 +39,9 @@ pub fn show() {
       true
     })
 
-    ui.canvas((edit frame) => draw(edit frame, Desk.app().value, Desk.slide(), Clock.now()))
+    ui.canvas((edit frame) => {
+      draw(edit frame, Desk.app().value, Desk.slide(), Desk.awaited(), Clock.now())
+    })
   })
 
   if Desk.is_over() { ui.quit() }
@@ -60,7 +63,7 @@ fn put_ends(edit frame: Frame, y: Int, left: Str, right: Str, style: Style) {
   put(edit frame, room, y, right, style)
 }
 
-fn draw(edit frame: Frame, app: App, sliding: Slide, now: Moment) {
+fn draw(edit frame: Frame, app: App, sliding: Slide, awaited: Location?, now: Moment) {
   // No control character is ever drawn.
   claim before tui.Frame.put(_, _, _, text, _) { printable.has_no_controls(text) }
   claim never uses tui.Frame.append except [tui.Frame.put]
@@ -71,7 +74,7 @@ fn draw(edit frame: Frame, app: App, sliding: Slide, now: Moment) {
   draw_columns(edit body, app, sliding, now)
   frame.put_frame(0, 1, body)
 
-  draw_status(edit frame, body.rows + 1, app)
+  draw_status(edit frame, body.rows + 1, app, awaited)
   put(edit frame, 1, body.rows + 2, keys.hints, muted)
 }
 
@@ -85,9 +88,17 @@ fn draw_heading(edit frame: Frame, app: App) {
   put(edit frame, room, 0, order, muted)
 }
 
-fn draw_status(edit frame: Frame, y: Int, app: App) {
+const cancel_hint = " Esc cancels "
+
+fn draw_status(edit frame: Frame, y: Int, app: App, awaited: Location?) {
+  if awaited is some(folder) {
+    title = " Opening "
+    path = end_within(folder.path(), frame.columns - title.size - cancel_hint.size)
+    return put_ends(edit frame, y, title + path, cancel_hint, accent)
+  }
+
   if app.prompt is some(prompt) {
-    return put_ends(edit frame, y, " {prompt.question}", " Esc cancels ", accent)
+    return put_ends(edit frame, y, " {prompt.question}", cancel_hint, accent)
   }
 
   if app.notice is some(notice) {
