@@ -19,12 +19,16 @@ A folder browser for the terminal. It shows the parent folder, the current folde
 | Ctrl-K and a letter | Bookmark this folder |
 | Ctrl-G and a letter | Go to that bookmark |
 | Ctrl-R | Read the folder again |
-| Esc | Clear the filter, or quit if there's none |
+| Esc | Clear the filter, or quit if there's none. While the status line says "Opening", cancel that |
 | Ctrl-Q | Quit |
 | Ctrl-C | Give up: print nothing, and exit with 130 |
 
+Going back, whether by going up or by a step back in the history, puts the cursor on the entry that you came through. Bookmarks last for one run, and the program writes no file.
+
+A dead mount doesn't trap you. A side column that isn't read within 2 seconds says that it's busy, and a name that isn't looked up by then is listed as one that can't be. Opening a folder has no time limit, but after 2 seconds the status line says "Opening". Then Esc cancels, Ctrl-Q and Ctrl-C end the program, and other keys are dropped.
+
 ## What's proved
-The first five hold after every command. They're about the browser's state, and stop short of which key gives which command, and of how that state is drawn.
+The first five hold after every command that isn't cancelled. They're about the browser's state, and stop short of which key gives which command, and of how that state is drawn.
 
 - **Going back.** After going up, or stepping back to a folder from which you entered another, the cursor is on the entry that you came through, in any order and under any filter, as long as that entry is still listed.
 - **Cursors and filters.** No command changes the cursor or filter of any folder but the one where you end up. That one is as you left it, unless you moved the cursor, edited the filter or went back to it, or the cursor's entry is gone or filtered out. Going back only drops a filter that would hide the entry you came through.
@@ -32,6 +36,7 @@ The first five hold after every command. They're about the browser's state, and 
 - **Bookmarks.** Marking sets that letter to the current folder. Nothing else adds, changes or loses a bookmark.
 - **The columns.** A column for a folder has every entry of that folder's listing, in the chosen order, before any filter. The left one is the parent's, and the right one is for the entry under the cursor. Both are read again when the order changes, on a reload, and whenever a folder is opened, even the one that you were in.
 - **Previews.** For a file under the cursor, the first 64 KiB are asked for, and the preview is a function of the bytes that come back, unless the read fails. If those have a NUL it's hex, and if they're UTF-8 with no control characters but tabs and line breaks it's text. Looking a name up calls it a file exactly when the system does.
+- **Cancelling.** During a wait, Esc and Ctrl-Q cancel it, and only Ctrl-Q is kept to act afterwards. Beginning a wait changes nothing but a question or a message, and once it's cancelled nothing of that command is kept, whatever it goes on to find. When a wait begins, and what it does to keys typed ahead, are only tested.
 - **Control characters.** No text that the browser draws has one. Nor has the path that's printed to a terminal.
 - **Quitting.** If the screen ends by quitting, the path of the folder where you ended up is printed, once. No other ending prints it. A pipe or a file gets the exact path, with a / after it just when it ends in a line feed, so `$(…)` strips nothing from it.
 
@@ -44,19 +49,20 @@ The proofs trust Stet's libraries, and say nothing of a call that panics or neve
 - Which names a filter matches, and how case is ignored in matching and sorting.
 - Spelling a folder as a path, for the disk and for printing.
 - Reading the disk: that the bytes are the file's first ones, that no file is refused for its name other than the kernel's streams, that pipes and devices aren't read, which entries are folders, and their sizes and ages.
-- Giving up on a file after 2 seconds. That's tested on a simulated disk that stops answering, and not on a real one.
+- Every time limit, and that the screen answers while the disk doesn't. That's tested on a simulated disk that stops answering, and not on a real dead mount.
 - Previews of files that are neither of the two kinds above, wrapping, hex rows, the layout and the slide.
 - The exit codes and error messages, including their control characters.
 
 src/model.tests compares all three columns and the heading with a plain model after random keys, while folders are locked and unlocked. The scripts in test/ run the built program on hostile names, pipes, a removed file that's still open and a folder of 100,000 files.
 
-The disk is read between keys, so the screen waits for a slow one. Listing a folder has no such time limit, so a mount that hangs then freezes the screen, and Ctrl-C doesn't end that. A folder of 100,000 files takes about a third of a second.
+Other threads make the calls on the disk, so that they can be given up. That's slower: a folder of 100,000 files takes about a second.
 
 ## The code
 | In src/ | What it has |
 |-|-|
 | main | The command line, the terminal and the printed path |
 | keys, view, slide | What each key does, and what's drawn |
+| desk | Running commands beside the screen: keys typed ahead, waits and cancels |
 | app | Carrying out each command, and the bookmarks |
 | app_rules | The terms that app's claims use |
 | browser, column, history | Where the user is, and what's remembered |

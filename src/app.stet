@@ -146,9 +146,8 @@ pub fn App.run(edit self, command: Command) {
   }
 }
 
-// Returns the app as it is after a command that didn't finish. That has still answered any
-// question.
-pub fn App.interrupted(take self, notice: Notice?) -> App { App { ..self, prompt: none, notice } }
+// Stands in for a command that may never finish. Even that has answered any question.
+pub fn App.abandon(edit self, notice: Notice?) { (@prompt, @notice) = (none, notice) }
 
 fn App.carry_out(edit self, command: Command) {
   filter = @browser.column.filter.typed

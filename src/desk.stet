@@ -112,7 +112,7 @@ fn DeskState.begin_wait(edit self) {
 
   if @stage is not :running(_) { return }
   @stage = :waiting(@opening else return)
-  @shown = Frozen.of(@shown.interrupted(none))
+  @shown.edit_value(app => app.abandon(none))
   typed_ahead = replace(edit @typed, Deque())
   for command in typed_ahead { @interrupt(command) }
   changed.wake_all()
@@ -144,7 +144,9 @@ pub fn carry_out(command: Command) {
     tasks.cancel_when(() => draft.run(command), wait_for_cancel)
     draft
   }) catch tasks.StopReport(_) {
-    Desk.app().interrupted(:bug)
+    var before = Desk.app().value
+    before.abandon(:bug)
+    before
   }
 
   Desk.finish(outcome)
