@@ -1,5 +1,8 @@
 # Notes
 
+## Open question
+- **May rule 8 be relaxed, to open a huge folder faster?** A healthy folder of 100,000 files should open in under a second, and takes about one, or more on a busy machine. Nearly all of that goes in handing each lookup to another thread, so that it can be given up. Looking up a local disk's plain files directly would take 0.4 seconds, but one that hung would freeze the screen, so the rule is kept.
+
 ## Rules that must always hold
 1. Going back puts my cursor on the entry that I came through, however the folder has been sorted or filtered since.
 2. Every place that I've visited keeps its own cursor and filter.

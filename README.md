@@ -46,6 +46,7 @@ The proofs trust Stet's libraries, and say nothing of a call that panics or neve
 
 ## What's only tested
 - Which key gives which command, and what the commands do to the cursor, the filter's text and the choice of order.
+- That commands run in the order in which they were typed, and that the folder which is printed is the last one shown.
 - Which names a filter matches, and how case is ignored in matching and sorting.
 - Spelling a folder as a path, for the disk and for printing.
 - Reading the disk: that the bytes are the file's first ones, that no file is refused for its name other than the kernel's streams, that pipes and devices aren't read, which entries are folders, and their sizes and ages.
@@ -55,7 +56,7 @@ The proofs trust Stet's libraries, and say nothing of a call that panics or neve
 
 src/model.tests compares all three columns and the heading with a plain model after random keys, while folders are locked and unlocked. The scripts in test/ run the built program on hostile names, pipes, a removed file that's still open and a folder of 100,000 files.
 
-Other threads make the calls on the disk, so that they can be given up. That's slower: a folder of 100,000 files takes about a second.
+Other threads make the calls on the disk, so that they can be given up. That's slower: a folder of 100,000 files takes about a second, and longer on a busy machine.
 
 ## The code
 | In src/ | What it has |

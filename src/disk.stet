@@ -30,9 +30,7 @@ pub fn list(folder: Location) -> List<Entry> fails io.Error {
   // No name is left out, and a folder is only refused if the system refuses it or the wait is cut
   // short.
   claim if succeeds {
-    any read_names(_) returned names {
-      result.size == names.size and every i in 0..names.size { result[i].name == names[i] }
-    }
+    any read_names(_) returned names { has_names(result, names) }
   } else {
     read_names failed _ or is_cut_short returned true
   }
@@ -52,8 +50,8 @@ fn read_names(path: Path) -> List<Text> fails io.Error {
   })
 }
 
-// `io.list_names` gives up after 30 seconds. This never does, but it can't open some folders that
-// that can list, such as one that may not be searched.
+// `io.list_names` gives up after 30 seconds. This never does, but it can't open every folder that
+// the other can list, such as one that may not be searched.
 fn read_names_patiently(path: Path) -> List<Text> fails io.Error {
   folder = io.Folder.open_to_read(path)
   match FileInfo.read_folder(folder.handle) {
@@ -62,15 +60,46 @@ fn read_names_patiently(path: Path) -> List<Text> fails io.Error {
   }
 }
 
-// A few dead names are waited for together. Many more at once could queue up on a slow disk, until
-// healthy ones ran out of time. In a large folder, one at a time is quicker.
-const max_lookups = 8
-const large_folder_size = 2000
+spec fn has_names(entries: [Entry], names: [Text]) -> Bool {
+  entries.size == names.size and every i in 0..names.size { entries[i].name == names[i] }
+}
+
+// A timer for each name would slow a large folder down, so a batch is first tried under one short
+// limit, which a healthy disk meets.
+const batch_size = 500
+const batch_time = 100ms
 
 fn look_up_all(folder: Str, names: [Text]) -> List<Entry> {
-  claim result.size == names.size and every i in 0..names.size { result[i].name == names[i] }
+  claim has_names(result, names)
 
-  if names.size >= large_folder_size { return names.map(name => look_up_in_time(folder, name)) }
+  var entries = List<Entry>()
+  while names.size - entries.size > batch_size {
+    invariant entries.size <= names.size and has_names(entries, names[..entries.size])
+
+    entries.append(look_up_batch(folder, names[entries.size..entries.size + batch_size]))
+  }
+
+  entries.append(look_up_each(folder, names[entries.size..]))
+  entries
+}
+
+fn look_up_batch(folder: Str, names: [Text]) -> List<Entry> {
+  claim has_names(result, names)
+
+  tasks.limit_waits(batch_time, () => {
+    cores.without_blocking(() => names.map(name => look_up(folder, name)))
+  }) catch cores.Interrupted(_) {
+    look_up_each(folder, names)
+  }
+}
+
+// A few dead names are waited for together. Many more at once could queue up on a slow disk, until
+// healthy ones ran out of time.
+const max_lookups = 8
+
+fn look_up_each(folder: Str, names: [Text]) -> List<Entry> {
+  claim has_names(result, names)
+
   tasks.map(names, max_tasks: max_lookups, name => look_up_in_time(folder, name))
 }
 

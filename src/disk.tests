@@ -118,7 +118,7 @@ test "a name that doesn't answer keeps him out of no other folder" with scenario
 
 test "a dead name spoils no other, in a small folder or a large one" with scenarios {
   set_time_limit(120s)
-  file_count = each(1, large_folder_size)
+  file_count = each(1, 2 * batch_size)
   scenarios.run(main.main, autostart: false, () => {
     make_mounts()
     main_host().edit_disk(
