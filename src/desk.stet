@@ -47,6 +47,7 @@ type Stage = idle | running(Command) | waiting(Location) | canceled
 
 pub fn DeskState.new(take app: App) -> DeskState { DeskState { shown: Frozen.of(app) } }
 
+// This lets a test keep the desk between keys.
 fn DeskState.state(self) -> DeskState { self }
 
 fn DeskState.app(self) -> Frozen<App> { @shown }

@@ -45,14 +45,28 @@ pub fn list(folder: Location) -> List<Entry> fails io.Error {
 fn is_cut_short() -> Bool { tasks.is_canceled() }
 
 fn read_names(path: Path) -> List<Text> fails io.Error {
-  interruptibly(path, () => {
-    io.list_names(path) catch io.Error { reason: :busy, .. } { read_names_patiently(path) }
-  })
+  claim if succeeds {
+    any list_names(_) returned names { result == names }
+  }
+
+  interruptibly(path, () => list_names(path))
+}
+
+fn list_names(path: Path) -> List<Text> fails io.Error {
+  // The names are the system's, and are only refused if the system refuses them.
+  claim if succeeds {
+    any io.list_names(_) returned names { result == names }
+      or any list_names_patiently(_) returned names { result == names }
+  } else {
+    io.list_names failed _
+  }
+
+  io.list_names(path) catch io.Error { reason: :busy, .. } { list_names_patiently(path) }
 }
 
 // `io.list_names` gives up after 30 seconds. This never does, but it can't open every folder that
 // the other can list, such as one that may not be searched.
-fn read_names_patiently(path: Path) -> List<Text> fails io.Error {
+fn list_names_patiently(path: Path) -> List<Text> fails io.Error {
   folder = io.Folder.open_to_read(path)
   match FileInfo.read_folder(folder.handle) {
     :ok(found) => found.map(entry => entry.text()).sorted()

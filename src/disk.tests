@@ -1,4 +1,7 @@
 // These tests run the real main on a simulated machine, whose disk can stop answering.
+import file_details
+import system { Disk, Fs }
+import unix { FileControl, FileInfo }
 import extra/term_ui as ui
 import extra/tui
 import server/scenarios { HostProcess, becomes_true, main_host, start_command, wait, write_file }
@@ -130,6 +133,22 @@ test "a dead name spoils no other, in a small folder or a large one" with scenar
     expect column(browser, :middle)[0] == "f" and column(browser, :middle)[2].ends_with(" 5 B")
     browser.type_text("\x11")
     expect browser.wait_for_exit(1s) == 0 and browser.stdout() == "/mnt/nfs\n"
+  })
+}
+
+test "several dead names cost one wait" with scenarios {
+  scenarios.run(main.main, autostart: false, () => {
+    make_mounts()
+    main_host().edit_disk(disk => with Fs, Disk, FileInfo, FileControl = edit disk {
+      for number in 1..=5 {
+        file_details.make_symlink("/mnt/nfs/f", "/mnt/z/link{number}") catch _ { panic("no link") }
+      }
+    })
+
+    stall("/mnt/nfs")
+    browser = start_in("/mnt/z")
+    press(browser, "", "link5", 4500ms)
+    expect column(browser, :preview) == ["inside z/g"]
   })
 }
 
