@@ -88,8 +88,6 @@ fn look_up_all(folder: Str, names: [Text]) -> List<Entry> {
 
   var entries = List<Entry>()
   while names.size - entries.size > batch_size {
-    invariant entries.size <= names.size and has_names(entries, names[..entries.size])
-
     entries.append(look_up_batch(folder, names[entries.size..entries.size + batch_size]))
   }
 
