@@ -1,8 +1,5 @@
 # Notes
 
-## Open question
-- **May rule 8 be relaxed, to open a huge folder faster?** A healthy folder of 100,000 files should open in under a second, and takes about one, or more on a busy machine. Nearly all of that goes in handing each lookup to another thread, so that it can be given up. Looking up a local disk's plain files directly would take 0.4 seconds, but one that hung would freeze the screen, so the rule is kept.
-
 ## Rules that must always hold
 1. Going back puts my cursor on the entry that I came through, however the folder has been sorted or filtered since.
 2. Every place that I've visited keeps its own cursor and filter.
@@ -12,7 +9,9 @@
 6. Quitting prints the folder where I ended up. After `cd "$(browse)"`, my shell is in it.
 7. Looking around changes none of my files.
 8. A disk that doesn't answer never freezes the screen for more than a few seconds for any one key.
-9. Cancelling a wait changes nothing, even if the folder answers afterwards.
+9. Cancelling a wait changes nothing, even if the folder or the file answers afterwards.
+10. Scrolling through an unchanged file, in either direction, shows all of it, in order, with nothing skipped or doubled.
+11. Reading a file never changes my folder, cursor, filter, order, history or bookmarks.
 
 ## Other rules
 - A filter matches anywhere in a name, and ignores case but not accents. The cursor stays on its entry while that matches, and otherwise goes to the top, as it does if its entry is gone.
@@ -32,3 +31,16 @@
 - A bookmark is a folder. Any letter will do, capitals are separate, and marking a letter again replaces it. Other commands and characters just cancel the question, except that Ctrl-Q and Ctrl-C still end the program.
 - Changes on the disk show when a folder is next opened, or after Ctrl-R. If the current folder is gone by then, the status line says so and its old entries stay.
 - A path or a filter that's too long for its row loses its start.
+
+In the reader:
+- A file opens in the form that its first 64 KiB give it at that moment. After that only Tab changes the form, even if the file is replaced.
+- The percentage is of the file's bytes up to the end of the screen, rounded down. Scrolling stops when the last row is at the bottom.
+- Tab and resizing keep the top row's first byte on screen. Several Tabs in a row, or several resizes, keep the byte that the first one kept.
+- A line over 64 KiB may have an extra row break every 64 KiB, between two characters. There and in a search, a letter with its accents or a joined emoji is one character, unless it's over 256 bytes.
+- A search matches the file's own text, and not its stand-ins or hex digits. Matches may overlap, and in hex both the digits and the letters are highlighted.
+- A search goes on from the highlighted match if any of that is on screen. Otherwise Enter finds the first match that starts at or below the screen's top, and Ctrl-P the last that starts at or above its bottom. The row where it starts is centered.
+- A match stays highlighted until he edits the search or leaves, or the file no longer has it there.
+- Every move, search, Tab and resize reads the file that has that name now. If his place is past its end, he sees its end. If a read fails, the status line says why, and the old rows stay. If those were for another screen size, the next scroll only fits them to this one.
+- A file that reports no size, or more than it holds, as in /proc and /sys, is read whole, up to 16 MiB, and is read again only by opening, End and Ctrl-R. The status line says if it's cut.
+- A file's place and search are kept by its path. →, Shift-Tab, and the history and bookmark keys do nothing.
+- Opening, reading and searching are waited for as a folder is, with no time limit.
