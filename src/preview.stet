@@ -1,5 +1,5 @@
 // Chooses how to show a file, and lays that out in rows. This module is never told a file's name.
-import extra/tui
+import ./layout { HexShape, Span }
 import ./printable
 
 // How much of a file is read. That's more than a preview has room for on a large screen.
@@ -57,10 +57,8 @@ fn text_rows(text: Str, width: Size, height: Size) -> List<Text> {
   var rows = List<Text>()
   for line in text.lines() {
     if rows.size >= height { break }
-    wrapped = tui.wrap([tui.Run { text: printable_line(line) }], width)
-    if wrapped.is_empty() { rows.push("") }
-    for runs in wrapped {
-      rows.append(split_if_wide(runs.map(run => run.text).join("").trim_end(), width))
+    for row in layout.line_rows(line, width, Span { start: 0, end: line.size + 1 }) {
+      rows.push(row.text.trim_end())
     }
   }
 
@@ -68,38 +66,7 @@ fn text_rows(text: Str, width: Size, height: Size) -> List<Text> {
   rows
 }
 
-// `tui.wrap` never splits a grapheme, however wide it is. No character takes over two columns.
-fn split_if_wide(row: Str, width: Size) -> List<Text> {
-  if tui.display_width(row) <= width { return [row] }
-  row.char_list().chunks(max(width / 2, 1)).map(chars => chars.map(char => "{char}").join(""))
-}
-
-// The preview is narrow, so its tab stops are closer than a terminal's.
-const tab_width = 4
-
-// Turns tabs into spaces and other controls into stand-ins, which take up room before a tab stop.
-fn printable_line(line: Str) -> Text {
-  var expanded = "", gap = 0
-  for piece in line.split('\t').map(piece => printable.of(piece)) {
-    expanded.add(" ".repeat(gap) + piece)
-    gap = tab_width - tui.display_width(piece) % tab_width
-  }
-
-  expanded
-}
-
-// A row has an offset, the bytes in hex, and the same bytes as ASCII.
 fn hex_rows(bytes: [u8], width: Size, height: Size) -> List<Text> {
-  per_row = [16, 8, 4, 2].first_where(count => hex_row_width(count) <= width) else 1
-  var rows = List<Text>()
-  for chunk in bytes.first_items(per_row * height).chunks(per_row) {
-    offset = (rows.size * per_row).hex(4)
-    digits = chunk.map(byte => Int(byte).hex(2)).join(" ").pad_end(3 * per_row - 1)
-    letters = chunk.map(byte => if byte is ' '..='~' { "{Char(byte)}" } else { "." }).join("")
-    rows.push("{offset}  {digits} {letters}")
-  }
-
-  rows
+  shape = HexShape.new(bytes.size, width)
+  shape.rows(bytes.first_items(shape.per_row * height), 0).map(row => row.text)
 }
-
-fn hex_row_width(byte_count: Int) -> Int { 6 + 4 * byte_count }

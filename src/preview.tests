@@ -1,4 +1,5 @@
 import random
+import extra/tui
 
 fn is_text(sample: [u8]) -> Bool { Preview.of(sample) is :text(_) }
 

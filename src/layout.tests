@@ -1,0 +1,46 @@
+fn rows_of(line: [u8], width: Size) -> List<Row> {
+  line_rows(line, width, Span { start: 100, end: 100 + line.size + 1 })
+}
+
+test "a row knows its bytes, whatever is drawn for them" {
+  rows = rows_of(concat(["\ta\x1b é", [0xe4, 0xb8], "b last one"]), 7)
+  expect rows.map(row => row.text) == ["    a␛ ", "é\u{fffd}b ", "last ", "one"]
+  expect rows.map(row => row.bytes.end) == [104, 110, 115, 119]
+}
+
+type Width = Int where 1 <= it <= 20
+
+table Piece | bytes: [u8] {
+  letter    | "a"
+  space     | " "
+  tab       | "\t"
+  bracket   | "("
+  wide      | "日"
+  accent    | "\u{301}"
+  joined    | "\u{200d}😀"
+  escape    | "\x1b"
+  lead      | [0xf0]
+  trail     | [0x9f]
+}
+
+test "a line's rows share out its bytes, and each shows its own" (
+  pieces: List<Piece>,
+  width: Width,
+) {
+  line = pieces.flat_map(piece => copy piece.bytes)
+  var start = 100
+  for row in rows_of(line, width) {
+    expect row.bytes.start == start and start < row.bytes.end
+    own = line[start - 100..min(row.bytes.end - 100, line.size)].utf8_lossy()
+    expect row.text.replace(" ", "") == printable.of(own.replace("\t", "").replace(" ", ""))
+    start = row.bytes.end
+  }
+
+  expect start == 100 + line.size + 1
+}
+
+test "a hex row makes room for its file's longest offset" {
+  expect HexShape.new(10 << 30, 75).per_row == 16 and HexShape.new(10 << 30, 74).per_row == 8
+  expect HexShape.new(10 << 30, 20).rows("abc", 0xd0).map(row => row.text)
+    == ["0000000d0  61 62 ab", "0000000d2  63    c"]
+}
