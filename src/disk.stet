@@ -1,4 +1,6 @@
 // Everything that the browser reads from the disk.
+part disk_source
+
 import cores
 import file_details
 import io
@@ -144,11 +146,17 @@ fn read_regular_file(path: Path, max_bytes: Size) -> List<u8> fails io.Error {
       or io.File.read_at failed _
   }
 
-  if is_kernel_stream(path) { fail io.error(path, :not_file) }
+  read_up_to(open_regular_file(path), 0, max_bytes)
+}
 
-  file = file_details.open_regular_file(path)
+fn open_regular_file(path: Path) -> io.File fails io.Error {
+  if is_kernel_stream(path) { fail io.error(path, :not_file) }
+  file_details.open_regular_file(path)
+}
+
+fn read_up_to(file: io.File, at: Size, max_bytes: Size) -> List<u8> fails io.Error {
   var bytes = List.filled(max_bytes, u8(0))
-  count = file.read_at(0, edit bytes)
+  count = file.read_at(at, edit bytes)
   bytes.truncate(count)
   bytes
 }

@@ -4,6 +4,7 @@ import extra/term_ui as ui
 import extra/tui { Frame }
 import ./app { App }
 import ./desk { Desk, DeskState }
+import ./disk { Snapshot, Source }
 import ./location { Location }
 import ./view
 
@@ -31,6 +32,8 @@ pub fn disk_with(paths: [Str]) -> FakeDisk {
   for path in paths { disk.write_file(path, path) }
   disk
 }
+
+pub fn source_of(bytes: [u8]) -> Source { :held(Snapshot { bytes: Frozen.of(copy bytes) }) }
 
 // The browser on a screen with no terminal.
 pub data Driver { app: App, desk: DeskState, session: ui.Session }

@@ -1,0 +1,72 @@
+// Reading any part of a file, for the reader.
+part of disk
+
+// A file that doesn't report its true size has to be read whole, up to this many MiB.
+pub const snapshot_mib = 16
+
+pub data Snapshot { bytes: Frozen<List<u8>>, is_cut: Bool = false }
+
+// A file while one command reads it.
+pub type Source = open(io.File, size: Size) | held(Snapshot)
+
+// Lets `use` read the file that has that name now, or else the snapshot if there's one. This waits
+// for as long as its task may. The file isn't kept open, since even closing it can hang.
+pub fn with_source<R: Owned>(
+  location: Location,
+  snapshot: Snapshot?,
+  use: concurrent fn(Source) -> R fails io.Error,
+) -> R fails io.Error {
+  path = path_of(location)
+  interruptibly(
+    path,
+    () => use(if snapshot is some(held) { :held(held) } else { open_source(path) }),
+  )
+}
+
+const chunk_size = 64 * 1024
+
+// A file in /proc reports no size, and one in /sys reports more than it holds.
+fn open_source(path: Path) -> Source fails io.Error {
+  file = open_regular_file(path)
+  size = file.size()
+  is_size_true = size > 0 and read_up_to(file, 0, chunk_size).size >= min(size, chunk_size)
+  if is_size_true { :open(file, size) } else { :held(read_snapshot(file)) }
+}
+
+fn read_snapshot(file: io.File) -> Snapshot fails io.Error {
+  max_size = snapshot_mib << 20
+  var bytes = List<u8>()
+  while bytes.size <= max_size {
+    chunk = read_up_to(file, bytes.size, chunk_size)
+    bytes.extend(chunk)
+    if chunk.size < chunk_size { break }
+  }
+
+  is_cut = bytes.size > max_size
+  bytes.truncate(max_size)
+  Snapshot { bytes: Frozen.of(bytes), is_cut }
+}
+
+pub fn Source.size(self) -> Size {
+  match self {
+    :open(_, size) => size
+    :held(snapshot) => snapshot.bytes.size
+  }
+}
+
+pub fn Source.snapshot(self) -> Snapshot? {
+  if self is :held(snapshot) { snapshot } else { none }
+}
+
+// Returns the bytes from `start` up to `end` or the file's end. It fails if the file has become too
+// short for that since it was opened.
+pub fn Source.read(self, start: Size, end: Int) -> List<u8> fails io.Error {
+  require start <= end and start <= @size()
+  claim if succeeds { result.size == min(end, @size()) - start }
+
+  count = min(end, @size()) - start
+  match self {
+    :open(file, _) => file.read_exact(start, count) else fail file.error(:changed)
+    :held(snapshot) => copy snapshot.bytes[start..start + count]
+  }
+}
