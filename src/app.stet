@@ -1,5 +1,5 @@
 // Carries out the user's commands, reading the disk as they need.
-part app_rules
+part app_reading, app_rules
 
 import system { FsError }
 import tasks
@@ -13,6 +13,7 @@ import ./history { Direction, History }
 import ./location { Location }
 import ./order { Order }
 import ./preview { Preview, sample_size }
+import ./reader { Place, Reader }
 
 pub type Command =
   | move_cursor(Motion)
@@ -44,8 +45,10 @@ pub type Notice =
   | no_bookmark(Char)
   | history_ends(Direction)
   | cant_open(Location, FsError)
+  | cant_read(FsError)
   | bug
 
+// While there's a `reader`, it replaces the columns. `places` has how each file was last left.
 pub type App {
   pub readonly browser: Browser,
   history: History,
@@ -53,6 +56,8 @@ pub type App {
   pub readonly prompt: Prompt? = none,
   pub readonly parent: Side = :nothing,
   pub readonly preview: Side = :nothing,
+  pub readonly reader: Reader? = none,
+  places: Map<Location, Place> = Map(),
   pub readonly notice: Notice? = none,
   pub readonly wants_to_quit: Bool = false,
 }
@@ -71,7 +76,8 @@ pub fn App.open(start: Location) -> App {
   App { browser, history: History.new(start), parent, preview }
 }
 
-pub fn App.run(edit self, command: Command) {
+// Carries out a command in the columns.
+fn App.run(edit self, command: Command) {
   // Marking sets that letter's bookmark. Nothing else adds, moves or loses one.
   claim every letter: Char {
     @bookmarks.get(letter)
@@ -290,7 +296,7 @@ fn read_parent(browser: Browser) -> Side {
   read_folder(folder, browser.order, name)
 }
 
-const special_note = "a pipe, socket or device"
+pub const special_note = "a pipe, socket or device"
 
 fn read_preview(browser: Browser) -> Side {
   claim shows_selection(result, browser)

@@ -51,7 +51,8 @@ test "leaving a linked folder goes back through the link" {
 
 test "a file isn't entered" {
   var driver = Driver.open("/top")
-  expect driver.cursor_after(end + right) == "notes" and driver.path() == "/top"
+  expect driver.path_after(end + right) == "/top"
+  expect driver.cursor_after(left) == "notes" and driver.path() == "/top"
 }
 
 test "a folder that can't be read isn't entered, and the user is told" {
@@ -306,6 +307,8 @@ test "the kernel's streams aren't read, wherever they're mounted and even throug
   opened = Disk.open.calls.size
   var driver = Driver.open(each("/top/art", stream.cut_last('/').0))
   expect driver.rows(:preview) == ["a pipe, socket or device"] and Disk.open.calls.size == opened
+  FileInfo.disk_space.answer_next(:ok(no_storage))
+  expect driver.press(right).text().contains("Can't open") and Disk.open.calls.size == opened
 }
 
 test "an ordinary file isn't taken for a kernel stream, wherever it is" {

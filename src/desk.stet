@@ -4,6 +4,7 @@ import tasks
 import ./app { App, Command }
 import ./disk
 import ./location { Location }
+import ./page { Area }
 import ./slide { Slide }
 
 pub shared port Desk = DeskState {
@@ -11,6 +12,8 @@ pub shared port Desk = DeskState {
   app,
   slide,
   advance_slide,
+  area,
+  set_area,
   press,
   give_up,
   is_over,
@@ -30,6 +33,7 @@ pub const changed = tasks.Notify.new()
 pub type DeskState {
   shown: Frozen<App>,
   sliding: Slide = Slide.at_rest(),
+  room: Area = Area { width: 1, height: 1 },  // The view sets this before any key is read.
   typed: Deque<Command> = Deque(),
   stage: Stage = :idle,
   opening: Location? = none,  // the folder that the command is listing in order to go there
@@ -55,6 +59,10 @@ fn DeskState.app(self) -> Frozen<App> { @shown }
 fn DeskState.slide(self) -> Slide { @sliding }
 
 fn DeskState.advance_slide(edit self) { @sliding.advance() }
+
+fn DeskState.area(self) -> Area { @room }
+
+fn DeskState.set_area(edit self, area: Area) { @room = area }
 
 fn DeskState.awaited(self) -> Location? {
   if @stage is :waiting(folder) { folder } else { none }
@@ -142,7 +150,7 @@ pub fn serve() {
 pub fn carry_out(command: Command) {
   outcome = tasks.isolated(() => {
     var draft = Desk.app().value
-    tasks.cancel_when(() => draft.run(command), wait_for_cancel)
+    tasks.cancel_when(() => draft.handle(command), wait_for_cancel)
     draft
   }) catch tasks.StopReport(_) {
     var before = Desk.app().value

@@ -24,6 +24,7 @@ pub const mark = "\x0b"
 pub const jump = "\x07"
 pub const reload = "\x12"
 pub const clear_filter = "\x15"
+pub const enter = "\r"
 pub const escape = "\x1b"
 
 // A disk with these files. Each holds its own path.
@@ -31,6 +32,36 @@ pub fn disk_with(paths: [Str]) -> FakeDisk {
   var disk = FakeDisk.new()
   for path in paths { disk.write_file(path, path) }
   disk
+}
+
+// Lines of 10 bytes each, with their line feeds. Two of them aren't like the rest.
+pub fn log_lines(first: Int, last: Int) -> List<Text> {
+  var lines = List<Text>()
+  for number in first..=last {
+    word = match number {
+      100 => "FAIL"
+      2900 => "fail"
+      else => "line"
+    }
+
+    lines.push("{word} {number.zero_pad(4)}")
+  }
+
+  lines
+}
+
+pub fn log_text(line_count: Int = 3000) -> Text { log_lines(1, line_count).join("\n") + "\n" }
+
+// Returns the reader's rows, without the blank ones at the end.
+pub fn body(frame: Frame) -> List<Text> {
+  var rows = frame.text().lines()[1..frame.rows - 2].map(row => Text(row.trim_end()))
+  while rows.last() == "" { _ = rows.pop() }
+  rows
+}
+
+// Returns the status line, with one space between its words.
+pub fn status(frame: Frame) -> Text {
+  frame.text().lines()[frame.rows - 2].words().list().join(" ")
 }
 
 pub fn source_of(bytes: [u8]) -> Source { :held(Snapshot { bytes: Frozen.of(copy bytes) }) }

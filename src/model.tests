@@ -4,7 +4,7 @@ import file_details
 import random
 import system { FakeDisk }
 import ./helpers {
-  Driver, back, clear_filter, down, end, escape, forward, home, jump, left, mark, next_order,
+  Driver, back, body, clear_filter, down, end, escape, forward, home, jump, left, mark, next_order,
   reload, reverse_order, right, up,
 }
 
@@ -96,6 +96,7 @@ type Model {
   sorting: Sorting = :name,
   is_reversed: Bool = false,
   locked: Set<Text> = Set(),
+  open_file: Text? = none,
 }
 
 fn Model.filter(self) -> Text { @filters.get(@path) else "" }
@@ -174,15 +175,20 @@ fn Model.toggle_lock(edit self, folder: Str) {
   file_details.chmod(system.any_path(folder), if @locked.has(folder) { 0o100 } else { 0o700 })
 }
 
+fn Model.read(edit self, step: Step) {
+  if step is :leave | :escape { @open_file = none }
+}
+
 fn Model.apply(edit self, step: Step) {
+  if @open_file is not none { return @read(step) }
   from = @path
   match step {
     :up => @select(@row() - 1)
     :down => @select(@row() + 1)
     :first => @select(0)
     :last => @select(@shown().size - 1)
-    :enter => if @shown().get(@row()) is some(name) and not is_file(name) {
-      @visit("{from}/{name}")
+    :enter => if @shown().get(@row()) is some(name) {
+      if is_file(name) { @open_file = "{from}/{name}" } else { @visit("{from}/{name}") }
     }
     :leave => @leave()
     :typed(letter) => @filters[from] = @filter() + letter.name
@@ -201,7 +207,13 @@ fn Model.apply(edit self, step: Step) {
   @select(@row())
 }
 
+fn compare_reader(edit driver: Driver, file: Str) {
+  frame = driver.press("")
+  expect frame.text().words().first() == file and body(frame) == lines_of(file)
+}
+
 fn compare(edit driver: Driver, model: Model) {
+  if model.open_file is some(file) { return compare_reader(edit driver, file) }
   lines = driver.press("").text().lines().map(line => Text(line.trim()))
   title = if model.is_reversed { model.sorting.reversed_title } else { model.sorting.title }
   expect lines[0].words().first() == model.path and lines[0].ends_with(title)
@@ -226,14 +238,22 @@ fn check(steps: [Step]) {
   var driver = Driver.open("/t", (90, 8)), model = Model {}
   model.select(0)
   for step in steps {
-    if step is :leave and model.path == "/t" { continue }  // The model doesn't know what's above.
-    if step is :escape and model.filter().is_empty() { continue }  // That would quit.
+    if model.open_file is none {
+      if step is :leave and model.path == "/t" { continue }  // The model doesn't know what's above.
+      if step is :escape and model.filter().is_empty() { continue }  // That would quit.
+    } else if step is :lock(_) {
+      // Its reload has to reach the columns.
+      model.apply(:leave)
+      _ = driver.press(left)
+    }
+
     model.apply(step)
     _ = driver.press(keys_for(step))
     compare(edit driver, model)
     expect not driver.session.has_quit()
   }
 
+  if model.open_file is not none { _ = driver.press(left) }
   _ = driver.press(jump)
   listed = Letter.all.filter_map(letter => "{letter.name}  {try model.bookmarks.get(letter)}")
   expect driver.rows(:preview) == if listed.is_empty() { ["no bookmarks yet"] } else { listed }

@@ -1,16 +1,20 @@
-// What the screen shows: the folder's path, the columns, a status line and the keys.
+// What the screen shows: a path, the columns or the reader, a status line and the keys.
 import printf
+import system { FsError }
 import unicode
 import extra/term_ui as ui
 import extra/tui { Frame, Style }
-import ./app { App, Notice, Side }
+import ./app { App, Notice, Side, special_note }
 import ./column { Column }
 import ./desk { Desk }
+import ./disk
 import ./entry { Entry }
 import ./keys
 import ./location { Location }
 import ./order { Order }
+import ./page { Area }
 import ./printable
+import ./reader { Reader }
 import ./slide { Slide }
 
 const heading = Style { bold: true }
@@ -18,7 +22,8 @@ const muted = Style { dim: true }
 const accent = Style { color: :cyan, bold: true }
 const warning = Style { color: :yellow, bold: true }
 
-// This runs again after every key, timer or command, so it changes the desk only inside a handler.
+// This runs again after every key, timer or command, so it changes the desk only inside a handler,
+// apart from telling it the screen's size.
 pub fn show() {
   // Everything on the screen comes from `draw`, whose claims keep control characters off it.
   claim never uses ui.View except [ui.every, ui.with_size, ui.intercept_keys, ui.quit, ui.canvas]
@@ -28,12 +33,14 @@ pub fn show() {
 
   if Desk.slide().is_moving() and ui.every("slide", slide.frame_time) { Desk.advance_slide() }
 
-  ui.with_size((_, rows) => {
+  ui.with_size((columns, rows) => {
+    area = Area { width: max(columns, 1), height: max(body_rows(rows), 1) }
+    Desk.set_area(area)
     ui.intercept_keys(event => {
       if keys.gives_up(event) {
         Desk.give_up()
       } else {
-        Desk.press(keys.command_for(event, max(body_rows(rows), 1)) else return false)
+        Desk.press(keys.command_for(event, area.height) else return false)
       }
 
       true
@@ -71,17 +78,27 @@ fn draw(edit frame: Frame, app: App, sliding: Slide, awaited: Location?, now: Mo
   draw_heading(edit frame, app)
 
   var body = Frame.new((frame.columns, body_rows(frame.rows)))
-  draw_columns(edit body, app, sliding, now)
+  if app.reader is some(reader) {
+    draw_page(edit body, reader)
+  } else {
+    draw_columns(edit body, app, sliding, now)
+  }
+
   frame.put_frame(0, 1, body)
 
   draw_status(edit frame, body.rows + 1, app, awaited)
-  put(edit frame, 1, body.rows + 2, keys.hints, muted)
+  hints = if app.reader is none { keys.hints } else { keys.reader_hints }
+  put(edit frame, 1, body.rows + 2, hints, muted)
 }
 
 // A path or a filter that's too long loses its start, since its end is what he has just changed.
 fn end_within(text: Str, width: Int) -> Text { unicode.truncate_start(printable.of(text), width) }
 
 fn draw_heading(edit frame: Frame, app: App) {
+  if app.reader is some(reader) {
+    return put(edit frame, 1, 0, end_within(reader.file.path(), frame.columns - 1), heading)
+  }
+
   order = " {app.browser.order.title()} "
   room = frame.columns - order.size
   put(edit frame, 1, 0, end_within(app.browser.location.path(), room - 1), heading)
@@ -101,9 +118,13 @@ fn draw_status(edit frame: Frame, y: Int, app: App, awaited: Location?) {
     return put_ends(edit frame, y, " {prompt.question}", cancel_hint, accent)
   }
 
+  progress = app.reader.map(progress_text) else ""
   if app.notice is some(notice) {
-    return put_ends(edit frame, y, " {notice_text(notice, frame.columns - 1)}", "", warning)
+    text = notice_text(notice, frame.columns - 1)
+    return put_ends(edit frame, y, " {text}", progress, warning)
   }
+
+  if app.reader is not none { return put_ends(edit frame, y, "", progress, muted) }
 
   column = app.browser.column
   count = column.shown.size
@@ -118,17 +139,33 @@ fn draw_status(edit frame: Frame, y: Int, app: App, awaited: Location?) {
   }
 }
 
+fn progress_text(reader: Reader) -> Text {
+  cut = if reader.is_cut() { " cut at {disk.snapshot_mib} MiB " } else { "" }
+  "{cut} {reader.page.percent()}% "
+}
+
 fn notice_text(notice: Notice, width: Int) -> Text {
   match notice {
     :bookmarked(letter) => "Bookmarked as {letter}"
     :no_bookmark(letter) => "There's no bookmark {letter}"
     :history_ends(direction) => "The history goes no further {direction.name}"
     :bug => "That key met a bug in this program, and was undone"
-    :cant_open(folder, reason) => {
-      (start, end) = ("Can't open ", ": {reason}")
-      start + end_within(folder.path(), width - start.size - end.size) + end
+    :cant_read(reason) => "Can't read this file: {reason_text(reason)}"
+    :cant_open(location, reason) => {
+      (start, end) = ("Can't open ", ": {reason_text(reason)}")
+      start + end_within(location.path(), width - start.size - end.size) + end
     }
   }
+}
+
+// The system's words for a pipe would leave little room for its path.
+fn reason_text(reason: FsError) -> Text {
+  if reason is :not_file { "it's {special_note}" } else { "{reason}" }
+}
+
+fn draw_page(edit frame: Frame, reader: Reader) {
+  if reader.page.rows.is_empty() { put(edit frame, 1, 0, "empty file", muted) }
+  for y, row in reader.page.rows { put(edit frame, 0, y, row.text, Style {}) }
 }
 
 // The parent gets a fifth of the width and the preview half, with a line between each two.

@@ -1,0 +1,55 @@
+// A file that's being read, and the user's place in it. A command whose read fails moves nothing.
+import io
+import ./column { Motion }
+import ./disk { Snapshot }
+import ./location { Location }
+import ./page { Area, Form, Page }
+import ./preview { Preview, sample_size }
+
+pub type Reader {
+  pub readonly file: Location,
+  pub readonly page: Frozen<Page>,
+  snapshot: Snapshot?,
+}
+
+// What's remembered of a file.
+pub data Place { byte: Size = 0 }
+
+pub fn Reader.open(file: Location, place: Place, area: Area) -> Reader fails io.Error {
+  disk.with_source(file, none, source => {
+    form: Form = if Preview.of(source.read(0, sample_size)) is :hex(_) { :hex } else { :text }
+    page = Frozen.of(Page.read(source, form, area, place.byte))
+    Reader { file, page, snapshot: source.snapshot() }
+  })
+}
+
+pub fn Reader.place(self) -> Place { Place { byte: @top() } }
+
+pub fn Reader.is_cut(self) -> Bool { @snapshot is some(snapshot) and snapshot.is_cut }
+
+fn Reader.top(self) -> Size { @page.bytes().start }
+
+pub fn Reader.scroll(edit self, motion: Motion, area: Area) fails io.Error {
+  // The screen may have changed size since the key was pressed, and no row may go by unseen.
+  max_rows = if area == @page.area { area.height } else { 0 }
+  (at, shift) = match motion {
+    :up(rows) => (@top(), -min(rows, max_rows))
+    :down(rows) => (@top(), min(rows, max_rows))
+    :first => (0, 0)
+    :last => (Size.largest(), 0)
+  }
+
+  @show(@page.form, area, at, shift, is_fresh: motion is :last)
+}
+
+pub fn Reader.reload(edit self, area: Area) fails io.Error {
+  @show(@page.form, area, @top(), is_fresh: true)
+}
+
+// With `is_fresh`, even a file that's held as a snapshot is read again.
+fn Reader.show(edit self, form: Form, area: Area, at: Size, shift: Int = 0, is_fresh: Bool = false)
+    fails io.Error {
+  (@page, @snapshot) = disk.with_source(@file, if is_fresh { none } else { @snapshot }, source => {
+    (Frozen.of(Page.read(source, form, area, at, shift)), source.snapshot())
+  })
+}

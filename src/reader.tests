@@ -1,0 +1,133 @@
+import file_details
+import io
+import system { FakeDisk }
+import ./helpers {
+  Driver, back, body, down, end, enter, escape, forward, home, jump, left, log_lines, log_text,
+  mark, page_down, page_up, reload, reverse_order, right, status, up,
+}
+
+with Fs, Disk, FileInfo, FileControl = FakeDisk.new()
+
+// Starts in /logs, which has just this file.
+fn beside(contents: [u8], name: Str = "app.log") -> Driver {
+  Fs.write_file("/logs/{name}", contents)
+  Driver.open("/logs", (80, 24))
+}
+
+fn reading(contents: [u8], name: Str = "app.log") -> Driver {
+  var driver = beside(contents, name)
+  _ = driver.press(enter)
+  driver
+}
+
+// Types the keys, and checks that the screen then has the log from line `first` on.
+fn expect_log(edit driver: Driver, keys: Str, first: Int, status_line: Str) {
+  frame = driver.press(keys)
+  expect body(frame) == log_lines(first, first + 20) and status(frame) == status_line
+}
+
+test "a file opens across the screen, and the keys move through it" {
+  var driver = beside(log_text())
+  expect_log(edit driver, each(enter, right), 1, "0%")
+  lines = driver.press("").text().lines().map(line => Text(line.trim()))
+  expect lines[0] == "/logs/app.log" and lines[23].ends_with("← back  ^Q quit")
+  expect_log(edit driver, page_down, 22, "1%")
+  expect_log(edit driver, end, 2980, "100%")
+  expect_log(edit driver, down, 2980, "100%")
+  expect_log(edit driver, up, 2979, "99%")
+  expect_log(edit driver, page_up, 2958, "99%")
+  expect_log(edit driver, home, 1, "0%")
+  expect_log(edit driver, down + page_up, 1, "0%")
+}
+
+test "a row takes the full width" {
+  expect body(reading("x".repeat(81)).press("")) == ["x".repeat(80), "x"]
+}
+
+test "a file opens in its preview's form, whatever its name or its end" {
+  var driver = reading(log_text(7000) + "\x00\x1b[2Jend", "photo.png")
+  expect body(driver.press(end)).last() == "␀␛[2Jend"
+  expect body(reading("\x00", "notes.txt").press("")) is [row] and row.starts_with("0000  00 ")
+}
+
+test "each file keeps its own place" {
+  Fs.write_file("/logs/b.log", log_text())
+  var driver = reading(log_text())
+  expect_log(edit driver, page_down + left + down + enter + down, 2, "0%")
+  expect_log(edit driver, left + up + enter, 22, "1%")
+}
+
+test "the keys of the history and the bookmarks do nothing" {
+  Fs.write_file("/logs/app.log", log_text())
+  var driver = Driver.open("/", (80, 24))
+  before = driver.press("logs{enter}{enter}{page_down}").text()
+  key = each(back, forward, "\x1b[1;3D", mark, jump, right, reverse_order)
+  expect driver.press(key).text() == before
+  expect driver.cursor_after(escape) == "app.log" and driver.path_after(back) == "/"
+}
+
+test "Enter only cancels a question, even on a file" {
+  var driver = beside("text")
+  expect driver.cursor_after(mark + enter) == "app.log" and driver.app.prompt is none
+}
+
+test "End and Ctrl-R read the file that has the name now, and a failure keeps the rows" {
+  var driver = reading(log_text())
+  Fs.write_file("/logs/app.log", log_text(3001))
+  expect_log(edit driver, end, 2981, "100%")
+  io.rename("/logs/app.log", "/logs/old.log")
+  Fs.write_file("/logs/app.log", "fresh\n")
+  expect body(driver.press(reload)) == ["fresh"] and status(driver.press("")).ends_with("100%")
+  io.remove("/logs/app.log")
+  frame = driver.press(each(reload, end, up))
+  expect status(frame) == "Can't read this file: no such file or folder 100%"
+  expect body(frame) == ["fresh"] and driver.cursor_after(left) == "app.log"
+}
+
+test "a disk that fails during a move leaves the rows, until a move works" {
+  var driver = reading(log_text())
+  Disk.read_at.answer_next(:failed(:denied))
+  expect_log(edit driver, page_down, 1, "Can't read this file: access is denied 0%")
+  expect_log(edit driver, page_down, 22, "1%")
+}
+
+test "a pipe, a device or a locked file isn't read, and the status line says why" {
+  Fs.write_file("/dev/tape", "meant for someone else")
+  Fs.write_file("/logs/locked", "secret")
+  file_details.chmod("/logs/locked", 0)
+  file_details.make_pipe("/logs/pipe", 0o600)
+  file_details.make_symlink("/dev/tape", "/logs/tape")
+  var driver = beside("")
+  (name, reason) = each(
+    ("pipe", "it's a pipe, socket or device"),
+    ("tape", "it's a pipe, socket or device"),
+    ("locked", "access is denied"),
+  )
+  reads = Disk.read_at.calls.size
+  expect status(driver.press(name + enter)) == "Can't open /logs/{name}: {reason}"
+  expect driver.cursor_after("").starts_with(name) and Disk.read_at.calls.size == reads
+}
+
+test "an empty file opens" {
+  frame = reading("").press(each("", up, page_down, end))
+  expect body(frame) == [" empty file"] and status(frame).ends_with("100%")
+}
+
+test "a file that reports a wrong size shows what it held, until End or Ctrl-R" {
+  var driver = beside(log_text(99))
+  Disk.size.answer_next(:ok(each(0, 4096)))
+  expect_log(edit driver, enter, 1, "21%")
+  Fs.write_file("/logs/app.log", "new")
+  expect_log(edit driver, page_down, 22, "42%")
+  expect body(driver.press(each(end, reload))) == ["new"]
+}
+
+test "a file with no size is cut after 16 MiB, and says so" {
+  (extra, ending) = each(("", "100%"), ("!", "cut at 16 MiB 100%"))
+  var driver = beside("\n".repeat((16 << 20) - 4) + "last{extra}")
+  Disk.size.answer_next(:ok(0))
+  _ = driver.press(enter)
+  Disk.size.answer_next(:ok(0))
+  frame = driver.press(end)
+  expect body(frame).last() == "last" and status(frame) == ending
+}
