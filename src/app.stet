@@ -6,7 +6,7 @@ import tasks
 import unicode
 import ./browser { Browser }
 import ./column { Column, Motion, Spot }
-import ./desk { Desk }
+import ./desk { Desk, Job }
 import ./disk
 import ./entry { Entry }
 import ./history { Direction, History }
@@ -217,13 +217,13 @@ fn without_last_grapheme(text: Str) -> Text {
 
 // Returns the folder's entries, or else tells the user why it can't.
 fn App.try_list(edit self, folder: Location) -> List<Entry>? {
-  Desk.set_opening(folder)
+  Desk.set_job(Job { activity: :opening, location: folder })
   entries: List<Entry>? = disk.list(folder) catch e {
     @notice = :cant_open(folder, e.reason)
     none
   }
 
-  Desk.set_opening(none)
+  Desk.set_job(none)
   entries
 }
 

@@ -13,6 +13,7 @@ fn App.file_opened_by(self, command: Command) -> Location? {
 }
 
 fn App.open_file(edit self, file: Location) {
+  Desk.set_job(Job { activity: :opening, location: file })
   @notice = none
   @reader = Reader.open(file, @places.get(file) else Place {}, Desk.area()) catch e {
     @notice = :cant_open(file, e.reason)
@@ -22,6 +23,7 @@ fn App.open_file(edit self, file: Location) {
 
 fn App.read(edit self, command: Command) {
   edit reader = @reader else panic("no file is open")
+  Desk.set_job(Job { activity: :reading, location: reader.file })
   area = Desk.area()
   var notice: Notice? = none
   {

@@ -18,7 +18,7 @@ pub shared port Desk = DeskState {
   give_up,
   is_over,
   start_next,
-  set_opening,
+  set_job,
   begin_wait,
   awaited,
   is_canceled,
@@ -28,6 +28,14 @@ pub shared port Desk = DeskState {
 // This is woken whenever the desk changes.
 pub const changed = tasks.Notify.new()
 
+// Work that has no time limit, so he's told if it's slow, and may then cancel it.
+pub data Job { activity: Activity, location: Location }
+
+pub table Activity | title: Str {
+  opening          | "Opening"
+  reading          | "Reading"
+}
+
 // `shown` is the app as the last command left it, and `typed` has the commands that are yet to
 // start.
 pub type DeskState {
@@ -36,7 +44,7 @@ pub type DeskState {
   room: Area = Area { width: 1, height: 1 },  // The view sets this before any key is read.
   typed: Deque<Command> = Deque(),
   stage: Stage = :idle,
-  opening: Location? = none,  // the folder that the command is listing in order to go there
+  job: Job? = none,
   is_giving_up: Bool = false,
 }
   // Once he has cancelled, nothing that's shown changes until that command has been dropped.
@@ -46,8 +54,8 @@ pub type DeskState {
     }
   }
 
-// A command is `waiting` once it has taken too long to open a folder, and he may then cancel it.
-type Stage = idle | running(Command) | waiting(Location) | canceled
+// A command is `waiting` once it has taken too long over a job, and he may then cancel it.
+type Stage = idle | running(Command) | waiting(Job) | canceled
 
 pub fn DeskState.new(take app: App) -> DeskState { DeskState { shown: Frozen.of(app) } }
 
@@ -64,8 +72,8 @@ fn DeskState.area(self) -> Area { @room }
 
 fn DeskState.set_area(edit self, area: Area) { @room = area }
 
-fn DeskState.awaited(self) -> Location? {
-  if @stage is :waiting(folder) { folder } else { none }
+fn DeskState.awaited(self) -> Job? {
+  if @stage is :waiting(job) { job } else { none }
 }
 
 fn DeskState.is_canceled(self) -> Bool { @stage is :canceled }
@@ -109,18 +117,18 @@ fn DeskState.start_next(edit self) -> Command? {
   command
 }
 
-fn DeskState.set_opening(edit self, folder: Location?) {
-  @opening = folder
-  if @stage is :waiting(_) and folder is some(further) { @stage = :waiting(further) }
+fn DeskState.set_job(edit self, job: Job?) {
+  @job = job
+  if @stage is :waiting(_) and job is some(further) { @stage = :waiting(further) }
   changed.wake_all()
 }
 
-// If a folder is being opened, says so, and treats the keys typed ahead as typed during the wait.
+// If a job is under way, says so, and treats the keys typed ahead as typed during the wait.
 fn DeskState.begin_wait(edit self) {
   claim @shown.is_as_before(old @shown.value)
 
   if @stage is not :running(_) { return }
-  @stage = :waiting(@opening else return)
+  @stage = :waiting(@job else return)
   @shown.edit_value(app => app.abandon(none))
   typed_ahead = replace(edit @typed, Deque())
   for command in typed_ahead { @interrupt(command) }
@@ -136,7 +144,7 @@ fn DeskState.finish(edit self, take outcome: App) {
     @shown = Frozen.of(outcome)
   }
 
-  (@stage, @opening) = (:idle, none)
+  (@stage, @job) = (:idle, none)
   changed.wake_all()
 }
 
@@ -161,7 +169,7 @@ pub fn carry_out(command: Command) {
   Desk.finish(outcome)
 }
 
-// A command opens its folder first and reads the sides after, so one look is enough.
+// A command does its job first and reads any sides after, so one look is enough.
 fn wait_for_cancel() {
   if tasks.sleep(disk.patience) is :woke { Desk.begin_wait() }
   _ = changed.wait_until(() => Desk.is_canceled())

@@ -6,7 +6,8 @@ import extra/term_ui as ui
 import extra/tui
 import server/scenarios { HostProcess, becomes_true, main_host, start_command, wait, write_file }
 import ./helpers {
-  Third, back, down, end, escape, forward, jump, left, mark, next_order, reload, right, up,
+  Third, back, body, down, end, enter, escape, forward, jump, left, log_lines, log_text, mark,
+  next_order, page_down, reload, right, status, up,
 }
 import ./main
 
@@ -164,8 +165,7 @@ fn open_dead_mount(keys: Str = "") -> HostProcess {
 }
 
 fn is_opening(browser: HostProcess, folder: Str) -> Bool {
-  status = screen(browser).lines()[22].words().list().join(" ")
-  status == "Opening {folder} Esc cancels"
+  status(frame(browser)) == "Opening {folder} Esc cancels"
 }
 
 test "Esc cancels a wait, which changes nothing even if the folder answers later" with scenarios {
@@ -355,5 +355,68 @@ test "whatever stalls, the screen answers within 5 seconds of any key" (dead: De
     folder = heading(browser)
     browser.type_text("\x11")
     expect browser.wait_for_exit(1s) == 0 and browser.stdout() == "{folder}\n"
+  })
+}
+
+fn start_beside_log() -> HostProcess {
+  write_file("/logs/app.log", log_text())
+  browser = start_in("/logs")
+  press(browser, "", "line 0001")
+  browser
+}
+
+// Stalls the log, types the keys, and checks that a wait is announced after 2 seconds.
+fn wait_for_log(browser: HostProcess, keys: Str, title: Str) {
+  stall("/logs/app.log")
+  press(browser, keys, "", 1900ms)
+  expect not screen(browser).contains("Esc cancels")
+  wait(300ms)
+  expect status(frame(browser)) == "{title} /logs/app.log Esc cancels"
+}
+
+// The keys that lead up to a wait, the one that waits, and what the status line calls it.
+const waits: List<(Text, Text, Text)> = [
+  ("", enter, "Opening"),
+  (enter, page_down, "Reading"),
+  (enter, end, "Reading"),
+]
+
+test "cancelling a wait for a file changes nothing, even once it answers" with scenarios {
+  (lead, key, title) = each(waits)
+  scenarios.run(main.main, autostart: false, () => {
+    browser = start_beside_log()
+    press(browser, lead, "line 0001")
+    before = screen(browser)
+    wait_for_log(browser, key, title)
+    press(browser, escape, "")
+    expect screen(browser) == before
+    stall(none)
+    wait(5s)
+    expect screen(browser) == before
+  })
+}
+
+test "Ctrl-Q and Ctrl-C end the program during a wait for a file" with scenarios {
+  (lead, key, title) = each(waits)
+  (ending, exit_code, printed) = each(("\x11", 0, "/logs\n"), ("\x03", 130, ""))
+  scenarios.run(main.main, autostart: false, () => {
+    browser = start_beside_log()
+    press(browser, lead, "line 0001")
+    wait_for_log(browser, key, title)
+    browser.type_text(ending)
+    expect browser.wait_for_exit(300ms) == exit_code and browser.stdout() == printed
+  })
+}
+
+test "a file is waited for however long it takes, and other keys are dropped" with scenarios {
+  scenarios.run(main.main, autostart: false, () => {
+    browser = start_beside_log()
+    for (key, title, first) in [(enter, "Opening", 1), (page_down, "Reading", 22)] {
+      wait_for_log(browser, key + down, title)
+      press(browser, left, title, 10m)
+      stall(none)
+      wait(300ms)
+      expect body(frame(browser)) == log_lines(first, first + 20)
+    }
   })
 }

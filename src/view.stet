@@ -6,11 +6,10 @@ import extra/term_ui as ui
 import extra/tui { Frame, Style }
 import ./app { App, Notice, Side, special_note }
 import ./column { Column }
-import ./desk { Desk }
+import ./desk { Desk, Job }
 import ./disk
 import ./entry { Entry }
 import ./keys
-import ./location { Location }
 import ./order { Order }
 import ./page { Area }
 import ./printable
@@ -70,7 +69,7 @@ fn put_ends(edit frame: Frame, y: Int, left: Str, right: Str, style: Style) {
   put(edit frame, room, y, right, style)
 }
 
-fn draw(edit frame: Frame, app: App, sliding: Slide, awaited: Location?, now: Moment) {
+fn draw(edit frame: Frame, app: App, sliding: Slide, awaited: Job?, now: Moment) {
   // No control character is ever drawn.
   claim before tui.Frame.put(_, _, _, text, _) { printable.has_no_controls(text) }
   claim never uses tui.Frame.append except [tui.Frame.put]
@@ -107,10 +106,10 @@ fn draw_heading(edit frame: Frame, app: App) {
 
 const cancel_hint = " Esc cancels "
 
-fn draw_status(edit frame: Frame, y: Int, app: App, awaited: Location?) {
-  if awaited is some(folder) {
-    title = " Opening "
-    path = end_within(folder.path(), frame.columns - title.size - cancel_hint.size)
+fn draw_status(edit frame: Frame, y: Int, app: App, awaited: Job?) {
+  if awaited is some(job) {
+    title = " {job.activity.title} "
+    path = end_within(job.location.path(), frame.columns - title.size - cancel_hint.size)
     return put_ends(edit frame, y, title + path, cancel_hint, accent)
   }
 
