@@ -15,6 +15,8 @@ import ./order { Order }
 import ./preview { Preview, sample_size }
 import ./reader { Place, Reader }
 
+// A key may be typed before it's known whether the columns or the reader will get it, so they share
+// these. Most are named for what they do in the columns.
 pub type Command =
   | move_cursor(Motion)
   | enter
@@ -29,6 +31,7 @@ pub type Command =
   | clear_filter
   | escape
   | quit
+  | refit  // The screen has changed size.
 
 // A question that the next key answers with a bookmark's letter.
 pub table Prompt | question: Str {
@@ -171,6 +174,7 @@ fn App.carry_out(edit self, command: Command) {
     :clear_filter => @browser.set_filter("")
     :escape if not filter.is_empty() => @browser.set_filter("")
     :escape | :quit => @wants_to_quit = true
+    :refit => {}
   }
 }
 

@@ -30,6 +30,8 @@ fn App.read(edit self, command: Command) {
     match command {
       :move_cursor(motion) => reader.scroll(motion, area)
       :reload => reader.reload(area)
+      :next_order => reader.switch_form(area)
+      :refit => return reader.refit(area)
       :leave | :escape => {
         @places[reader.file] = reader.place()
         @reader = none

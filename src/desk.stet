@@ -42,6 +42,7 @@ pub type DeskState {
   shown: Frozen<App>,
   sliding: Slide = Slide.at_rest(),
   room: Area = Area { width: 1, height: 1 },  // The view sets this before any key is read.
+  is_resized: Bool = false,
   typed: Deque<Command> = Deque(),
   stage: Stage = :idle,
   job: Job? = none,
@@ -70,7 +71,11 @@ fn DeskState.advance_slide(edit self) { @sliding.advance() }
 
 fn DeskState.area(self) -> Area { @room }
 
-fn DeskState.set_area(edit self, area: Area) { @room = area }
+fn DeskState.set_area(edit self, area: Area) {
+  if area == @room { return }
+  (@room, @is_resized) = (area, true)
+  changed.wake_all()
+}
 
 fn DeskState.awaited(self) -> Job? {
   if @stage is :waiting(job) { job } else { none }
@@ -112,7 +117,11 @@ fn may_quit(command: Command) -> Bool { command is :escape | :quit }
 
 fn DeskState.start_next(edit self) -> Command? {
   if @stage is not :idle or @is_over() { return none }
-  command = try @typed.pop_front()
+
+  // The reader's rows are fitted to the screen before any key acts on them, unless he's leaving.
+  needs_refit = @is_resized and @shown.reader is not none and not @typed.any(may_quit)
+  if needs_refit { @is_resized = false }
+  command: Command = if needs_refit { :refit } else { try @typed.pop_front() }
   @stage = :running(command)
   command
 }

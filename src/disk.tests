@@ -420,3 +420,17 @@ test "a file is waited for however long it takes, and other keys are dropped" wi
     }
   })
 }
+
+test "resizing the terminal fills it, and on a dead disk is one wait that Esc ends" with scenarios {
+  scenarios.run(main.main, autostart: false, () => {
+    browser = start_beside_log()
+    browser.resize(80, 10)
+    press(browser, enter, "line 0007")
+    browser.resize(80, 24)
+    press(browser, "", "line 0021")
+    stall("/logs/app.log")
+    browser.resize(70, 24)
+    press(browser, "", "Reading", 2300ms)
+    press(browser, escape, "0%", 5s)
+  })
+}

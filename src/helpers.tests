@@ -25,6 +25,7 @@ pub const jump = "\x07"
 pub const reload = "\x12"
 pub const clear_filter = "\x15"
 pub const enter = "\r"
+pub const tab = "\t"
 pub const escape = "\x1b"
 
 // A disk with these files. Each holds its own path.

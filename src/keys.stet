@@ -3,7 +3,7 @@ import extra/tui { Event }
 import ./app { Command }
 
 pub const hints = "←↓↑→ move  Tab sort  ^O back  ^F forward  ^K mark  ^G go to mark  Esc quit"
-pub const reader_hints = "↓↑ move  ^R reload  ← back  ^Q quit"
+pub const reader_hints = "↓↑ move  Tab text/hex  ^R reload  ← back  ^Q quit"
 
 const line_breaks = ascii_set("\r\n")
 

@@ -97,6 +97,7 @@ type Model {
   is_reversed: Bool = false,
   locked: Set<Text> = Set(),
   open_file: Text? = none,
+  is_hex: Bool = false,
 }
 
 fn Model.filter(self) -> Text { @filters.get(@path) else "" }
@@ -176,7 +177,8 @@ fn Model.toggle_lock(edit self, folder: Str) {
 }
 
 fn Model.read(edit self, step: Step) {
-  if step is :leave | :escape { @open_file = none }
+  if step is :leave | :escape { (@open_file, @is_hex) = (none, false) }
+  if step is :sort { @is_hex = not @is_hex }
 }
 
 fn Model.apply(edit self, step: Step) {
@@ -207,13 +209,18 @@ fn Model.apply(edit self, step: Step) {
   @select(@row())
 }
 
-fn compare_reader(edit driver: Driver, file: Str) {
+fn compare_reader(edit driver: Driver, model: Model, file: Str) {
   frame = driver.press("")
-  expect frame.text().words().first() == file and body(frame) == lines_of(file)
+  expect frame.text().words().first() == file
+  if model.is_hex {
+    expect body(frame)[0].starts_with("0000  2f 74 2f")
+  } else {
+    expect body(frame) == lines_of(file)
+  }
 }
 
 fn compare(edit driver: Driver, model: Model) {
-  if model.open_file is some(file) { return compare_reader(edit driver, file) }
+  if model.open_file is some(file) { return compare_reader(edit driver, model, file) }
   lines = driver.press("").text().lines().map(line => Text(line.trim()))
   title = if model.is_reversed { model.sorting.reversed_title } else { model.sorting.title }
   expect lines[0].words().first() == model.path and lines[0].ends_with(title)

@@ -10,7 +10,13 @@ pub type Reader {
   pub readonly file: Location,
   pub readonly page: Frozen<Page>,
   snapshot: Snapshot?,
+  anchor: Anchor? = none,
 }
+
+// The byte that the page was laid out again around. Changes of one kind in a row share it, since
+// taking each new top row's first byte would creep up the file.
+type Anchor { change: Change, byte: Size }
+type Change = form | size
 
 // What's remembered of a file.
 pub data Place { byte: Size = 0 }
@@ -23,7 +29,7 @@ pub fn Reader.open(file: Location, place: Place, area: Area) -> Reader fails io.
   })
 }
 
-pub fn Reader.place(self) -> Place { Place { byte: @top() } }
+pub fn Reader.place(self) -> Place { Place { byte: @anchor?.byte else @top() } }
 
 pub fn Reader.is_cut(self) -> Bool { @snapshot is some(snapshot) and snapshot.is_cut }
 
@@ -46,10 +52,26 @@ pub fn Reader.reload(edit self, area: Area) fails io.Error {
   @show(@page.form, area, @top(), is_fresh: true)
 }
 
+pub fn Reader.switch_form(edit self, area: Area) fails io.Error {
+  @lay_out_again(:form, if @page.form is :text { :hex } else { :text }, area)
+}
+
+pub fn Reader.refit(edit self, area: Area) fails io.Error {
+  if area != @page.area { @lay_out_again(:size, @page.form, area) }
+}
+
+fn Reader.lay_out_again(edit self, change: Change, form: Form, area: Area) fails io.Error {
+  byte = if @anchor is some(anchor) and anchor.change == change { anchor.byte } else { @top() }
+  @show(form, area, byte)
+  @anchor = Anchor { change, byte }
+}
+
 // With `is_fresh`, even a file that's held as a snapshot is read again.
 fn Reader.show(edit self, form: Form, area: Area, at: Size, shift: Int = 0, is_fresh: Bool = false)
     fails io.Error {
   (@page, @snapshot) = disk.with_source(@file, if is_fresh { none } else { @snapshot }, source => {
     (Frozen.of(Page.read(source, form, area, at, shift)), source.snapshot())
   })
+
+  @anchor = none
 }

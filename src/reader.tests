@@ -3,8 +3,9 @@ import io
 import system { FakeDisk }
 import ./helpers {
   Driver, back, body, down, end, enter, escape, forward, home, jump, left, log_lines, log_text,
-  mark, page_down, page_up, reload, reverse_order, right, status, up,
+  mark, page_down, page_up, reload, reverse_order, right, status, tab, up,
 }
+import ./layout { Span }
 
 with Fs, Disk, FileInfo, FileControl = FakeDisk.new()
 
@@ -130,4 +131,53 @@ test "a file with no size is cut after 16 MiB, and says so" {
   Disk.size.answer_next(:ok(0))
   frame = driver.press(end)
   expect body(frame).last() == "last" and status(frame) == ending
+}
+
+test "Tab switches form at the same place, but a file opens in its preview's" {
+  var driver = reading(log_text())
+  expect body(driver.press(page_down + tab))[0].starts_with("00d0  31 0a 6c 69 ")
+  expect_log(edit driver, tab, 22, "1%")
+  expect body(driver.press(tab + end))[20].starts_with("7520  ")
+  expect_log(edit driver, left + enter, 2967, "99%")
+}
+
+fn on_screen(driver: Driver) -> Span { driver.app.reader?.page.bytes() else panic("no reader") }
+
+type Columns = Int where 1 <= it <= 100
+type Rows = Int where 1 <= it <= 10
+
+test "Tab and resizing keep the top row's first byte, and two Tabs change nothing" (
+  text: Text,
+  sizes: [(Columns, Rows); 2],
+  scrolled: Rows,
+) {
+  Fs.write_file("/logs/a", "{text} a few words\n".repeat(5))
+  var driver = Driver.open("/logs", sizes[0])
+  before = driver.press(enter + each("", tab) + each(down.repeat(scrolled), end)).text()
+  top = on_screen(driver).start
+  _ = driver.press(tab)
+  expect on_screen(driver).has(top) and driver.press(tab).text() == before
+  driver.session.resize(sizes[1])
+  _ = driver.press("")
+  expect on_screen(driver).has(top)
+}
+
+test "dragging the window's edge wraps the rows again, and doesn't lose the place" {
+  var driver = reading(log_text().replace("\n", "").replace(" ", ""))
+  before = driver.press(page_down).text()
+  for columns in 40..=80 {
+    driver.session.resize((columns, 24))
+    expect body(driver.press("")).map(row => row.size) == List.filled(21, columns)
+  }
+
+  expect driver.press("").text() == before
+}
+
+test "no row is skipped after a resize whose read failed" {
+  var driver = reading(log_text())
+  Disk.read_at.answer_next(:failed(:denied))
+  driver.session.resize((80, 33))
+  expect body(driver.press("")) == log_lines(1, 21)
+  expect body(driver.press(page_down)) == log_lines(1, 30)
+  expect body(driver.press(page_down)) == log_lines(31, 60)
 }
