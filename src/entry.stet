@@ -27,12 +27,12 @@ pub fn Entry.new(
 }
 
 // Ignores case, and whether an accent is stored as part of its letter or after it.
-fn search_key(text: Str) -> Text {
+pub fn search_key(text: Str) -> Text {
   if text.is_ascii() { text.lower_ascii() } else { unicode.fold_simple(unicode.nfc(text)) }
 }
 
-// What has been typed to narrow a folder.
-pub type Filter { pub readonly typed: Text, key: Text }
+// What has been typed to narrow a folder, or to search a file.
+pub type Filter { pub readonly typed: Text, pub readonly key: Text }
 
 pub fn Filter.new(typed: Str) -> Filter { Filter { typed, key: search_key(typed) } }
 
