@@ -20,6 +20,8 @@ import ./reader { Place, Reader }
 pub type Command =
   | move_cursor(Motion)
   | enter
+  | enter_or_find
+  | find_previous
   | leave
   | step(Direction)
   | ask(Prompt)
@@ -49,6 +51,7 @@ pub type Notice =
   | history_ends(Direction)
   | cant_open(Location, FsError)
   | cant_read(FsError)
+  | no_more_matches
   | bug
 
 // While there's a `reader`, it replaces the columns. `places` has how each file was last left.
@@ -162,7 +165,7 @@ fn App.carry_out(edit self, command: Command) {
   filter = @browser.column.filter.typed
   match command {
     :move_cursor(motion) => @browser.move_cursor(motion)
-    :enter => @enter()
+    :enter | :enter_or_find => @enter()
     :leave => @leave()
     :step(direction) => @step(direction)
     :ask(prompt) => @prompt = prompt
@@ -174,7 +177,7 @@ fn App.carry_out(edit self, command: Command) {
     :clear_filter => @browser.set_filter("")
     :escape if not filter.is_empty() => @browser.set_filter("")
     :escape | :quit => @wants_to_quit = true
-    :refit => {}
+    :find_previous | :refit => {}
   }
 }
 

@@ -3,12 +3,13 @@ part of app
 
 pub fn App.handle(edit self, command: Command) {
   if @reader is not none { return @read(command) }
+  if command is :find_previous { return }  // It doesn't even close a question.
   if @file_opened_by(command) is some(file) { @open_file(file) } else { @run(command) }
 }
 
 // Anything but a folder is tried, so that he's told why it can't be read.
 fn App.file_opened_by(self, command: Command) -> Location? {
-  if @prompt is not none or command is not :enter { return none }
+  if @prompt is not none or command is not :enter | :enter_or_find { return none }
   if @browser.column.selected()?.kind == :folder { none } else { @browser.selection() }
 }
 
@@ -23,7 +24,13 @@ fn App.open_file(edit self, file: Location) {
 
 fn App.read(edit self, command: Command) {
   edit reader = @reader else panic("no file is open")
-  Desk.set_job(Job { activity: :reading, location: reader.file })
+  is_search = command is :enter_or_find | :find_previous
+  Desk.set_job(Job {
+    activity: if is_search { :searching } else { :reading },
+    location: reader.file,
+  })
+
+  sought = reader.sought.typed
   area = Desk.area()
   var notice: Notice? = none
   {
@@ -32,12 +39,21 @@ fn App.read(edit self, command: Command) {
       :reload => reader.reload(area)
       :next_order => reader.switch_form(area)
       :refit => return reader.refit(area)
+      :enter_or_find | :find_previous => {
+        if sought.is_empty() { return }
+        direction: Direction = if command is :find_previous { :back } else { :forward }
+        if not reader.find(direction, area) { notice = :no_more_matches }
+      }
+      :typed(text) => reader.set_search(sought + text)
+      :erase => reader.set_search(without_last_grapheme(sought))
+      :clear_filter => reader.set_search("")
+      :escape if not sought.is_empty() => reader.set_search("")
       :leave | :escape => {
         @places[reader.file] = reader.place()
         @reader = none
       }
       :quit => @wants_to_quit = true
-      else => return
+      :enter | :step(_) | :ask(_) | :reverse_order => return
     }
   } catch e {
     notice = :cant_read(e.reason)

@@ -9,7 +9,8 @@ spec fn App.letter_marked_by(self, command: Command) -> Char? {
 // The folder that the command asks for: the one under the cursor, or a bookmark.
 spec fn App.goal_of(self, command: Command) -> Location? {
   match (@prompt, command) {
-    (none, :enter) if @browser.column.selected()?.kind == :folder => @browser.selection()
+    (none, :enter | :enter_or_find) if @browser.column.selected()?.kind == :folder =>
+      @browser.selection()
     (some(:jump), _) if letter_of(command) is some(letter) => @bookmarks.get(letter)
     else => none
   }

@@ -34,6 +34,7 @@ pub data Job { activity: Activity, location: Location }
 pub table Activity | title: Str {
   opening          | "Opening"
   reading          | "Reading"
+  searching        | "Searching"
 }
 
 // `shown` is the app as the last command left it, and `typed` has the commands that are yet to

@@ -379,6 +379,8 @@ const waits: List<(Text, Text, Text)> = [
   ("", enter, "Opening"),
   (enter, page_down, "Reading"),
   (enter, end, "Reading"),
+  (enter + "zzz", enter, "Searching"),
+  (enter + "fail", enter, "Searching"),
 ]
 
 test "cancelling a wait for a file changes nothing, even once it answers" with scenarios {

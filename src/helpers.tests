@@ -26,6 +26,7 @@ pub const reload = "\x12"
 pub const clear_filter = "\x15"
 pub const enter = "\r"
 pub const tab = "\t"
+pub const previous = "\x10"
 pub const escape = "\x1b"
 
 // A disk with these files. Each holds its own path.

@@ -3,7 +3,9 @@ import extra/tui { Event }
 import ./app { Command }
 
 pub const hints = "←↓↑→ move  Tab sort  ^O back  ^F forward  ^K mark  ^G go to mark  Esc quit"
-pub const reader_hints = "↓↑ move  Tab text/hex  ^R reload  ← back  ^Q quit"
+
+pub const reader_hints =
+  "↓↑ move  Enter next  ^P previous  Tab text/hex  ^R reload  ← back  ^Q quit"
 
 const line_breaks = ascii_set("\r\n")
 
@@ -18,7 +20,9 @@ pub fn command_for(event: Event, page: Size) -> Command? {
     :key(:page_down, :plain) => :move_cursor(:down(page))
     :key(:home, :plain) => :move_cursor(:first)
     :key(:end, :plain) => :move_cursor(:last)
-    :key(:right | :enter, :plain) => :enter
+    :key(:right, :plain) => :enter
+    :key(:enter, :plain) => :enter_or_find
+    :key(:char('p'), :ctrl) => :find_previous
     :key(:left, :plain) => :leave
     :key(:left, :alt) | :key(:char('o'), :ctrl) => :step(:back)
     :key(:right, :alt) | :key(:char('f'), :ctrl) => :step(:forward)

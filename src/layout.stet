@@ -8,8 +8,34 @@ pub data Span { start: Size, end: Size }
 
 pub fn Span.has(self, at: Int) -> Bool { @start <= at < @end }
 
+pub fn Span.overlaps(self, other: Span) -> Bool { @start < other.end and other.start < @end }
+
 // `bytes` is the part of the file that the row stands for.
-pub type Row { pub readonly bytes: Span, pub readonly text: Text }
+pub type Row { pub readonly bytes: Span, pub readonly text: Text, origins: Origins }
+
+// For text, this is where each of its bytes came from. For hex, it's where two of its parts start.
+type Origins = text(List<Size>) | hex(digits: Size, letters: Size)
+
+// Returns the parts of the row's text that show these bytes of the file.
+pub fn Row.parts_showing(self, wanted: Span) -> List<Span> {
+  if not @bytes.overlaps(wanted) { return [] }
+  match @origins {
+    :text(origins) => [
+      Span {
+        start: origins.count(origin => origin < wanted.start),
+        end: origins.count(origin => origin < wanted.end),
+      },
+    ]
+    :hex(digits, letters) => {
+      (first, end) =
+        (max(wanted.start - @bytes.start, 0), min(wanted.end, @bytes.end) - @bytes.start)
+      [
+        Span { start: digits + 3 * first, end: digits + 3 * end - 1 },
+        Span { start: letters + first, end: letters + end },
+      ]
+    }
+  }
+}
 
 // `bytes` is where the line is in the file, with its line break, which `line` leaves out.
 pub fn line_rows(line: [u8], width: Size, bytes: Span) -> List<Row> {
@@ -20,7 +46,12 @@ pub fn line_rows(line: [u8], width: Size, bytes: Span) -> List<Row> {
 
     // A break among a tab's spaces could leave a row that stands for nothing.
     if start < end {
-      rows.push(Row { bytes: Span { start, end }, text: fitted(shown[from..to], width) })
+      text = fitted(shown[from..to], width)
+      rows.push(Row {
+        bytes: Span { start, end },
+        text,
+        origins: :text(origins[from..from + text.size]),
+      })
     }
 
     (start, from) = (end, to)
@@ -104,6 +135,7 @@ pub fn HexShape.rows(self, bytes: [u8], start: Size) -> List<Row> {
     rows.push(Row {
       bytes: Span { start: offset, end: offset + chunk.size },
       text: "{offset.hex(@offset_digits)}  {digits} {letters}",
+      origins: :hex(@offset_digits + 2, @offset_digits + 2 + 3 * @per_row),
     })
   }
 

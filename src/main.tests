@@ -146,3 +146,12 @@ test "it says so if the folder can't be listed, or is a file" {
   Env.arguments = [each("/here", "/here/notes")]
   expect main() == 1 and Stdout.out.is_empty() and Log.lines.size == 1
 }
+
+test "Ctrl-Q in the reader prints the folder, and Ctrl-C prints nothing" {
+  run_as_written()
+  (key, exit_code) = each(("\x11", 0), ("\x03", 130))
+  Stdin.after(1s, right + "fail")
+  Stdin.after(2s, key)
+  expect main() == exit_code and Stdout.out.ends_with("/here\n") == (exit_code == 0)
+  expect Stdout.out.contains("Search:")
+}

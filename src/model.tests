@@ -5,7 +5,7 @@ import random
 import system { FakeDisk }
 import ./helpers {
   Driver, back, body, clear_filter, down, end, escape, forward, home, jump, left, mark, next_order,
-  reload, reverse_order, right, up,
+  reload, reverse_order, right, status, up,
 }
 
 // /t holds three folders and two files, and so does each of those folders. The next level has only
@@ -98,6 +98,7 @@ type Model {
   locked: Set<Text> = Set(),
   open_file: Text? = none,
   is_hex: Bool = false,
+  searches: Map<Text, Text> = Map(),
 }
 
 fn Model.filter(self) -> Text { @filters.get(@path) else "" }
@@ -176,13 +177,20 @@ fn Model.toggle_lock(edit self, folder: Str) {
   file_details.chmod(system.any_path(folder), if @locked.has(folder) { 0o100 } else { 0o700 })
 }
 
-fn Model.read(edit self, step: Step) {
-  if step is :leave | :escape { (@open_file, @is_hex) = (none, false) }
-  if step is :sort { @is_hex = not @is_hex }
+fn Model.read(edit self, file: Str, step: Step) {
+  search = @searches.get(file) else ""
+  match step {
+    :typed(letter) | :mark(letter) | :jump(letter) => @searches[file] = search + letter.name
+    :erase => @searches[file] = Text(search.first_bytes(max(search.size - 1, 0)))
+    :clear_filter | :escape if not search.is_empty() => @searches[file] = ""
+    :leave | :escape => (@open_file, @is_hex) = (none, false)
+    :sort => @is_hex = not @is_hex
+    else => {}  // Each file fits on the screen.
+  }
 }
 
 fn Model.apply(edit self, step: Step) {
-  if @open_file is not none { return @read(step) }
+  if @open_file is some(file) { return @read(file, step) }
   from = @path
   match step {
     :up => @select(@row() - 1)
@@ -212,6 +220,9 @@ fn Model.apply(edit self, step: Step) {
 fn compare_reader(edit driver: Driver, model: Model, file: Str) {
   frame = driver.press("")
   expect frame.text().words().first() == file
+  search = model.searches.get(file) else ""
+  expect status(frame)
+    == if search.is_empty() { "Type to search 100%" } else { "Search: {search} 100%" }
   if model.is_hex {
     expect body(frame)[0].starts_with("0000  2f 74 2f")
   } else {

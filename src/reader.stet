@@ -1,14 +1,21 @@
 // A file that's being read, and the user's place in it. A command whose read fails moves nothing.
 import io
 import ./column { Motion }
-import ./disk { Snapshot }
+import ./disk { Snapshot, Source }
+import ./entry { Filter }
+import ./history { Direction }
+import ./layout { Span }
 import ./location { Location }
 import ./page { Area, Form, Page }
 import ./preview { Preview, sample_size }
+import ./search
 
+// `found` is the match that's highlighted.
 pub type Reader {
   pub readonly file: Location,
   pub readonly page: Frozen<Page>,
+  pub readonly sought: Filter,
+  pub readonly found: Span? = none,
   snapshot: Snapshot?,
   anchor: Anchor? = none,
 }
@@ -19,17 +26,17 @@ type Anchor { change: Change, byte: Size }
 type Change = form | size
 
 // What's remembered of a file.
-pub data Place { byte: Size = 0 }
+pub data Place { byte: Size = 0, sought: Filter = Filter.new("") }
 
 pub fn Reader.open(file: Location, place: Place, area: Area) -> Reader fails io.Error {
   disk.with_source(file, none, source => {
     form: Form = if Preview.of(source.read(0, sample_size)) is :hex(_) { :hex } else { :text }
     page = Frozen.of(Page.read(source, form, area, place.byte))
-    Reader { file, page, snapshot: source.snapshot() }
+    Reader { file, page, sought: place.sought, snapshot: source.snapshot() }
   })
 }
 
-pub fn Reader.place(self) -> Place { Place { byte: @anchor?.byte else @top() } }
+pub fn Reader.place(self) -> Place { Place { byte: @anchor?.byte else @top(), sought: @sought } }
 
 pub fn Reader.is_cut(self) -> Bool { @snapshot is some(snapshot) and snapshot.is_cut }
 
@@ -66,12 +73,40 @@ fn Reader.lay_out_again(edit self, change: Change, form: Form, area: Area) fails
   @anchor = Anchor { change, byte }
 }
 
+pub fn Reader.set_search(edit self, typed: Str) { (@sought, @found) = (Filter.new(typed), none) }
+
+// Goes to the nearest match in that direction, or returns false if there's none.
+pub fn Reader.find(edit self, direction: Direction, area: Area) -> Bool fails io.Error {
+  shown = @page.bytes()
+  (from, limit) = if @found is some(found) and found.overlaps(shown) {
+    (found.start + 1, found.start)
+  } else {
+    (shown.start, shown.end)
+  }
+
+  self = disk.with_source(@file, @snapshot, source => {
+    next = try match direction {
+      :forward => search.first_from(source, @sought, from)
+      :back => search.last_before(source, @sought, limit)
+    }
+
+    some(
+      @showing(source, Page.read(source, @page.form, area, next.start, -(area.height / 2)), next)
+    )
+  }) else return false
+
+  true
+}
+
 // With `is_fresh`, even a file that's held as a snapshot is read again.
 fn Reader.show(edit self, form: Form, area: Area, at: Size, shift: Int = 0, is_fresh: Bool = false)
     fails io.Error {
-  (@page, @snapshot) = disk.with_source(@file, if is_fresh { none } else { @snapshot }, source => {
-    (Frozen.of(Page.read(source, form, area, at, shift)), source.snapshot())
+  self = disk.with_source(@file, if is_fresh { none } else { @snapshot }, source => {
+    is_gone = @found is some(found) and not search.is_match(source, @sought, found)
+    @showing(source, Page.read(source, form, area, at, shift), if is_gone { none } else { @found })
   })
+}
 
-  @anchor = none
+fn Reader.showing(self, source: Source, take page: Page, found: Span?) -> Reader {
+  Reader { file: @file, page: Frozen.of(page), sought: @sought, found, snapshot: source.snapshot() }
 }

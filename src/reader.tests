@@ -1,9 +1,10 @@
 import file_details
 import io
 import system { FakeDisk }
+import extra/term_ui as ui
 import ./helpers {
-  Driver, back, body, down, end, enter, escape, forward, home, jump, left, log_lines, log_text,
-  mark, page_down, page_up, reload, reverse_order, right, status, tab, up,
+  Driver, back, body, clear_filter, down, end, enter, escape, forward, home, jump, left, log_lines,
+  log_text, mark, page_down, page_up, previous, reload, reverse_order, right, status, tab, up,
 }
 import ./layout { Span }
 
@@ -24,7 +25,8 @@ fn reading(contents: [u8], name: Str = "app.log") -> Driver {
 // Types the keys, and checks that the screen then has the log from line `first` on.
 fn expect_log(edit driver: Driver, keys: Str, first: Int, status_line: Str) {
   frame = driver.press(keys)
-  expect body(frame) == log_lines(first, first + 20) and status(frame) == status_line
+  expect body(frame) == log_lines(first, first + 20)
+    and status(frame).trim_prefix("Type to search ") == status_line
 }
 
 test "a file opens across the screen, and the keys move through it" {
@@ -124,7 +126,7 @@ test "a file that reports a wrong size shows what it held, until End or Ctrl-R" 
 }
 
 test "a file with no size is cut after 16 MiB, and says so" {
-  (extra, ending) = each(("", "100%"), ("!", "cut at 16 MiB 100%"))
+  (extra, ending) = each(("", "Type to search 100%"), ("!", "Type to search cut at 16 MiB 100%"))
   var driver = beside("\n".repeat((16 << 20) - 4) + "last{extra}")
   Disk.size.answer_next(:ok(0))
   _ = driver.press(enter)
@@ -180,4 +182,100 @@ test "no row is skipped after a resize whose read failed" {
   expect body(driver.press("")) == log_lines(1, 21)
   expect body(driver.press(page_down)) == log_lines(1, 30)
   expect body(driver.press(page_down)) == log_lines(31, 60)
+}
+
+fn highlight_after(edit driver: Driver, keys: Str) -> Text {
+  ui.highlighted_text(driver.press(keys))
+}
+
+test "Enter and Ctrl-P go from match to match, and don't wrap around" {
+  var driver = reading(log_text())
+  expect_log(edit driver, enter + previous, 1, "0%")
+  expect_log(edit driver, "Fail" + right, 1, "Search: Fail 0%")
+  expect_log(edit driver, enter, 90, "Search: Fail 3%")
+  expect highlight_after(edit driver, "") == "FAIL"
+  expect_log(edit driver, enter, 2890, "Search: Fail 97%")
+  expect_log(edit driver, enter, 2890, "No more matches 97%")
+  expect_log(edit driver, previous, 90, "Search: Fail 3%")
+  expect_log(edit driver, previous, 90, "No more matches 3%")
+  expect_log(edit driver, end + previous, 2890, "Search: Fail 97%")
+}
+
+test "with no match on screen, Enter starts at its top and Ctrl-P at its bottom" {
+  var driver = reading(log_text())
+  _ = driver.press("line" + each("", enter) + page_down)
+  (key, first) = each((enter, 12), (previous, 32))
+  expect_log(edit driver, key, first, "Search: line 1%")
+}
+
+test "a match is highlighted until he edits the search or leaves" {
+  var driver = reading(log_text())
+  expect highlight_after(edit driver, "fail{enter}{page_down}{page_up}{reload}{tab}{tab}") == "FAIL"
+  expect highlight_after(edit driver, each(" ", "\x7f", clear_filter, escape, left + enter)) == ""
+  expect body(driver.press("")) == log_lines(90, 110)
+}
+
+test "other text isn't highlighted where a match used to be" {
+  var driver = reading("a fail")
+  expect highlight_after(edit driver, "fail{enter}") == "fail"
+  Fs.write_file("/logs/app.log", each("a pass", "a"))
+  expect highlight_after(edit driver, reload) == ""
+}
+
+test "a match is highlighted across rows, in either form" {
+  var driver = reading("\x1bé{"x".repeat(75)}Needle")
+  rows = body(driver.press(""))
+  expect highlight_after(edit driver, "needle{enter}") == "Nee\ndle"
+    and body(driver.press("")) == rows
+  expect highlight_after(edit driver, "{tab}\x7fe{enter}") == "4e 65Ne\n65 64 6c 65edle"
+}
+
+test "Enter and Ctrl-P each reach every match once" (gaps: List<Text>, size: (Columns, Rows)) {
+  Fs.write_file("/logs/a", gaps.map(gap => gap.replace("#", "") + " # ").join(""))
+  var driver = Driver.open("/logs", size)
+  (start, key) = each((home, enter), (end, previous))
+  _ = driver.press("{enter}#{start}")
+  var reached = Set<Size>()
+  for _ in gaps {
+    _ = driver.press(key)
+    found = driver.app.reader?.found else panic("nothing was found")
+    expect on_screen(driver).has(found.start)
+    reached.add(found.start)
+  }
+
+  _ = driver.press(key)
+  expect reached.size == gaps.size and driver.app.notice is some(:no_more_matches)
+}
+
+test "leaving finds the columns as they were, and the file keeps its place and search" {
+  var driver = beside(log_text())
+  expect driver.cursor_after("app{enter}{page_down}fail{left}") == "app.log"
+  expect status(driver.press("")) == "Filter: app 1/1 of 1"
+    and driver.rows(:preview)[0] == "line 0001"
+  expect status(driver.press(back)) == "The history goes no further back"
+  expect_log(edit driver, right, 22, "Search: fail 1%")
+  expect_log(edit driver, escape, 22, "1%")
+  expect status(driver.press(escape)) == "Filter: app 1/1 of 1"
+}
+
+test "Ctrl-P does nothing in the columns" {
+  expect status(beside("").press("{mark}{previous}a")) == "Bookmarked as a"
+}
+
+test "a very long line is searched and scrolled from either end" {
+  set_time_limit(120s)
+  line = "x".repeat(65_533) + "needle" + "é".repeat(100_000)
+  var driver = reading(line, "wide.txt")
+  (start, find, step) = each((home, enter, down), (end, previous, up))
+  expect highlight_after(edit driver, "NEEDLE{start}{find}") == "needle"
+
+  var seen = body(driver.press(start))
+  loop {
+    was = on_screen(driver)
+    rows = body(driver.press(step))
+    if on_screen(driver) == was { break }
+    if step == down { seen.push(rows[20]) } else { seen.insert(0, rows[0]) }
+  }
+
+  expect seen.join("") == line
 }

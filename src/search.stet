@@ -32,6 +32,10 @@ pub fn last_before(source: Source, sought: Filter, limit: Size) -> Span? fails i
   none
 }
 
+pub fn is_match(source: Source, sought: Filter, span: Span) -> Bool fails io.Error {
+  span.end <= source.size() and starting_in(source, sought, span).has(span)
+}
+
 // No text is over this many times the size of its key.
 const max_shrinkage = 4
 

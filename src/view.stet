@@ -19,6 +19,7 @@ import ./slide { Slide }
 const heading = Style { bold: true }
 const muted = Style { dim: true }
 const accent = Style { color: :cyan, bold: true }
+const highlight = Style { reverse: true }
 const warning = Style { color: :yellow, bold: true }
 
 // This runs again after every key, timer or command, so it changes the desk only inside a handler,
@@ -108,9 +109,7 @@ const cancel_hint = " Esc cancels "
 
 fn draw_status(edit frame: Frame, y: Int, app: App, awaited: Job?) {
   if awaited is some(job) {
-    title = " {job.activity.title} "
-    path = end_within(job.location.path(), frame.columns - title.size - cancel_hint.size)
-    return put_ends(edit frame, y, title + path, cancel_hint, accent)
+    return put_titled(edit frame, y, " {job.activity.title} ", job.location.path(), cancel_hint)
   }
 
   if app.prompt is some(prompt) {
@@ -123,7 +122,13 @@ fn draw_status(edit frame: Frame, y: Int, app: App, awaited: Job?) {
     return put_ends(edit frame, y, " {text}", progress, warning)
   }
 
-  if app.reader is not none { return put_ends(edit frame, y, "", progress, muted) }
+  if app.reader?.sought.typed is some(sought) {
+    if sought.is_empty() {
+      return put_ends(edit frame, y, " Type to search", progress, muted)
+    }
+
+    return put_titled(edit frame, y, " Search: ", sought, progress)
+  }
 
   column = app.browser.column
   count = column.shown.size
@@ -132,10 +137,18 @@ fn draw_status(edit frame: Frame, y: Int, app: App, awaited: Job?) {
     put_ends(edit frame, y, " Type to filter", " {position}/{count} ", muted)
   } else {
     counts = " {position}/{count} of {column.entries.size} "
-    title = " Filter: "
-    typed = end_within(column.filter.typed, frame.columns - title.size - counts.size)
-    put_ends(edit frame, y, title + typed, counts, accent)
+    put_titled(edit frame, y, " Filter: ", column.filter.typed, counts)
   }
+}
+
+fn put_titled(edit frame: Frame, y: Int, title: Str, text: Str, right: Str) {
+  put_ends(
+    edit frame,
+    y,
+    title + end_within(text, frame.columns - title.size - right.size),
+    right,
+    accent,
+  )
 }
 
 fn progress_text(reader: Reader) -> Text {
@@ -148,6 +161,7 @@ fn notice_text(notice: Notice, width: Int) -> Text {
     :bookmarked(letter) => "Bookmarked as {letter}"
     :no_bookmark(letter) => "There's no bookmark {letter}"
     :history_ends(direction) => "The history goes no further {direction.name}"
+    :no_more_matches => "No more matches"
     :bug => "That key met a bug in this program, and was undone"
     :cant_read(reason) => "Can't read this file: {reason_text(reason)}"
     :cant_open(location, reason) => {
@@ -164,7 +178,13 @@ fn reason_text(reason: FsError) -> Text {
 
 fn draw_page(edit frame: Frame, reader: Reader) {
   if reader.page.rows.is_empty() { put(edit frame, 1, 0, "empty file", muted) }
-  for y, row in reader.page.rows { put(edit frame, 0, y, row.text, Style {}) }
+  for y, row in reader.page.rows {
+    put(edit frame, 0, y, row.text, Style {})
+    for part in row.parts_showing(reader.found else continue) {
+      x = tui.display_width(row.text[..part.start])
+      put(edit frame, x, y, row.text[part.start..part.end], highlight)
+    }
+  }
 }
 
 // The parent gets a fifth of the width and the preview half, with a line between each two.
