@@ -25,8 +25,6 @@ pub fn Block.around(source: Source, at: Size) -> Block fails io.Error {
   }
 }
 
-const byte_order_mark = "\u{feff}"
-
 // Each multiple of `block_size` gives an edge between blocks. It's the start of the line there, or
 // if that's too far back, the start of a character.
 fn edge_before(source: Source, mark: Size) -> Size fails io.Error {
@@ -40,7 +38,7 @@ fn edge_before(source: Source, mark: Size) -> Size fails io.Error {
 }
 
 // Returns the rows of the line that has the file's byte `at`, as far as that line is in this block.
-pub fn Block.line_rows(self, at: Size, width: Size) -> List<Row> {
+pub fn Block.line_rows(self, at: Size, width: Size, found: Span?) -> List<Row> {
   require @has(at)
 
   index = at - @start
@@ -50,6 +48,5 @@ pub fn Block.line_rows(self, at: Size, width: Size) -> List<Row> {
 
   whole = @bytes[from..to]
   line = whole.strip_suffix("\r\n") else whole.strip_suffix("\n") else whole
-  has_mark = span.start == 0 and line.starts_with(byte_order_mark)
-  layout.line_rows(if has_mark { line[byte_order_mark.size..] } else { line }, width, span)
+  layout.line_rows(line, width, span, found)
 }

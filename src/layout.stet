@@ -10,36 +10,19 @@ pub fn Span.has(self, at: Int) -> Bool { @start <= at < @end }
 
 pub fn Span.overlaps(self, other: Span) -> Bool { @start < other.end and other.start < @end }
 
-// `bytes` is the part of the file that the row stands for.
-pub type Row { pub readonly bytes: Span, pub readonly text: Text, origins: Origins }
-
-// For text, this is where each of its bytes came from. For hex, it's where two of its parts start.
-type Origins = text(List<Size>) | hex(digits: Size, letters: Size)
-
-// Returns the parts of the row's text that show these bytes of the file.
-pub fn Row.parts_showing(self, wanted: Span) -> List<Span> {
-  if not @bytes.overlaps(wanted) { return [] }
-  match @origins {
-    :text(origins) => [
-      Span {
-        start: origins.count(origin => origin < wanted.start),
-        end: origins.count(origin => origin < wanted.end),
-      },
-    ]
-    :hex(digits, letters) => {
-      (first, end) =
-        (max(wanted.start - @bytes.start, 0), min(wanted.end, @bytes.end) - @bytes.start)
-      [
-        Span { start: digits + 3 * first, end: digits + 3 * end - 1 },
-        Span { start: letters + first, end: letters + end },
-      ]
-    }
-  }
-}
+// `bytes` is the part of the file that the row stands for, and `marked` has the parts of its text
+// that show the match, if it was laid out with one.
+pub type Row { pub readonly bytes: Span, pub readonly text: Text, pub readonly marked: List<Span> }
 
 // `bytes` is where the line is in the file, with its line break, which `line` leaves out.
-pub fn line_rows(line: [u8], width: Size, bytes: Span) -> List<Row> {
-  (shown, origins) = printable_line(line, bytes.start)
+pub fn line_rows(line: [u8], width: Size, bytes: Span, found: Span? = none) -> List<Row> {
+  skipped = if bytes.start == 0 and line.starts_with(byte_order_mark) {
+    byte_order_mark.size
+  } else {
+    0
+  }
+
+  (shown, origins) = printable_line(line[skipped..], bytes.start + skipped)
   var rows = List<Row>(), start = bytes.start, from = 0
   for to in row_ends(shown, width) {
     end = if to == shown.size { bytes.end } else { origins[to] }
@@ -47,17 +30,24 @@ pub fn line_rows(line: [u8], width: Size, bytes: Span) -> List<Row> {
     // A break among a tab's spaces could leave a row that stands for nothing.
     if start < end {
       text = fitted(shown[from..to], width)
-      rows.push(Row {
-        bytes: Span { start, end },
-        text,
-        origins: :text(origins[from..from + text.size]),
-      })
+      marked = marked_in(origins[from..from + text.size], found)
+      rows.push(Row { bytes: Span { start, end }, text, marked })
+      start = end
     }
 
-    (start, from) = (end, to)
+    from = to
   }
 
   rows
+}
+
+const byte_order_mark = "\u{feff}"
+
+fn marked_in(origins: [Size], found: Span?) -> List<Span> {
+  wanted = found else return []
+  start = origins.count(origin => origin < wanted.start)
+  end = origins.count(origin => origin < wanted.end)
+  if start < end { [Span { start, end }] } else { [] }
 }
 
 // Returns where in the text each of its rows ends. Even an empty text has a row.
@@ -126,18 +116,29 @@ pub fn HexShape.new(file_size: Size, width: Size) -> HexShape {
 }
 
 // `start` is where the bytes are in the file.
-pub fn HexShape.rows(self, bytes: [u8], start: Size) -> List<Row> {
+pub fn HexShape.rows(self, bytes: [u8], start: Size, found: Span? = none) -> List<Row> {
   var rows = List<Row>()
   for chunk in bytes.chunks(@per_row) {
     offset = start + rows.size * @per_row
+    span = Span { start: offset, end: offset + chunk.size }
     digits = chunk.map(byte => Int(byte).hex(2)).join(" ").pad_end(3 * @per_row - 1)
     letters = chunk.map(byte => if byte is ' '..='~' { "{Char(byte)}" } else { "." }).join("")
-    rows.push(Row {
-      bytes: Span { start: offset, end: offset + chunk.size },
-      text: "{offset.hex(@offset_digits)}  {digits} {letters}",
-      origins: :hex(@offset_digits + 2, @offset_digits + 2 + 3 * @per_row),
-    })
+    text = "{offset.hex(@offset_digits)}  {digits} {letters}"
+    rows.push(Row { bytes: span, text, marked: @marked_in(span, found) })
   }
 
   rows
+}
+
+fn HexShape.marked_in(self, row: Span, found: Span?) -> List<Span> {
+  wanted = found else return []
+  if not wanted.overlaps(row) { return [] }
+  first = max(wanted.start, row.start) - row.start
+  end = min(wanted.end, row.end) - row.start
+  digits = @offset_digits + 2
+  letters = digits + 3 * @per_row
+  [
+    Span { start: digits + 3 * first, end: digits + 3 * end - 1 },
+    Span { start: letters + first, end: letters + end },
+  ]
 }

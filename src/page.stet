@@ -20,13 +20,19 @@ pub type Page {
 
 // Returns the page whose top is `shift` rows below the row that has the byte `at`, as far as the
 // file's ends allow. If `at` is past the end, that's the last page.
-pub fn Page.read(source: Source, form: Form, area: Area, at: Size, shift: Int = 0) -> Page
-    fails io.Error {
+pub fn Page.read(
+  source: Source,
+  form: Form,
+  area: Area,
+  at: Size,
+  shift: Int = 0,
+  found: Span? = none,
+) -> Page fails io.Error {
   file_size = source.size()
   if file_size == 0 { return Page { rows: [], form, area, file_size } }
 
   (anchor, wanted) = if at < file_size { (at, shift) } else { (file_size - 1, 0) }
-  var finder = RowFinder { form, width: area.width }
+  var finder = RowFinder { form, width: area.width, found }
   var rows = finder.rows_around(source, anchor)
   var top = rows.count(row => row.bytes.end <= anchor) + wanted
   while rows.size < max(top, 0) + area.height and span_of(rows).end < file_size {
@@ -56,7 +62,7 @@ fn joined(take above: List<Row>, take below: List<Row>) -> List<Row> fails io.Er
 }
 
 // `block` is the one that was last read, since the next line is usually in it too.
-type RowFinder { form: Form, width: Size, block: Block? = none }
+type RowFinder { form: Form, width: Size, found: Span?, block: Block? = none }
 
 // Returns the row that has the byte `at`, and any others of its line.
 fn RowFinder.rows_around(edit self, source: Source, at: Size) -> List<Row> fails io.Error {
@@ -64,12 +70,12 @@ fn RowFinder.rows_around(edit self, source: Source, at: Size) -> List<Row> fails
     :hex => {
       shape = HexShape.new(source.size(), @width)
       start = at - at % shape.per_row
-      shape.rows(source.read(start, start + shape.per_row), start)
+      shape.rows(source.read(start, start + shape.per_row), start, @found)
     }
     :text => {
-      if @block is some(last) and last.has(at) { return last.line_rows(at, @width) }
+      if @block is some(last) and last.has(at) { return last.line_rows(at, @width, @found) }
       block = Block.around(source, at)
-      rows = block.line_rows(at, @width)
+      rows = block.line_rows(at, @width, @found)
       @block = block
       rows
     }

@@ -57,7 +57,9 @@ fn text_rows(text: Str, width: Size, height: Size) -> List<Text> {
   var rows = List<Text>()
   for line in text.lines() {
     if rows.size >= height { break }
-    for row in layout.line_rows(line, width, Span { start: 0, end: line.size + 1 }) {
+
+    // Any place but the file's start will do, since `lines` has dropped the byte-order mark.
+    for row in layout.line_rows(line, width, Span { start: 1, end: line.size + 2 }) {
       rows.push(row.text.trim_end())
     }
   }

@@ -90,9 +90,8 @@ pub fn Reader.find(edit self, direction: Direction, area: Area) -> Bool fails io
       :back => search.last_before(source, @sought, limit)
     }
 
-    some(
-      @showing(source, Page.read(source, @page.form, area, next.start, -(area.height / 2)), next)
-    )
+    page = Page.read(source, @page.form, area, next.start, -(area.height / 2), next)
+    some(@showing(source, page, next))
   }) else return false
 
   true
@@ -103,7 +102,8 @@ fn Reader.show(edit self, form: Form, area: Area, at: Size, shift: Int = 0, is_f
     fails io.Error {
   self = disk.with_source(@file, if is_fresh { none } else { @snapshot }, source => {
     is_gone = @found is some(found) and not search.is_match(source, @sought, found)
-    @showing(source, Page.read(source, form, area, at, shift), if is_gone { none } else { @found })
+    kept: Span? = if is_gone { none } else { @found }
+    @showing(source, Page.read(source, form, area, at, shift, kept), kept)
   })
 }
 

@@ -230,6 +230,13 @@ test "a match is highlighted across rows, in either form" {
   expect highlight_after(edit driver, "{tab}\x7fe{enter}") == "4e 65Ne\n65 64 6c 65edle"
 }
 
+test "a byte-order mark, a tab or a wide character doesn't shift the highlight" {
+  var driver = reading(each("\u{feff}", "\t", "日") + "a needle here")
+  rows = body(driver.press(""))
+  expect highlight_after(edit driver, "needle{enter}") == "needle"
+  expect body(driver.press("")) == rows
+}
+
 test "Enter and Ctrl-P each reach every match once" (gaps: List<Text>, size: (Columns, Rows)) {
   Fs.write_file("/logs/a", gaps.map(gap => gap.replace("#", "") + " # ").join(""))
   var driver = Driver.open("/logs", size)
@@ -269,6 +276,7 @@ test "a very long line is searched and scrolled from either end" {
   (start, find, step) = each((home, enter, down), (end, previous, up))
   expect highlight_after(edit driver, "NEEDLE{start}{find}") == "needle"
 
+  driver.session.resize((800, 24))  // This takes a tenth of the keys.
   var seen = body(driver.press(start))
   loop {
     was = on_screen(driver)

@@ -180,7 +180,8 @@ fn draw_page(edit frame: Frame, reader: Reader) {
   if reader.page.rows.is_empty() { put(edit frame, 1, 0, "empty file", muted) }
   for y, row in reader.page.rows {
     put(edit frame, 0, y, row.text, Style {})
-    for part in row.parts_showing(reader.found else continue) {
+    if reader.found is none { continue }
+    for part in row.marked {
       x = tui.display_width(row.text[..part.start])
       put(edit frame, x, y, row.text[part.start..part.end], highlight)
     }
