@@ -11,6 +11,8 @@ import termios
 import time
 
 RIGHT, LEFT, DOWN, END, QUIT = b"\x1b[C", b"\x1b[D", b"\x1b[B", b"\x1b[F", b"\x11"
+UP, PAGE_UP, PAGE_DOWN, HOME, ESCAPE = b"\x1b[A", b"\x1b[5~", b"\x1b[6~", b"\x1b[H", b"\x1b[27u"
+ENTER, PREVIOUS, CLEAR = b"\r", b"\x10", b"\x15"
 TOP = os.path.realpath(b".")
 
 
@@ -42,12 +44,20 @@ class Browser:
         return output != b""
 
     def press(self, keys, expected):
-        """Types the keys, and waits until `expected` is drawn."""
+        """Types the keys, and waits until `expected` is drawn. Returns the seconds that took."""
         start, began = len(self.drawn), time.monotonic()
         os.write(self.terminal, keys)
         while expected not in self.drawn[start:]:
             assert self.read(), f"it ended before {expected}: {self.drawn[-2000:]}"
-        print(f"{time.monotonic() - began:6.3f} s until {expected}")
+        seconds = time.monotonic() - began
+        print(f"{seconds:6.3f} s until {expected}")
+        return seconds
+
+    def peak_megabytes(self):
+        with open(f"/proc/{self.process.pid}/status") as status:
+            peak = int(re.search(r"VmHWM:\s*(\d+)", status.read())[1]) * 1024 / 1e6
+        print(f"{peak:6.1f} MB at most")
+        return peak
 
     def quit(self):
         os.write(self.terminal, QUIT)
@@ -72,6 +82,9 @@ def hostile_names_and_contents():
     browser = Browser("hostile")
     browser.press(RIGHT, b"harmless")
     browser.press(DOWN, b"0000")
+    browser.press(RIGHT + b"\t", "␀".encode())
+    browser.press(b"777" + ENTER * 3, b"matches")
+    browser.press(LEFT, b"filter")
     browser.press(b"\x0bx\x07", b"Go")
     assert browser.quit() == TOP + b"/" + folder + b"\n"
 
@@ -102,6 +115,7 @@ def files_that_would_block_or_never_end():
     write(b"slow/g-tabs", b"tabbed" + b"\t" * 100_000)
     browser = Browser("slow")
     browser.press(DOWN, b"socket")
+    browser.press(ENTER, b"Can't")
     browser.press(DOWN + DOWN, b"0000")
     for expected in [b"wordy", b"accente", b"tabbed"]:
         browser.press(DOWN, expected)
@@ -117,6 +131,50 @@ def files_reached_through_proc():
         browser = Browser("proc")
         browser.press(DOWN, b"lingering")
         assert browser.quit() == TOP + b"/proc\n"
+
+
+def huge_files():
+    write(b"big/notes.txt", b"")
+    os.truncate("big/notes.txt", 10 << 30)
+    write(b"big/one-line", b"wordy " * 20_000)
+    with open("big/one-line", "r+b") as file:
+        file.seek(1 << 30)
+        file.write(b"Needle")
+        file.seek(10 << 30)
+        file.write(b"Finale")
+    browser = Browser("big")
+    assert browser.press(ENTER, b"0%") < 1
+    assert browser.press(END, b"27ffffff") < 1  # Its final 0 is on the screen already.
+    browser.press(LEFT + DOWN, b"wordy")
+    assert browser.press(ENTER, b"0%") < 1
+    for keys, expected in [(END, b"Finale"), (PAGE_UP, b"99"), (PAGE_DOWN, b"Finale"), (HOME, b"wordy")]:
+        assert browser.press(keys, expected) < 1
+
+    # A long search leaves the screen free, even if the disk never keeps it waiting.
+    browser.press(b"zzz" + ENTER, b"cancels")
+    assert browser.press(ESCAPE, b"zzz") < 1
+    browser.press(CLEAR + b"NEEDLE" + ENTER, b"Needle")
+    assert browser.peak_megabytes() < 100
+    assert browser.quit() == TOP + b"/big\n"
+
+
+def lines_that_are_slow_to_lay_out():
+    for filler in ["\t", " ", "\u0301\u0323", "\u200b", "🇳🇴", "( ", "é"]:
+        write(b"awkward/a", f"FIRST\n{filler * (8_000_000 // len(filler.encode()))}\nLAST".encode())
+        browser = Browser("awkward")
+        print(ascii(filler))
+        browser.press(ENTER, b"%")
+        browser.press(END, b"LAST")
+        browser.press(b"first" + PREVIOUS, b"FIRST")
+        assert browser.peak_megabytes() < 100
+        assert browser.quit() == TOP + b"/awkward\n"
+
+
+def files_with_no_size():
+    browser = Browser("/proc")
+    browser.press(b"meminfo" + ENTER, b"%")
+    browser.press(b"\t", b"0000")
+    assert browser.quit() == b"/proc\n"
 
 
 def huge_folder():
@@ -139,4 +197,7 @@ hostile_names_and_contents()
 name_that_ends_in_a_line_feed()
 files_that_would_block_or_never_end()
 files_reached_through_proc()
+huge_files()
+lines_that_are_slow_to_lay_out()
+files_with_no_size()
 huge_folder()
