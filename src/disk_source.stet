@@ -67,6 +67,10 @@ pub fn Source.read(self, start: Size, end: Int) -> List<u8> fails io.Error {
   count = min(end, @size()) - start
   match self {
     :open(file, _) => file.read_exact(start, count) else fail file.error(:changed)
-    :held(snapshot) => copy snapshot.bytes[start..start + count]
+    :held(snapshot) => {
+      // With no call on the disk, a long search wouldn't pause for the screen or notice a cancel.
+      if not tasks.yield_now() { fail io.error(".", :canceled) }
+      copy snapshot.bytes[start..start + count]
+    }
   }
 }

@@ -1,3 +1,4 @@
+import tasks
 import unicode
 import ./entry { Entry }
 import ./helpers { source_of }
@@ -73,4 +74,14 @@ test "no character shrinks more than a chunk allows for" {
     text = "{Char.of(u32(code)) else continue}"
     expect max(text.size, unicode.nfd(text).size) <= max_shrinkage * search_key(text).size
   }
+}
+
+test "a search that's cancelled stops, even if it needs no disk" {
+  tasks.cancel_when(
+    () => {
+      _ = tasks.sleep(1s)
+      expect first_from(source_of("a"), Filter.new("a"), 0) fails io.Error { reason: :canceled, .. }
+    },
+    () => {},
+  )
 }
