@@ -2,6 +2,19 @@
 part of app
 
 pub fn App.handle(edit self, command: Command) {
+  // The columns get each command that's meant for them, so `run`'s claims apply. Opening or reading
+  // a file leaves them alone.
+  spec is_for_columns = old @reader is none
+    and command is not :find_previous
+    and (old self).file_opened_by(command) is none
+  claim App.run.calls.size == if is_for_columns { 1 } else { 0 }
+  claim before App.run(_, passed) { passed == command }
+  claim is_for_columns or @has_columns_of(old self)
+  claim if @reader is not none { @has_columns_of(old self) }
+
+  // In the reader, Ctrl-Q quits and nothing else does.
+  claim if old @reader is not none { @wants_to_quit == (old @wants_to_quit or command is :quit) }
+
   if @reader is not none { return @read(command) }
   if command is :find_previous { return }  // It doesn't even close a question.
   if @file_opened_by(command) is some(file) { @open_file(file) } else { @run(command) }

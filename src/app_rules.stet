@@ -136,3 +136,14 @@ spec fn shows_selection(side: Side, browser: Browser) -> Bool {
 pub spec fn App.is_as_before(self, was: App) -> Bool {
   identical(self, App { ..was, prompt: @prompt, notice: @notice })
 }
+
+// His folder, cursors, filters, order, history and bookmarks are the same, as are the side columns.
+spec fn App.has_columns_of(self, was: App) -> Bool {
+  identical(self, App {
+    ..was,
+    reader: @reader,
+    places: @places,
+    notice: @notice,
+    wants_to_quit: @wants_to_quit,
+  })
+}

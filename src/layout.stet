@@ -14,8 +14,16 @@ pub fn Span.overlaps(self, other: Span) -> Bool { @start < other.end and other.s
 // that show the match, if it was laid out with one.
 pub type Row { pub readonly bytes: Span, pub readonly text: Text, pub readonly marked: List<Span> }
 
+// Each row stands for some bytes, and starts where the one above it ends.
+pub spec fn are_consecutive(rows: [Row]) -> Bool {
+  (every row in rows { row.bytes.start < row.bytes.end })
+    and every i in 1..rows.size { rows[i - 1].bytes.end == rows[i].bytes.start }
+}
+
 // `bytes` is where the line is in the file, with its line break, which `line` leaves out.
 pub fn line_rows(line: [u8], width: Size, bytes: Span, found: Span? = none) -> List<Row> {
+  claim are_consecutive(result)
+
   skipped = if bytes.start == 0 and line.starts_with(byte_order_mark) {
     byte_order_mark.size
   } else {
@@ -25,6 +33,8 @@ pub fn line_rows(line: [u8], width: Size, bytes: Span, found: Span? = none) -> L
   (shown, origins) = printable_line(line[skipped..], bytes.start + skipped)
   var rows = List<Row>(), start = bytes.start, from = 0
   for to in row_ends(shown, width) {
+    invariant are_consecutive(rows) and if rows.last() is some(last) { last.bytes.end == start }
+
     end = if to == shown.size { bytes.end } else { origins[to] }
 
     // A break among a tab's spaces could leave a row that stands for nothing.
@@ -117,14 +127,18 @@ pub fn HexShape.new(file_size: Size, width: Size) -> HexShape {
 
 // `start` is where the bytes are in the file.
 pub fn HexShape.rows(self, bytes: [u8], start: Size, found: Span? = none) -> List<Row> {
-  var rows = List<Row>()
+  claim are_consecutive(result)
+
+  var rows = List<Row>(), offset = start
   for chunk in bytes.chunks(@per_row) {
-    offset = start + rows.size * @per_row
+    invariant are_consecutive(rows) and if rows.last() is some(last) { last.bytes.end == offset }
+
     span = Span { start: offset, end: offset + chunk.size }
     digits = chunk.map(byte => Int(byte).hex(2)).join(" ").pad_end(3 * @per_row - 1)
     letters = chunk.map(byte => if byte is ' '..='~' { "{Char(byte)}" } else { "." }).join("")
     text = "{offset.hex(@offset_digits)}  {digits} {letters}"
     rows.push(Row { bytes: span, text, marked: @marked_in(span, found) })
+    offset = span.end
   }
 
   rows

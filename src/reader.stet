@@ -68,6 +68,17 @@ pub fn Reader.refit(edit self, area: Area) fails io.Error {
 }
 
 fn Reader.lay_out_again(edit self, change: Change, form: Form, area: Area) fails io.Error {
+  // The top row's first byte stays on screen, or in a series, the byte that the first one kept.
+  claim if succeeds {
+    @anchor is some(kept)
+      and (kept.byte >= @page.file_size or @page.shows(kept.byte))
+      and if (old @anchor)?.change == change {
+        @anchor == old @anchor
+      } else {
+        kept.byte == (old self).top()
+      }
+  }
+
   byte = if @anchor is some(anchor) and anchor.change == change { anchor.byte } else { @top() }
   @show(form, area, byte)
   @anchor = Anchor { change, byte }
@@ -77,6 +88,8 @@ pub fn Reader.set_search(edit self, typed: Str) { (@sought, @found) = (Filter.ne
 
 // Goes to the nearest match in that direction, or returns false if there's none.
 pub fn Reader.find(edit self, direction: Direction, area: Area) -> Bool fails io.Error {
+  claim if fails or not result { identical(self, old self) }
+
   shown = @page.bytes()
   (from, limit) = if @found is some(found) and found.overlaps(shown) {
     (found.start + 1, found.start)
@@ -100,6 +113,8 @@ pub fn Reader.find(edit self, direction: Direction, area: Area) -> Bool fails io
 // With `is_fresh`, even a file that's held as a snapshot is read again.
 fn Reader.show(edit self, form: Form, area: Area, at: Size, shift: Int = 0, is_fresh: Bool = false)
     fails io.Error {
+  claim if fails { identical(self, old self) }
+
   self = disk.with_source(@file, if is_fresh { none } else { @snapshot }, source => {
     is_gone = @found is some(found) and not search.is_match(source, @sought, found)
     kept: Span? = if is_gone { none } else { @found }
