@@ -328,6 +328,8 @@ table Key  | bytes: Str {
   bookmark | "\x07n"
 }
 
+fn is_reading(browser: HostProcess) -> Bool { screen(browser).contains("text/hex") }
+
 type Keys = List<Key> where it.size <= 8
 
 test "whatever stalls, the screen answers within 5 seconds of any key" (dead: Dead, keys: Keys)
@@ -348,11 +350,17 @@ test "whatever stalls, the screen answers within 5 seconds of any key" (dead: De
         expect screen(browser) == before
       }
 
-      press(browser, mark, "as which letter?")
-      press(browser, "1", "")
+      if is_reading(browser) {
+        press(browser, "!", "!")
+        press(browser, "\x7f", "")
+      } else {
+        press(browser, mark, "as which letter?")
+        press(browser, "1", "")
+      }
     }
 
-    folder = heading(browser)
+    path = heading(browser)
+    folder = if is_reading(browser) { path.cut_last('/').0 } else { path[..] }
     browser.type_text("\x11")
     expect browser.wait_for_exit(1s) == 0 and browser.stdout() == "{folder}\n"
   })
