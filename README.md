@@ -1,6 +1,6 @@
 # browse
 
-A folder browser for the terminal. It shows the parent folder, the current folder and a preview side by side, and remembers the cursor and the filter in every folder that you visit. A file is previewed as wrapped text or as hex, according to its first bytes. Quitting prints the folder where you ended up.
+A folder browser for the terminal. It shows the parent folder, the current folder and a preview side by side, and remembers the cursor and the filter in every folder that you visit. A file is previewed as wrapped text or as hex, according to its first bytes, and you can open it to read and search all of it. Quitting prints the folder where you ended up.
 
     stet release -o out/browse    # builds it
     out/browse                    # starts in the current folder
@@ -10,7 +10,7 @@ A folder browser for the terminal. It shows the parent folder, the current folde
 | Key | What it does |
 |-|-|
 | ↑ ↓, Page Up, Page Down, Home, End | Move the cursor |
-| → or Enter | Enter the folder under the cursor |
+| → or Enter | Enter the folder under the cursor, or read the file |
 | ← | Go up to the parent folder |
 | Any character | Narrow the middle column to names that contain what you type |
 | Backspace, Ctrl-U | Erase one character of the filter, or all of it |
@@ -27,8 +27,24 @@ Going back, whether by going up or by a step back in the history, puts the curso
 
 A dead mount doesn't trap you. A side column that isn't read within 2 seconds says that it's busy, and a name that isn't looked up by then is listed as one that can't be. Opening a folder has no time limit, but after 2 seconds the status line says "Opening". Then Esc cancels, Ctrl-Q and Ctrl-C end the program, and other keys are dropped.
 
+## Reading a file
+The reader replaces the columns, and opens in the form that the file's preview has. The status line gives the percentage of the file up to the end of the screen.
+
+| Key | What it does |
+|-|-|
+| ↑ ↓, Page Up, Page Down, Home, End | Scroll. End shows a growing log's newest lines |
+| Tab | Switch between text and hex |
+| Any character, Backspace, Ctrl-U | Edit the search, which ignores case as a filter does |
+| Enter, Ctrl-P | Find the next match, or the previous one |
+| Ctrl-R | Read the file again |
+| ← | Return to the columns |
+| Esc | Clear the search, or return if there's none. While the status line says "Opening", "Reading" or "Searching", cancel that |
+| Ctrl-Q, Ctrl-C | Quit or give up, as in the columns |
+
+Each file keeps its place and search for the run. A move reads only the part of the file around the screen, so 10 GiB is as quick as a small file. A search has no time limit. It covers about 1 GB of ASCII a second, but only some 30 MB of random bytes. A file that reports no size, as in /proc, is shown up to 16 MiB.
+
 ## What's proved
-The first five hold after every command that isn't cancelled. They're about the browser's state, and stop short of which key gives which command, and of how that state is drawn.
+The first five hold after every command in the columns that isn't cancelled. They're about the browser's state, and stop short of which key gives which command, and of how that state is drawn.
 
 - **Going back.** After going up, or stepping back to a folder from which you entered another, the cursor is on the entry that you came through, in any order and under any filter, as long as that entry is still listed.
 - **Cursors and filters.** No command changes the cursor or filter of any folder but the one where you end up. That one is as you left it, unless you moved the cursor, edited the filter or went back to it, or the cursor's entry is gone or filtered out. Going back only drops a filter that would hide the entry you came through.
@@ -36,6 +52,8 @@ The first five hold after every command that isn't cancelled. They're about the 
 - **Bookmarks.** Marking sets that letter to the current folder. Nothing else adds, changes or loses a bookmark.
 - **The columns.** A column for a folder has every entry of that folder's listing, in the chosen order, before any filter. The left one is the parent's, and the right one is for the entry under the cursor. Both are read again when the order changes, on a reload, and whenever a folder is opened, even the one that you were in.
 - **Previews.** For a file under the cursor, the first 64 KiB are asked for, and the preview is a function of the bytes that come back, unless the read fails. If those have a NUL it's hex, and if they're UTF-8 with no control characters but tabs and line breaks it's text. Looking a name up calls it a file exactly when the system does.
+- **Reading.** Opening a file, and each command in the reader, leaves your folder, cursors, filters, order, history and bookmarks as they were. Only Ctrl-Q's command quits there. A read that fails, or a search that finds nothing, leaves the rows as they were.
+- **The reader's screen.** Each row stands for the bytes that follow those of the row above. That's proved within a line, and checked on every read between lines. The screen is full unless it has the whole file. Tab and resizing keep the top row's first byte on screen, or after several in a row the byte that the first one kept, if the file still has it. That a line's rows include that byte is checked on every read.
 - **Cancelling.** During a wait, Esc and Ctrl-Q cancel it, and only Ctrl-Q is kept to act afterwards. Beginning a wait changes nothing but a question or a message, and once it's cancelled nothing of that command is kept, whatever it goes on to find. When a wait begins, and what it does to keys typed ahead, are only tested.
 - **Control characters.** No text that the browser draws has one. Nor has the path that's printed to a terminal.
 - **Quitting.** If the screen ends by quitting, the path of the folder where you ended up is printed, once. No other ending prints it. A pipe or a file gets the exact path, with a / after it just when it ends in a line feed, so `$(…)` strips nothing from it.
@@ -50,11 +68,13 @@ The proofs trust Stet's libraries, and say nothing of a call that panics or neve
 - Which names a filter matches, and how case is ignored in matching and sorting.
 - Spelling a folder as a path, for the disk and for printing.
 - Reading the disk: that the bytes are the file's first ones, that no file is refused for its name other than the kernel's streams, that pipes and devices aren't read, which entries are folders, and their sizes and ages.
+- In the reader: that a row's text is that of its bytes, that one screen follows on from the last as you scroll, the form that a file opens in, the percentage, and each file's place and search.
+- What a search finds and highlights, files that change or report no size, and the time and memory that large files take.
 - Every time limit, and that the screen answers while the disk doesn't. That's tested on a simulated disk that stops answering, and not on a real dead mount.
 - Previews of files that are neither of the two kinds above, wrapping, hex rows, the layout and the slide.
 - The exit codes and error messages, including their control characters.
 
-src/model.tests compares all three columns and the heading with a plain model after random keys, while folders are locked and unlocked. The scripts in test/ run the built program on hostile names, pipes, a removed file that's still open and a folder of 100,000 files.
+src/model.tests compares all three columns, the heading and the reader with a plain model after random keys, while folders are locked and unlocked. The scripts in test/ run the built program on hostile names, pipes, a removed file that's still open, files of 10 GiB and a folder of 100,000 files.
 
 Other threads make the calls on the disk, so that they can be given up. That's slower: a folder of 100,000 files takes about a second, and longer on a busy machine.
 
@@ -65,8 +85,11 @@ Other threads make the calls on the disk, so that they can be given up. That's s
 | keys, view, slide | What each key does, and what's drawn |
 | desk | Running commands beside the screen: keys typed ahead, waits and cancels |
 | app | Carrying out each command, and the bookmarks |
+| app_reading, reader | The reader's commands, and the place and search in a file |
+| page, block, search | Reading a screenful from anywhere in a file, and finding matches |
 | app_rules | The terms that app's claims use |
 | browser, column, history | Where the user is, and what's remembered |
 | location, entry, order | Paths, entries, filters and sorting |
 | preview, printable | Text or hex, and stand-ins for control characters |
-| disk | All reading of files |
+| layout, characters | Wrapped rows and hex rows, and the bytes that they stand for |
+| disk, disk_source | All reading of files |
