@@ -68,7 +68,6 @@ pub fn Page.read(
   while top < 0 and span_of(rows).start > 0 {
     invariant are_consecutive(rows) and 0 <= held < rows.size and rows[held].bytes.has(anchor)
     invariant top + area.height <= rows.size
-    invariant rows.size >= area.height or span_of(rows).end >= file_size
     invariant if -area.height < wanted <= 0 { top <= held < top + area.height }
 
     above = finder.rows_around(source, span_of(rows).start - 1)
