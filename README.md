@@ -68,7 +68,7 @@ The proofs trust Stet's libraries, and say nothing of a call that panics or neve
 - Which names a filter matches, and how case is ignored in matching and sorting.
 - Spelling a folder as a path, for the disk and for printing.
 - Reading the disk: that the bytes are the file's first ones, that no file is refused for its name other than the kernel's streams, that pipes and devices aren't read, which entries are folders, and their sizes and ages.
-- In the reader: that a row's text is that of its bytes, that one screen follows on from the last as you scroll, the form that a file opens in, the percentage, and each file's place and search.
+- In the reader: which move each command makes, that a row's text is that of its bytes, that one screen follows on from the last as you scroll, the form that a file opens in, the percentage, and each file's place and search.
 - What a search finds and highlights, files that change or report no size, and the time and memory that large files take.
 - Every time limit, and that the screen answers while the disk doesn't. That's tested on a simulated disk that stops answering, and not on a real dead mount.
 - Previews of files that are neither of the two kinds above, wrapping, hex rows, the layout and the slide.

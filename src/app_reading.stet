@@ -12,6 +12,11 @@ pub fn App.handle(edit self, command: Command) {
   claim is_for_columns or @has_columns_of(old self)
   claim if @reader is not none { @has_columns_of(old self) }
 
+  // A read that fails, or a search that finds nothing, moves nothing. A resize keeps an old notice.
+  claim if old @reader is not none and @notice is not none {
+    identical(@reader, old @reader) or (command is :refit and @notice == old @notice)
+  }
+
   // In the reader, Ctrl-Q quits and nothing else does.
   claim if old @reader is not none { @wants_to_quit == (old @wants_to_quit or command is :quit) }
 
