@@ -30,7 +30,7 @@
 - Going somewhere new drops the history's steps forward. Going up and jumping to a bookmark count as steps.
 - A bookmark is a folder. Any letter will do, capitals are separate, and marking a letter again replaces it. Other commands and characters just cancel the question, except that Ctrl-Q and Ctrl-C still end the program.
 - Changes on the disk show when a folder is next opened, or after Ctrl-R. If the current folder is gone by then, the status line says so and its old entries stay.
-- A path or a filter that's too long for its row loses its start.
+- A path, a filter or a search that's too long for its row loses its start.
 
 In the reader:
 - A file opens in the form that its first 64 KiB give it at that moment. After that only Tab changes the form, even if the file is replaced.

@@ -220,7 +220,9 @@ fn Model.apply(edit self, step: Step) {
 fn compare_reader(edit driver: Driver, model: Model, file: Str) {
   frame = driver.press("")
   expect frame.text().words().first() == file
-  search = model.searches.get(file) else ""
+  typed = model.searches.get(file) else ""
+  room = frame.columns - " Search:  100% ".size
+  search = if typed.size > room { "…" + typed.last_bytes(room - 1) } else { typed }
   expect status(frame)
     == if search.is_empty() { "Type to search 100%" } else { "Search: {search} 100%" }
   if model.is_hex {
@@ -292,4 +294,8 @@ test "the screen agrees with the model on a long walk" {
     Letter.all.flat_map(letter => [Step.typed(letter), :mark(letter), :jump(letter), :lock(letter)])
   choices = moves + moves + others + with_letters
   check(List.filled_by(500, _ => choices[rng.below(choices.size)]))
+}
+
+test "a search that's too long for its row loses its start" {
+  check([Step.last, :enter] + List.filled(80, Step.typed(:a)))
 }
