@@ -1,5 +1,8 @@
 # Notes
 
+## Open question
+- What should going back out of a folder such as .cache do while dot files are hidden? The ticket hides that folder, but rule 1 puts the cursor on it. For now rule 1 wins, and dot files are shown again, everywhere, just as a filter that's in the way is cleared. The other choice is to keep them hidden and make an exception of that one entry.
+
 ## Rules that must always hold
 1. Going back puts my cursor on the entry that I came through, however the folder has been sorted or filtered since.
 2. Every place that I've visited keeps its own cursor and filter.
@@ -12,12 +15,18 @@
 9. Cancelling a wait changes nothing, even if the folder or the file answers afterwards.
 10. Scrolling through an unchanged file, in either direction, shows all of it, in order, with nothing skipped or doubled.
 11. Reading a file never changes my folder, cursor, filter, order, history or bookmarks.
+12. Pressing Ctrl-D never changes my folder, filter, order, history or bookmarks.
+13. Ctrl-D never hides a name that doesn't begin with a dot.
 
 ## Other rules
 - A filter matches anywhere in a name, and ignores case but not accents. The cursor stays on its entry while that matches, and otherwise goes to the top, as it does if its entry is gone.
-- Only the middle column is filtered. In the other two, › marks where the cursor would be.
-- Going back clears a remembered filter if it would hide the entry that he came through.
-- One order applies to every folder, with subfolders first and ties by name. Names that begin with a dot are shown like any others.
+- Only the middle column is filtered. In the other two, › marks where the cursor would be. The left one has no › while the current folder's own name is hidden.
+- Going back clears a remembered filter if it would hide the entry that he came through, and shows dot files again if that entry is a hidden one. No other move shows them, even one into a hidden folder.
+- One order applies to every folder, with subfolders first and ties by name. Names that begin with a dot are sorted like any others.
+- Ctrl-D hides or shows the names that begin with a dot, in all three columns and every folder. Each run starts with them shown. While they're hidden, the heading says "dots hidden", and moving, filtering and the counts leave them out, even if the filter begins with a dot.
+- A cursor whose entry is hidden goes to the top, at Ctrl-D or when he next opens that folder. Until then the folder remembers the hidden entry.
+- A column whose entries are all hidden says "only dot files", whatever the filter.
+- The hints fit in 80 columns.
 - A file is hex if its first 64 KiB have a NUL, or if over a tenth of their characters are invalid UTF-8 or unusual controls. So UTF-16 is hex. The preview doesn't scroll.
 - Pipes, sockets, devices and the kernel's streams kmsg, trace_pipe and trace_pipe_raw are never read, wherever /proc and /sys are mounted. A file that isn't found, opened and read within 2 seconds is given up, and its preview says that it's busy.
 - A side column whose folder isn't listed within 2 seconds says that it's busy, and is tried again when it's next read. In a folder that he opens, a name that isn't looked up within 2 seconds is listed as one that can't be looked up.
@@ -29,7 +38,7 @@
 - A folder that can't be listed isn't entered, and the status line says why. Going up and the history pass over such a folder. If it's the starting folder, the program exits with 1.
 - Going somewhere new drops the history's steps forward. Going up and jumping to a bookmark count as steps.
 - A bookmark is a folder. Any letter will do, capitals are separate, and marking a letter again replaces it. Other commands and characters just cancel the question, except that Ctrl-Q and Ctrl-C still end the program.
-- Changes on the disk show when a folder is next opened, or after Ctrl-R. If the current folder is gone by then, the status line says so and its old entries stay.
+- Changes on the disk show when a folder is next opened, or after Ctrl-R. Ctrl-D reads the side columns again, as a change of order does. If the current folder is gone by then, the status line says so and its old entries stay.
 - A path, a filter or a search that's too long for its row loses its start.
 
 In the reader:
@@ -42,5 +51,5 @@ In the reader:
 - A match stays highlighted until he edits the search or leaves, or the file no longer has it there.
 - Every move, search, Tab and resize reads the file that has that name now. If his place is past its end, he sees its end. If a read fails, the status line says why, and the old rows stay. If those were for another screen size, the next scroll only fits them to this one.
 - A file that reports no size, or more than it holds, as in /proc and /sys, is read whole, up to 16 MiB, and is read again only by opening, End and Ctrl-R. The status line says if it's cut.
-- A file's place and search are kept by its path. →, Shift-Tab, and the history and bookmark keys do nothing.
+- A file's place and search are kept by its path. →, Shift-Tab, Ctrl-D, and the history and bookmark keys do nothing.
 - Opening, reading and searching are waited for as a folder is, with no time limit.
