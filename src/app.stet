@@ -324,7 +324,7 @@ fn read_folder(folder: Location, order: Order, cursor: Text?) -> Side {
     return :note("{e.reason}")
   }
 
-  :folder(Column.new(order.sorted(entries), Spot { cursor }))
+  :folder(Column.new(order.sorted(entries), Spot { cursor }, :shown))
 }
 
 fn read_file(location: Location) -> Side {

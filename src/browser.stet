@@ -18,7 +18,7 @@ pub fn Browser.new(start: Location, take entries: List<Entry>) -> Browser {
   order = Order {}
   Browser {
     location: start,
-    column: Column.new(order.sorted(entries), Spot {}),
+    column: Column.new(order.sorted(entries), Spot {}, :shown),
     order,
     spots: Map(),
   }
@@ -50,7 +50,7 @@ pub fn Browser.sort(edit self, order: Order) {
   claim @column.filter == old @column.filter
 
   @order = order
-  @column = Column.new(order.sorted(copy @column.entries.value), @column.spot())
+  @column = Column.new(order.sorted(copy @column.entries.value), @column.spot(), @column.dots)
 }
 
 // Goes to a folder that holds `entries`. If he's going back, `through` is the entry that he came
@@ -81,5 +81,5 @@ pub fn Browser.arrive(edit self, folder: Location, take entries: List<Entry>, th
 
   @spots[@location] = @column.spot()
   @location = folder
-  @column = Column.new(@order.sorted(entries), spot)
+  @column = Column.new(@order.sorted(entries), spot, @column.dots)
 }

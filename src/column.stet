@@ -1,16 +1,21 @@
-// A folder's entries, narrowed by a filter, with a cursor on one of them.
-import ./entry { Entry, Filter }
+// A folder's entries, narrowed by a filter and by hiding dot files, with a cursor on one of them.
+import ./entry { Dots, Entry, Filter }
 
 // The lists are Frozen because the event loop copies the whole state at each key. `sought` is where
 // the cursor was meant to be, so that it can return there from a filter that matches nothing.
+// `total` is how many entries would be shown with no filter.
 pub type Column {
   pub readonly entries: Frozen<List<Entry>>,
   pub readonly filter: Filter,
+  pub readonly dots: Dots,
   pub readonly shown: Frozen<List<Entry>>,
+  pub readonly total: Size,
   pub readonly cursor: Size,
   sought: Text?,
 }
-  claim @shown.value == @entries.filter(entry => @filter.accepts(entry))
+  claim @shown.value
+    == @entries.filter(entry => not @dots.hides(entry.name) and @filter.accepts(entry))
+  claim @total == @entries.count(entry => not @dots.hides(entry.name))
   claim @cursor < @shown.size or @cursor == 0
 
 // What's remembered of a column. The cursor is a name, since a row number would go stale.
@@ -27,7 +32,9 @@ pub spec fn Column.is_on_if_listed(self, name: Str) -> Bool {
 // The column has the spot's filter, and its cursor too unless that entry is gone or hidden.
 pub spec fn Column.has_restored(self, spot: Spot) -> Bool {
   @filter == spot.filter and every entry in @entries.value {
-    if spot.cursor == entry.name and spot.filter.accepts(entry) { @is_on(entry.name) }
+    if spot.cursor == entry.name and spot.filter.accepts(entry) and not @dots.hides(entry.name) {
+      @is_on(entry.name)
+    }
   }
 }
 
@@ -37,12 +44,21 @@ pub spec fn Column.has_kept(self, filter: Filter) -> Bool {
 }
 
 // If the spot's entry is gone or hidden, the cursor starts at the top.
-pub fn Column.new(take entries: Frozen<List<Entry>>, spot: Spot) -> Column {
-  claim result.entries == old entries and result.has_restored(spot)
+pub fn Column.new(take entries: Frozen<List<Entry>>, spot: Spot, dots: Dots) -> Column {
+  claim result.entries == old entries and result.dots == dots and result.has_restored(spot)
 
-  shown = entries.filter(entry => spot.filter.accepts(entry))
+  shown = entries.filter(entry => not dots.hides(entry.name) and spot.filter.accepts(entry))
+  total = entries.count(entry => not dots.hides(entry.name))
   cursor = shown.find_where(entry => entry.name == spot.cursor) else 0
-  Column { entries, filter: spot.filter, shown: Frozen.of(shown), cursor, sought: spot.cursor }
+  Column {
+    entries,
+    filter: spot.filter,
+    dots,
+    shown: Frozen.of(shown),
+    total,
+    cursor,
+    sought: spot.cursor,
+  }
 }
 
 pub fn Column.spot(self) -> Spot {
@@ -51,7 +67,12 @@ pub fn Column.spot(self) -> Spot {
 
 // The cursor stays on its entry if the new filter accepts that.
 pub fn Column.set_filter(edit self, take filter: Filter) {
-  self = Column.new(@entries, Spot { ..@spot(), filter })
+  self = Column.new(@entries, Spot { ..@spot(), filter }, @dots)
+}
+
+// The cursor stays on its entry if that's still shown.
+pub fn Column.toggle_dots(edit self) {
+  self = Column.new(@entries, @spot(), if @dots is :shown { :hidden } else { :shown })
 }
 
 pub fn Column.selected(self) -> read Entry? { @shown.get(@cursor) }

@@ -1,5 +1,5 @@
 fn column_of(names: [Str]) -> Column {
-  Column.new(Frozen.of(names.map(name => Entry.new(name, :file))), Spot {})
+  Column.new(Frozen.of(names.map(name => Entry.new(name, :file))), Spot {}, :shown)
 }
 
 test "the cursor stops at either end" {
@@ -36,4 +36,38 @@ test "a typo that matches nothing doesn't lose the cursor" {
   expect column.selected() is none
   column.set_filter(Filter.new(""))
   expect column.selected()?.name == "bee"
+}
+
+test "only a name that begins with a dot is hidden" {
+  kept: List<Str> = ["a.", "a.b", " .a", "․a", "．a", "…", "\u{feff}.a"]
+  var column = column_of(kept + [".a", "..a", "...", ". ", ".\u{301}"])
+  column.toggle_dots()
+  expect column.shown.map(entry => entry.name[..]) == kept and column.total == 7
+  column.toggle_dots()
+  expect column.shown.size == 12 and column.total == 12
+}
+
+test "a filter finds no hidden entry, even if it begins with a dot" {
+  var column = column_of([".b", "a.b", "c"])
+  column.toggle_dots()
+  column.set_filter(Filter.new(".b"))
+  expect column.shown.map(entry => entry.name) == ["a.b"] and column.total == 2
+}
+
+test "hiding the cursor's entry sends it to the top, and not to a neighbor" {
+  var column = column_of(["a", "b", ".c", "d"])
+  column.move_cursor(:down(2))
+  column.toggle_dots()
+  expect column.selected()?.name == "a"
+  column.toggle_dots()
+  expect column.selected()?.name == "a"
+}
+
+test "hiding every entry doesn't lose the cursor" {
+  var column = column_of([".a", ".b"])
+  column.move_cursor(:last)
+  column.toggle_dots()
+  expect column.selected() is none
+  column.toggle_dots()
+  expect column.selected()?.name == ".b"
 }

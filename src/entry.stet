@@ -31,6 +31,11 @@ pub fn search_key(text: Str) -> Text {
   if text.is_ascii() { text.lower_ascii() } else { unicode.fold_simple(unicode.nfc(text)) }
 }
 
+// Whether names that begin with a dot are left out of a column.
+pub type Dots = shown | hidden
+
+pub fn Dots.hides(self, name: Str) -> Bool { self is :hidden and name.starts_with(".") }
+
 // What has been typed to narrow a folder, or to search a file.
 pub type Filter { pub readonly typed: Text, pub readonly key: Text }
 
