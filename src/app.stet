@@ -8,7 +8,7 @@ import ./browser { Browser }
 import ./column { Column, Motion, Spot }
 import ./desk { Desk, Job }
 import ./disk
-import ./entry { Entry }
+import ./entry { Dots, Entry }
 import ./history { Direction, History }
 import ./location { Location }
 import ./order { Order }
@@ -28,6 +28,7 @@ pub type Command =
   | reload
   | next_order
   | reverse_order
+  | toggle_dots
   | typed(Text)
   | erase
   | clear_filter
@@ -150,7 +151,9 @@ fn App.run(edit self, command: Command) {
     @carry_out(command)
   }
 
-  is_stale = may_reopen or @browser.location != location or command is :next_order | :reverse_order
+  is_stale = may_reopen
+    or @browser.location != location
+    or command is :next_order | :reverse_order | :toggle_dots
   if is_stale {
     (@parent, @preview) = read_sides(@browser)
   } else if @browser.selection() != selection {
@@ -172,6 +175,7 @@ fn App.carry_out(edit self, command: Command) {
     :reload => @go_to(@browser.location)
     :next_order => @browser.sort(@browser.order.next())
     :reverse_order => @browser.sort(@browser.order.reversed())
+    :toggle_dots => @browser.toggle_dots()
     :typed(text) => @browser.set_filter(filter + text)
     :erase => @browser.set_filter(without_last_grapheme(filter))
     :clear_filter => @browser.set_filter("")
@@ -300,7 +304,7 @@ fn read_parent(browser: Browser) -> Side {
   claim shows_parent(result, browser)
 
   (folder, name) = browser.location.parent() else return :nothing
-  read_folder(folder, browser.order, name)
+  read_folder(folder, browser.order, browser.column.dots, name)
 }
 
 pub const special_note = "a pipe, socket or device"
@@ -311,7 +315,8 @@ fn read_preview(browser: Browser) -> Side {
   entry = browser.column.selected() else return :nothing
   location = browser.location.child(entry.name)
   match entry.kind {
-    :folder => read_folder(location, browser.order, browser.spot_at(location).cursor)
+    :folder =>
+      read_folder(location, browser.order, browser.column.dots, browser.spot_at(location).cursor)
     :file => read_file(location)
     :special => :note(special_note)
     :unknown =>
@@ -319,12 +324,12 @@ fn read_preview(browser: Browser) -> Side {
   }
 }
 
-fn read_folder(folder: Location, order: Order, cursor: Text?) -> Side {
+fn read_folder(folder: Location, order: Order, dots: Dots, cursor: Text?) -> Side {
   entries = tasks.limit_waits(disk.patience, () => disk.list(folder)) catch e {
     return :note("{e.reason}")
   }
 
-  :folder(Column.new(order.sorted(entries), Spot { cursor }, :shown))
+  :folder(Column.new(order.sorted(entries), Spot { cursor }, dots))
 }
 
 fn read_file(location: Location) -> Side {

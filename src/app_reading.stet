@@ -71,7 +71,7 @@ fn App.read(edit self, command: Command) {
         @reader = none
       }
       :quit => @wants_to_quit = true
-      :enter | :step(_) | :ask(_) | :reverse_order => return
+      :enter | :step(_) | :ask(_) | :reverse_order | :toggle_dots => return
     }
   } catch e {
     notice = :cant_read(e.reason)

@@ -5,7 +5,8 @@ import ./entry { Entry, Filter }
 import ./location { Location }
 import ./order { Order }
 
-// `spots` has how each folder was when it was last left.
+// `spots` has how each folder was when it was last left. The column's `dots` is the setting for
+// every folder.
 pub type Browser {
   pub readonly location: Location,
   pub readonly column: Column,
@@ -41,6 +42,8 @@ pub fn Browser.move_cursor(edit self, motion: Motion) { @column.move_cursor(moti
 
 pub fn Browser.set_filter(edit self, typed: Str) { @column.set_filter(Filter.new(typed)) }
 
+pub fn Browser.toggle_dots(edit self) { @column.toggle_dots() }
+
 // The order is the same for every folder.
 pub fn Browser.sort(edit self, order: Order) {
   claim @order == order and @column.entries == order.sorted(copy old @column.entries.value)
@@ -70,16 +73,19 @@ pub fn Browser.arrive(edit self, folder: Location, take entries: List<Entry>, th
     other == folder or @spot_at(other) == (old self).spot_at(other)
   }
 
-  var spot = @spot_at(folder)
+  var spot = @spot_at(folder), dots = @column.dots
   if through is some(name) {
     spot.cursor = name
 
     // A jump can take him into a folder that its parent's filter hides.
     is_hidden = entries.any(entry => entry.name == name and not spot.filter.accepts(entry))
     if is_hidden { spot.filter = Filter.new("") }
+
+    // Hiding dot files gives way in the same manner, since the cursor has to be on that entry.
+    if dots.hides(name) and entries.any(entry => entry.name == name) { dots = :shown }
   }
 
   @spots[@location] = @column.spot()
   @location = folder
-  @column = Column.new(@order.sorted(entries), spot, @column.dots)
+  @column = Column.new(@order.sorted(entries), spot, dots)
 }

@@ -18,6 +18,7 @@ pub const home = "\x1b[H"
 pub const end = "\x1b[F"
 pub const next_order = "\t"
 pub const reverse_order = "\x1b[Z"
+pub const toggle_dots = "\x04"
 pub const back = "\x0f"
 pub const forward = "\x06"
 pub const mark = "\x0b"

@@ -2,7 +2,7 @@
 import extra/tui { Event }
 import ./app { Command }
 
-pub const hints = "←↓↑→ move  Tab sort  ^O back  ^F forward  ^K mark  ^G go to mark  Esc quit"
+pub const hints = "←↓↑→ move  Tab sort  ^O back  ^F forward  ^K mark  ^G go to  ^D dots  Esc quit"
 
 pub const reader_hints =
   "↓↑ move  Enter next  ^P previous  Tab text/hex  ^R reload  ← back  ^Q quit"
@@ -31,6 +31,7 @@ pub fn command_for(event: Event, page: Size) -> Command? {
     :key(:char('r'), :ctrl) => :reload
     :key(:tab, :plain) => :next_order
     :key(:tab, :shift) => :reverse_order
+    :key(:char('d'), :ctrl) => :toggle_dots
     :key(:char(char), :plain) => :typed("{char}")
     :paste(text) => :typed(text.trim_chars(line_breaks))
     :key(:backspace, _) | :key(:char('h'), :ctrl) => :erase

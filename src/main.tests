@@ -3,7 +3,7 @@ import file_details
 import sockets { FakeSignals }
 import system { FakeEnv, FakeLog, FakeStdin, FakeStdout }
 import unix { FakeTerminal }
-import ./helpers { disk_with, down, escape, jump, left, mark, right }
+import ./helpers { disk_with, down, escape, jump, left, mark, right, toggle_dots }
 
 with Env = FakeEnv.new(),
   Log = FakeLog.new(),
@@ -25,6 +25,15 @@ test "the folder that's printed is the one where he ended up" {
   Fs.write_file("/here/deep/er/file", "")
   Stdin.after(1s, right + right + left + "\x11")
   expect main() == 0 and Stdout.out.ends_with("/here/deep\n")
+}
+
+test "a run starts with dot files shown, and Ctrl-D neither ends it nor changes what's printed" {
+  run_as_written()
+  for folder in [".cache", "docs"] { Fs.write_file("/users/me/{folder}/file", "") }
+  (keys, printed) = each(("", "/users/me/.cache\n"), (toggle_dots, "/users/me/docs\n"))
+  Env.arguments = ["/users/me"]
+  Stdin.after(1s, keys + right + "\x11")
+  expect main() == 0 and Stdout.out.ends_with(printed)
 }
 
 test "a terminal doesn't get the control characters in the folder's name" {

@@ -4,7 +4,8 @@ import system { FakeDisk }
 import extra/term_ui as ui
 import ./helpers {
   Driver, back, body, clear_filter, down, end, enter, escape, forward, home, jump, left, log_lines,
-  log_text, mark, page_down, page_up, previous, reload, reverse_order, right, status, tab, up,
+  log_text, mark, page_down, page_up, previous, reload, reverse_order, right, status, tab,
+  toggle_dots, up,
 }
 import ./layout { Span }
 
@@ -67,6 +68,14 @@ test "the keys of the history and the bookmarks do nothing" {
   key = each(back, forward, "\x1b[1;3D", mark, jump, right, reverse_order)
   expect driver.press(key).text() == before
   expect driver.cursor_after(escape) == "app.log" and driver.path_after(back) == "/"
+}
+
+test "Ctrl-D does nothing, even to a message" {
+  Fs.write_file("/logs/.hidden", "")
+  var driver = beside(log_text())
+  before = driver.press("{down}{enter}zzz{enter}").text()
+  expect before.contains("No more matches") and driver.press(toggle_dots).text() == before
+  expect status(driver.press(left)) == "Type to filter 2/2"
 }
 
 test "Enter only cancels a question, even on a file" {

@@ -99,10 +99,11 @@ fn draw_heading(edit frame: Frame, app: App) {
     return put(edit frame, 1, 0, end_within(reader.file.path(), frame.columns - 1), heading)
   }
 
-  order = " {app.browser.order.title()} "
-  room = frame.columns - order.size
+  dots = if app.browser.column.dots is :hidden { " dots hidden " } else { "" }
+  settings = "{dots} {app.browser.order.title()} "
+  room = frame.columns - settings.size
   put(edit frame, 1, 0, end_within(app.browser.location.path(), room - 1), heading)
-  put(edit frame, room, 0, order, muted)
+  put(edit frame, room, 0, settings, muted)
 }
 
 const cancel_hint = " Esc cancels "
@@ -136,7 +137,7 @@ fn draw_status(edit frame: Frame, y: Int, app: App, awaited: Job?) {
   if column.filter.typed.is_empty() {
     put_ends(edit frame, y, " Type to filter", " {position}/{count} ", muted)
   } else {
-    counts = " {position}/{count} of {column.entries.size} "
+    counts = " {position}/{count} of {column.total} "
     put_titled(edit frame, y, " Filter: ", column.filter.typed, counts)
   }
 }
@@ -254,6 +255,7 @@ fn draw_side(edit frame: Frame, side: Side) {
 
 fn draw_entries(edit frame: Frame, column: Column, is_current: Bool, detail_of: fn(Entry) -> Text) {
   if column.entries.is_empty() { return put(edit frame, 1, 0, "empty folder", muted) }
+  if column.total == 0 { return put(edit frame, 1, 0, "only dot files", muted) }
   if column.shown.is_empty() { return put(edit frame, 1, 0, "nothing matches", muted) }
 
   first = column.first_in_view(frame.rows)
