@@ -304,7 +304,7 @@ fn read_parent(browser: Browser) -> Side {
   claim shows_parent(result, browser)
 
   (folder, name) = browser.location.parent() else return :nothing
-  read_folder(folder, browser.order, browser.column.dots, name)
+  read_folder(folder, browser.order, browser.column.dots, Spot { cursor: name })
 }
 
 pub const special_note = "a pipe, socket or device"
@@ -315,8 +315,7 @@ fn read_preview(browser: Browser) -> Side {
   entry = browser.column.selected() else return :nothing
   location = browser.location.child(entry.name)
   match entry.kind {
-    :folder =>
-      read_folder(location, browser.order, browser.column.dots, browser.spot_at(location).cursor)
+    :folder => read_folder(location, browser.order, browser.column.dots, browser.spot_at(location))
     :file => read_file(location)
     :special => :note(special_note)
     :unknown =>
@@ -324,12 +323,12 @@ fn read_preview(browser: Browser) -> Side {
   }
 }
 
-fn read_folder(folder: Location, order: Order, dots: Dots, cursor: Text?) -> Side {
+fn read_folder(folder: Location, order: Order, dots: Dots, spot: Spot) -> Side {
   entries = tasks.limit_waits(disk.patience, () => disk.list(folder)) catch e {
     return :note("{e.reason}")
   }
 
-  :folder(Column.new(order.sorted(entries), Spot { cursor }, dots))
+  :folder(Column.unfiltered(order.sorted(entries), spot, dots))
 }
 
 fn read_file(location: Location) -> Side {

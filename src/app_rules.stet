@@ -86,12 +86,14 @@ spec fn has_listing(column: Column, folder: Location) -> Bool {
   }
 }
 
-// The side has all of the folder, in this order and with this cursor, unless it can't be listed.
-spec fn shows_folder(side: Side, folder: Location, order: Order, cursor: Text?) -> Bool {
+// The side has all of the folder, with the browser's settings and this spot's cursor, unless it
+// can't be listed.
+spec fn shows_folder(side: Side, folder: Location, browser: Browser, spot: Spot) -> Bool {
   match side {
     :folder(column) => has_listing(column, folder)
-      and order.is_sorted(column.entries.value)
-      and column.has_restored(Spot { cursor })
+      and browser.order.is_sorted(column.entries.value)
+      and column.dots == browser.column.dots
+      and column.previews(spot)
     :note(_) => is_unlistable(folder.names)
     :nothing | :file(_) => false
   }
@@ -114,7 +116,7 @@ spec fn shows_file(side: Side, file: Location) -> Bool {
 
 spec fn shows_parent(side: Side, browser: Browser) -> Bool {
   match browser.location.parent() {
-    some((folder, name)) => shows_folder(side, folder, browser.order, name)
+    some((folder, name)) => shows_folder(side, folder, browser, Spot { cursor: name })
     none => side is :nothing
   }
 }
@@ -123,7 +125,7 @@ spec fn shows_selection(side: Side, browser: Browser) -> Bool {
   if browser.column.selected() is some(entry) {
     location = browser.location.child(entry.name)
     match entry.kind {
-      :folder => shows_folder(side, location, browser.order, browser.spot_at(location).cursor)
+      :folder => shows_folder(side, location, browser, browser.spot_at(location))
       :file => shows_file(side, location)
       :special | :unknown => side is :note(_)
     }

@@ -38,6 +38,10 @@ pub fn Browser.spot_at(self, folder: Location) -> Spot {
 // Returns where the entry under the cursor is.
 pub fn Browser.selection(self) -> Location? { @location.child((try @column.selected()).name) }
 
+pub fn Browser.is_in_hidden_folder(self) -> Bool {
+  @location.names.last() is some(name) and @column.dots.hides(name)
+}
+
 pub fn Browser.move_cursor(edit self, motion: Motion) { @column.move_cursor(motion) }
 
 pub fn Browser.set_filter(edit self, typed: Str) { @column.set_filter(Filter.new(typed)) }

@@ -38,6 +38,19 @@ pub spec fn Column.has_restored(self, spot: Spot) -> Bool {
   }
 }
 
+// The column has no filter, but its cursor is where the spot's would be. That's on the spot's own
+// entry, unless the spot's filter leaves that out and lets another in.
+pub spec fn Column.previews(self, spot: Spot) -> Bool {
+  has_match = @shown.any(entry => spot.filter.accepts(entry))
+  @filter.typed.is_empty()
+    and (not has_match or @shown.any(entry => @is_on(entry.name) and spot.filter.accepts(entry)))
+    and every entry in @shown.value {
+      if spot.cursor == entry.name and (spot.filter.accepts(entry) or not has_match) {
+        @is_on(entry.name)
+      }
+    }
+}
+
 // The column has this filter, unless that would hide the entry under the cursor.
 pub spec fn Column.has_kept(self, filter: Filter) -> Bool {
   @filter == filter or @entries.any(entry => @is_on(entry.name) and not filter.accepts(entry))
@@ -59,6 +72,15 @@ pub fn Column.new(take entries: Frozen<List<Entry>>, spot: Spot, dots: Dots) -> 
     cursor,
     sought: spot.cursor,
   }
+}
+
+// A column beside the current folder isn't filtered, but has its cursor where the filter would.
+pub fn Column.unfiltered(take entries: Frozen<List<Entry>>, spot: Spot, dots: Dots) -> Column {
+  claim result.entries == old entries and result.dots == dots and result.previews(spot)
+
+  var column = Column.new(entries, spot, dots)
+  if not spot.filter.typed.is_empty() { column.set_filter(Filter.new("")) }
+  column
 }
 
 pub fn Column.spot(self) -> Spot {

@@ -136,3 +136,19 @@ test "a folder keeps its cursor on a dot file that was hidden while he was elsew
   expect driver.cursor_after(down + right + down) == ".old"
   expect driver.cursor_after(left + toggle_dots + toggle_dots + right) == ".old"
 }
+
+test "the left column marks no other entry in place of a hidden folder that he's in" {
+  var driver = at_home()
+  _ = driver.press(right + toggle_dots)
+  expect driver.rows(:parent) == ["docs/", "keys/", "a.txt", "b.log"]
+  _ = driver.press(toggle_dots)
+  expect driver.rows(:parent)[0] == "›.cache/"
+}
+
+test "the preview marks where the cursor will be, once Ctrl-D changes what a filter finds" {
+  (keys, marked) = each(("b", "b.log"), (toggle_dots + "rc", ".bashrc"))
+  var driver = at_home()
+  _ = driver.press(keys + left + toggle_dots)
+  expect driver.rows(:preview).has("›{marked}") and driver.rows(:preview).has("docs/")
+  expect driver.cursor_after(right) == marked
+}

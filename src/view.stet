@@ -200,22 +200,22 @@ fn draw_columns(edit frame: Frame, app: App, sliding: Slide, now: Moment) {
 
   parent_start = max(offset, 0)
   draw_within(edit frame, parent_start, left_line - parent_start, (edit part) => {
-    draw_side(edit part, app.parent)
+    // Going up would land on the hidden name, so no other is marked.
+    draw_side(
+      edit part,
+      app.parent,
+      if app.browser.is_in_hidden_folder() { :unmarked } else { :pointer },
+    )
   })
 
   draw_within(edit frame, left_line + 1, middle_width, (edit part) => {
     order = app.browser.order
-    draw_entries(
-      edit part,
-      app.browser.column,
-      is_current: true,
-      entry => detail(entry, order, now),
-    )
+    draw_entries(edit part, app.browser.column, :highlight, entry => detail(entry, order, now))
   })
 
   draw_within(edit frame, right_line + 1, preview_width, (edit part) => {
     if app.prompt is none {
-      draw_side(edit part, app.preview)
+      draw_side(edit part, app.preview, :pointer)
     } else {
       draw_bookmarks(edit part, app)
     }
@@ -242,10 +242,12 @@ fn draw_bookmarks(edit frame: Frame, app: App) {
   }
 }
 
-fn draw_side(edit frame: Frame, side: Side) {
+type CursorMark = highlight | pointer | unmarked
+
+fn draw_side(edit frame: Frame, side: Side, mark: CursorMark) {
   match side {
     :nothing => {}
-    :folder(column) => draw_entries(edit frame, column, is_current: false, _ => "")
+    :folder(column) => draw_entries(edit frame, column, mark, _ => "")
     :file(preview) => for y, row in preview.rows(max(frame.columns - 1, 1), frame.rows) {
       put(edit frame, 1, y, row, Style {})
     }
@@ -253,7 +255,7 @@ fn draw_side(edit frame: Frame, side: Side) {
   }
 }
 
-fn draw_entries(edit frame: Frame, column: Column, is_current: Bool, detail_of: fn(Entry) -> Text) {
+fn draw_entries(edit frame: Frame, column: Column, mark: CursorMark, detail_of: fn(Entry) -> Text) {
   if column.entries.is_empty() { return put(edit frame, 1, 0, "empty folder", muted) }
   if column.total == 0 { return put(edit frame, 1, 0, "only dot files", muted) }
   if column.shown.is_empty() { return put(edit frame, 1, 0, "nothing matches", muted) }
@@ -261,8 +263,8 @@ fn draw_entries(edit frame: Frame, column: Column, is_current: Bool, detail_of: 
   first = column.first_in_view(frame.rows)
   for y, entry in column.shown[first..].first_items(frame.rows) {
     has_cursor = first + y == column.cursor
-    style = Style { ..style_of(entry), reverse: has_cursor and is_current }
-    pointer = if has_cursor and not is_current { "›" } else { " " }
+    style = Style { ..style_of(entry), reverse: has_cursor and mark is :highlight }
+    pointer = if has_cursor and mark is :pointer { "›" } else { " " }
     put_ends(edit frame, y, "{pointer}{label(entry)}", "{detail_of(entry)} ", style)
   }
 }
