@@ -5,15 +5,15 @@ import random
 import system { FakeDisk }
 import ./helpers {
   Driver, back, body, clear_filter, down, end, escape, forward, home, jump, left, mark, next_order,
-  reload, reverse_order, right, status, up,
+  reload, reverse_order, right, status, toggle_dots, up,
 }
 
-// /t holds three folders and two files, and so does each of those folders. The next level has only
-// the files. They're listed here in each order that Tab goes through.
+// /t holds four folders and three files, and so does each of those folders. The next level has only
+// the files, and in .a only the dot file. They're listed here in each order that Tab goes through.
 table Sorting | folders: Str | files: Str | title: Str      | reversed_title: Str {
-  name        | "a ab b"     | "ba bb"    | "A to Z"        | "Z to A"
-  size        | "a ab b"     | "bb ba"    | "largest first" | "smallest first"
-  age         | "ab b a"     | "ba bb"    | "newest first"  | "oldest first"
+  name        | ".a a ab b"  | ".b ba bb" | "A to Z"        | "Z to A"
+  size        | ".a a ab b"  | "bb .b ba" | "largest first" | "smallest first"
+  age         | "ab .a b a"  | "ba .b bb" | "newest first"  | "oldest first"
 }
 
 fn is_file(name: Str) -> Bool { Sorting.name.files.words().has(name) }
@@ -21,7 +21,11 @@ fn is_file(name: Str) -> Bool { Sorting.name.files.words().has(name) }
 fn names_in(folder: Str, sorting: Sorting, is_reversed: Bool) -> List<Text> {
   var folders = sorting.folders.words().map(name => Text(name))
   var files = sorting.files.words().map(name => Text(name))
-  if folder.count("/") == 3 { folders = [] }
+  if folder.count("/") == 3 {
+    folders = []
+    if folder.ends_with("/.a") { files = [".b"] }
+  }
+
   if is_reversed { folders.reversed() + files.reversed() } else { folders + files }
 }
 
@@ -57,6 +61,7 @@ type Step =
   | escape
   | sort
   | reverse
+  | dots
   | back
   | forward
   | mark(Letter)
@@ -78,6 +83,7 @@ fn keys_for(step: Step) -> Text {
     :escape => escape
     :sort => next_order
     :reverse => reverse_order
+    :dots => toggle_dots
     :back => back
     :forward => forward
     :mark(letter) => mark + letter.name
@@ -95,6 +101,7 @@ type Model {
   bookmarks: Map<Letter, Text> = Map(),
   sorting: Sorting = :name,
   is_reversed: Bool = false,
+  hides_dots: Bool = false,
   locked: Set<Text> = Set(),
   open_file: Text? = none,
   is_hex: Bool = false,
@@ -103,8 +110,20 @@ type Model {
 
 fn Model.filter(self) -> Text { @filters.get(@path) else "" }
 
-fn Model.shown(self) -> List<Text> {
-  names_in(@path, @sorting, @is_reversed).filter(name => name.contains(@filter()))
+fn Model.unhidden(self, folder: Str) -> List<Text> {
+  names_in(folder, @sorting, @is_reversed).filter(name => not @hides_dots or name[0] != '.')
+}
+
+fn Model.matches(self, folder: Str) -> List<Text> {
+  @unhidden(folder).filter(name => name.contains(@filters.get(folder) else ""))
+}
+
+fn Model.shown(self) -> List<Text> { @matches(@path) }
+
+// Where the cursor would be in a folder. If its filter matches nothing, that's once it's cleared.
+fn Model.cursor_in(self, folder: Str) -> Text? {
+  names = if @matches(folder).is_empty() { @unhidden(folder) } else { @matches(folder) }
+  names.first_where(name => name == @cursors.get(folder)) else names.first()
 }
 
 fn Model.row(self) -> Int {
@@ -118,16 +137,16 @@ fn label(name: Str) -> Text {
 // A column beside the middle one isn't filtered.
 fn Model.side(self, folder: Str, cursor: Text?) -> List<Text> {
   if @locked.has(folder) { return ["access is denied"] }
-  names = names_in(folder, @sorting, @is_reversed)
-  marked = cursor else names[0]
-  names.map(name => if name == marked { "›{label(name)}" } else { label(name) })
+  names = @unhidden(folder)
+  if names.is_empty() { return ["only dot files"] }
+  names.map(name => if name == cursor { "›{label(name)}" } else { label(name) })
 }
 
 fn Model.preview(self) -> List<Text> {
   shown = @shown()
   name = shown.get(@row()) else return []
   path = "{@path}/{name}"
-  if is_file(name) { lines_of(path) } else { @side(path, @cursors.get(path)) }
+  if is_file(name) { lines_of(path) } else { @side(path, @cursor_in(path)) }
 }
 
 fn Model.select(edit self, row: Int) {
@@ -147,6 +166,7 @@ fn Model.come_back_from(edit self, below: Str) {
   if folder != @path { return }
   @cursors[@path] = name
   if not name.contains(@filter()) { @filters[@path] = "" }
+  if name[0] == '.' { @hides_dots = false }
 }
 
 fn Model.leave(edit self) {
@@ -206,6 +226,7 @@ fn Model.apply(edit self, step: Step) {
     :clear_filter | :escape => @filters[from] = ""
     :sort => (@sorting, @is_reversed) = (Sorting.all[(Int(@sorting) + 1) % 3], false)
     :reverse => @is_reversed = not @is_reversed
+    :dots => @hides_dots = not @hides_dots
     :back => @go_back()
     :forward => @go_forward()
     :mark(letter) => @bookmarks[letter] = from
@@ -237,14 +258,20 @@ fn compare(edit driver: Driver, model: Model) {
   lines = driver.press("").text().lines().map(line => Text(line.trim()))
   title = if model.is_reversed { model.sorting.reversed_title } else { model.sorting.title }
   expect lines[0].words().first() == model.path and lines[0].ends_with(title)
+  expect lines[0].contains("dots hidden") == model.hides_dots
 
   labels = model.shown().map(label)
   expect driver.cursor_after("") == (labels.get(model.row()) else "")
+  total = model.unhidden(model.path).size
   if labels.is_empty() {
-    expect driver.rows(:middle) == ["nothing matches"]
+    expect driver.rows(:middle) == [if total == 0 { "only dot files" } else { "nothing matches" }]
   } else {
     expect driver.labels() == labels
   }
+
+  place = " {if labels.is_empty() { 0 } else { model.row() + 1 }}/{labels.size}"
+  counts = if model.filter().is_empty() { place } else { "{place} of {total}" }
+  if driver.app.notice is none { expect status(driver.press("")).ends_with(counts) }
 
   expect driver.rows(:preview) == model.preview()
   if model.path != "/t" {
@@ -255,7 +282,7 @@ fn compare(edit driver: Driver, model: Model) {
 
 fn check(steps: [Step]) {
   fill("/t")
-  var driver = Driver.open("/t", (90, 8)), model = Model {}
+  var driver = Driver.open("/t", (90, 10)), model = Model {}
   model.select(0)
   for step in steps {
     if model.open_file is none {
@@ -289,7 +316,7 @@ test "the screen agrees with the model on a long walk" {
   set_time_limit(120s)
   var rng = random.new(each(1..=8))
   moves: List<Step> = [:up, :down, :first, :last, :enter, :enter, :enter, :leave, :back, :forward]
-  others: List<Step> = [:erase, :erase, :clear_filter, :escape, :sort, :reverse, :reload]
+  others: List<Step> = [:erase, :erase, :clear_filter, :escape, :sort, :reverse, :dots, :reload]
   with_letters =
     Letter.all.flat_map(letter => [Step.typed(letter), :mark(letter), :jump(letter), :lock(letter)])
   choices = moves + moves + others + with_letters
