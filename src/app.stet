@@ -73,6 +73,7 @@ pub type App {
 pub fn App.open(start: Location) -> App {
   claim if succeeds {
     result.browser.location == start
+      and result.browser.column.dots is :shown
       and has_listing(result.browser.column, start)
       and shows_parent(result.parent, result.browser)
       and shows_selection(result.preview, result.browser)
@@ -119,6 +120,24 @@ fn App.run(edit self, command: Command) {
 
   claim @keeps_spot(command, old self)
 
+  // Ctrl-D never changes his folder, filter, order, history or bookmarks.
+  claim if command is :toggle_dots {
+    @browser.location == old @browser.location
+      and @browser.column.filter == old @browser.column.filter
+      and @browser.order == old @browser.order
+      and @history == old @history
+      and identical(@bookmarks, old @bookmarks)
+  }
+
+  // Ctrl-D hides or shows dot files. Nothing else does, except going back onto a hidden one.
+  spec old_dots = (old self).browser.column.dots
+  claim match (old @prompt, command) {
+    (none, :toggle_dots) => @browser.column.dots != old_dots
+    (none, :leave | :step(:back)) =>
+      @browser.column.dots == old_dots or @browser.column.is_on_dot_file()
+    else => @browser.column.dots == old_dots
+  }
+
   // No column is stale. Each has just been read, or else the command changed nothing that it shows.
   spec was = (old self).browser
   spec is_reload = old @prompt is none and command is :reload
@@ -132,12 +151,14 @@ fn App.run(edit self, command: Command) {
     or (not is_reload
       and Browser.arrive never called
       and @browser.order == was.order
+      and @browser.column.dots == old_dots
       and @browser.location == was.location
       and @parent == old @parent)
   claim shows_selection(@preview, @browser)
     or (not is_reload
       and Browser.arrive never called
       and @browser.order == was.order
+      and @browser.column.dots == old_dots
       and @browser.selection() == was.selection()
       and @preview == old @preview)
 

@@ -69,6 +69,9 @@ pub fn Browser.arrive(edit self, folder: Location, take entries: List<Entry>, th
   claim if through is some(name) { @column.is_on_if_listed(name) }
   claim @column.has_kept((old self).spot_at(folder).filter)
 
+  // Dot files are only shown again if that entry is one of them.
+  claim @column.dots == old @column.dots or (through is not none and @column.is_on_dot_file())
+
   // Otherwise the folder is as he left it.
   claim if through is none { @column.has_restored((old self).spot_at(folder)) }
 

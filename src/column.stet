@@ -18,11 +18,26 @@ pub type Column {
   claim @total == @entries.count(entry => not @dots.hides(entry.name))
   claim @cursor < @shown.size or @cursor == 0
 
+  // Only the filter ever leaves out a name that doesn't begin with a dot. These two mustn't use
+  // `hides`, which they check.
+  claim every entry in @entries.value {
+    if @filter.accepts(entry) and (@dots is :shown or entry.name.get(0) != '.') {
+      @shown.has(entry)
+    }
+  }
+  claim if @dots is :hidden {
+    every entry in @shown.value { entry.name.get(0) != '.' }
+  }
+
 // What's remembered of a column. The cursor is a name, since a row number would go stale.
 pub data Spot { cursor: Text? = none, filter: Filter = Filter.new("") }
 
 pub spec fn Column.is_on(self, name: Str) -> Bool {
   @cursor < @shown.size and @shown[@cursor].name == name
+}
+
+pub spec fn Column.is_on_dot_file(self) -> Bool {
+  @cursor < @shown.size and @shown[@cursor].name.get(0) == '.'
 }
 
 pub spec fn Column.is_on_if_listed(self, name: Str) -> Bool {
