@@ -12,7 +12,7 @@ import time
 
 RIGHT, LEFT, DOWN, END, QUIT = b"\x1b[C", b"\x1b[D", b"\x1b[B", b"\x1b[F", b"\x11"
 UP, PAGE_UP, PAGE_DOWN, HOME, ESCAPE = b"\x1b[A", b"\x1b[5~", b"\x1b[6~", b"\x1b[H", b"\x1b[27u"
-ENTER, PREVIOUS, CLEAR = b"\r", b"\x10", b"\x15"
+ENTER, PREVIOUS, CLEAR, DOTS = b"\r", b"\x10", b"\x15", b"\x04"
 TOP = os.path.realpath(b".")
 
 
@@ -180,15 +180,18 @@ def files_with_no_size():
 def huge_folder():
     write(b"huge/a", b"")
     write(b"huge/files/zebra", b"stripes")
+    write(b"huge/files/.first/secret", b"")
     write(b"huge/files/inner/kernel", b"seed")
     for number in range(100_000):
         os.close(os.open(f"huge/files/file-{number}", os.O_CREAT))
     browser = Browser("huge")
-    browser.press(RIGHT, b"kernel")
+    browser.press(RIGHT, b"secret")
+    browser.press(DOTS, b"kernel")
     browser.press(END, b"stripes")
     browser.press(b"\t", b"larg")
     browser.press(b"inn", b"kernel")
     browser.press(RIGHT, b"seed")
+    browser.press(DOTS, b".first")
     browser.press(LEFT, b"Filter")
     assert browser.quit() == TOP + b"/huge/files\n"
 
