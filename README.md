@@ -15,6 +15,7 @@ A folder browser for the terminal. It shows the parent folder, the current folde
 | Any character | Narrow the middle column to names that contain what you type |
 | Backspace, Ctrl-U | Erase one character of the filter, or all of it |
 | Tab, Shift-Tab | Sort by name, size or age, and reverse the order |
+| Ctrl-D | Hide the names that begin with a dot, in every column and folder, or show them again |
 | Ctrl-O or Alt-←, Ctrl-F or Alt-→ | Step back and forward in the history |
 | Ctrl-K and a letter | Bookmark this folder |
 | Ctrl-G and a letter | Go to that bookmark |
@@ -23,7 +24,7 @@ A folder browser for the terminal. It shows the parent folder, the current folde
 | Ctrl-Q | Quit |
 | Ctrl-C | Give up: print nothing, and exit with 130 |
 
-Going back, whether by going up or by a step back in the history, puts the cursor on the entry that you came through. Bookmarks last for one run, and the program writes no file.
+Going back, whether by going up or by a step back in the history, puts the cursor on the entry that you came through. If that's a hidden one, dot files are shown again. Bookmarks last for one run, and the program writes no file.
 
 A dead mount doesn't trap you. A side column that isn't read within 2 seconds says that it's busy, and a name that isn't looked up by then is listed as one that can't be. Opening a folder has no time limit, but after 2 seconds the status line says "Opening". Then Esc cancels, Ctrl-Q and Ctrl-C end the program, and other keys are dropped.
 
@@ -44,15 +45,16 @@ The reader replaces the columns, and opens in the form that the file's preview h
 Each file keeps its place and search for the run. A move reads only the part of the file around the screen, so 10 GiB is as quick as a small file. A search has no time limit. It covers about 1 GB of ASCII a second, but only some 30 MB of random bytes. A file that reports no size, as in /proc, is shown up to 16 MiB.
 
 ## What's proved
-The first five hold after every command in the columns that isn't cancelled. They're about the browser's state, and stop short of which key gives which command, and of how that state is drawn.
+The first six hold after every command in the columns that isn't cancelled. They're about the browser's state, and stop short of which key gives which command, and of how that state is drawn.
 
 - **Going back.** After going up, or stepping back to a folder from which you entered another, the cursor is on the entry that you came through, in any order and under any filter, as long as that entry is still listed.
-- **Cursors and filters.** No command changes the cursor or filter of any folder but the one where you end up. That one is as you left it, unless you moved the cursor, edited the filter or went back to it, or the cursor's entry is gone or filtered out. Going back only drops a filter that would hide the entry you came through.
+- **Cursors and filters.** No command changes the cursor or filter of any folder but the one where you end up. That one is as you left it, unless you moved the cursor, edited the filter or went back to it, or the cursor's entry is gone, filtered out or hidden. Going back only drops a filter that would hide the entry you came through.
 - **Moving.** Going up reaches the nearest folder above, and a step the nearest place in the history. Each passes over a folder only if listing that folder failed. Entering and jumping reach the folder that you asked for, unless listing it failed. No other command moves you, and each move that isn't a step is added to the history.
 - **Bookmarks.** Marking sets that letter to the current folder. Nothing else adds, changes or loses a bookmark.
-- **The columns.** A column for a folder has every entry of that folder's listing, in the chosen order, before any filter. The left one is the parent's, and the right one is for the entry under the cursor. Both are read again when the order changes, on a reload, and whenever a folder is opened, even the one that you were in.
+- **Dot files.** They're shown at the start. Ctrl-D's command hides or shows them unless a question is open, and never changes your folder, filter, order, history or bookmarks. No other command hides them, or shows them unless it goes back onto one. While they're hidden no column has one, and a name that doesn't begin with a dot is only ever left out by the filter.
+- **The columns.** A column for a folder has every entry of that folder's listing, in the chosen order, before any filter or hiding. The left one is the parent's, and the right one is for the entry under the cursor. Both are read again when the order changes, when dot files are hidden or shown, on a reload, and whenever a folder is opened, even the one that you were in.
 - **Previews.** For a file under the cursor, the first 64 KiB are asked for, and the preview is a function of the bytes that come back, unless the read fails. If those have a NUL it's hex, and if they're UTF-8 with no control characters but tabs and line breaks it's text. Looking a name up calls it a file exactly when the system does.
-- **Reading.** Opening a file, and each command in the reader, leaves your folder, cursors, filters, order, history and bookmarks as they were. Only Ctrl-Q's command quits there. A read that fails, or a search that finds nothing, leaves the rows as they were.
+- **Reading.** Opening a file, and each command in the reader, leaves your folder, cursors, filters, order, history and bookmarks as they were, and dot files hidden or shown. Only Ctrl-Q's command quits there. A read that fails, or a search that finds nothing, leaves the rows as they were.
 - **The reader's screen.** Each row stands for the bytes that follow those of the row above. That's proved within a line, and checked on every read between lines. The screen is full unless it has the whole file. Tab and resizing keep the top row's first byte on screen, or after several in a row the byte that the first one kept, if the file still has it. That a line's rows include that byte is checked on every read.
 - **Cancelling.** During a wait, Esc and Ctrl-Q cancel it, and only Ctrl-Q is kept to act afterwards. Beginning a wait changes nothing but a question or a message, and once it's cancelled nothing of that command is kept, whatever it goes on to find. When a wait begins, and what it does to keys typed ahead, are only tested.
 - **Control characters.** No text that the browser draws has one. Nor has the path that's printed to a terminal.
@@ -64,6 +66,7 @@ The proofs trust Stet's libraries, and say nothing of a call that panics or neve
 
 ## What's only tested
 - Which key gives which command, and what the commands do to the cursor, the filter's text and the choice of order.
+- That the cursor goes to the top when its entry is hidden, and what the heading, the counts and an all-hidden column say.
 - That commands run in the order in which they were typed, and that the folder which is printed is the last one shown.
 - Which names a filter matches, and how case is ignored in matching and sorting.
 - Spelling a folder as a path, for the disk and for printing.
@@ -74,7 +77,7 @@ The proofs trust Stet's libraries, and say nothing of a call that panics or neve
 - Previews of files that are neither of the two kinds above, wrapping, hex rows, the layout and the slide.
 - The exit codes and error messages, including their control characters.
 
-src/model.tests compares all three columns, the heading and the reader with a plain model after random keys, while folders are locked and unlocked. The scripts in test/ run the built program on hostile names, pipes, a removed file that's still open, files of 10 GiB and a folder of 100,000 files.
+src/model.tests compares all three columns, the heading, the counts and the reader with a plain model after random keys, while folders are locked and unlocked. The scripts in test/ run the built program on hostile names, pipes, a removed file that's still open, files of 10 GiB and a folder of 100,000 files.
 
 Other threads make the calls on the disk, so that they can be given up. That's slower: a folder of 100,000 files takes about a second, and longer on a busy machine.
 
@@ -89,7 +92,7 @@ Other threads make the calls on the disk, so that they can be given up. That's s
 | page, block, search | Reading a screenful from anywhere in a file, and finding matches |
 | app_rules | The terms that app's claims use |
 | browser, column, history | Where the user is, and what's remembered |
-| location, entry, order | Paths, entries, filters and sorting |
+| location, entry, order | Paths, entries, filters, dot files and sorting |
 | preview, printable | Text or hex, and stand-ins for control characters |
 | layout, characters | Wrapped rows and hex rows, and the bytes that they stand for |
 | disk, disk_source | All reading of files |
