@@ -152,3 +152,13 @@ test "the preview marks where the cursor will be, once Ctrl-D changes what a fil
   expect driver.rows(:preview).has("›{marked}") and driver.rows(:preview).has("docs/")
   expect driver.cursor_after(right) == marked
 }
+
+test "the longer heading is drawn on a screen of any width" {
+  Fs.write_file("/users/me/.key", "")
+  width = each(1..40)
+  var driver = Driver.open("/users/me", (width, 6))
+  _ = driver.press(toggle_dots + next_order)
+  if width >= 28 {
+    expect row(edit driver, 0).ends_with("dots hidden largest first")
+  }
+}
