@@ -45,20 +45,20 @@ The reader replaces the columns, and opens in the form that the file's preview h
 Each file keeps its place and search for the run. A move reads only the part of the file around the screen, so 10 GiB is as quick as a small file. A search has no time limit. It covers about 1 GB of ASCII a second, but only some 30 MB of random bytes. A file that reports no size, as in /proc, is shown up to 16 MiB.
 
 ## What's proved
-The first six hold after every command in the columns that isn't cancelled. They're about the browser's state, and stop short of which key gives which command, and of how that state is drawn.
+These rules are proved of the browser's commands and of what it remembers. Which key gives which command is only tested, and so is how all that is drawn, apart from control characters. The first six hold after every command in the columns that isn't cancelled.
 
-- **Going back.** After going up, or stepping back to a folder from which you entered another, the cursor is on the entry that you came through, in any order and under any filter, as long as that entry is still listed.
-- **Cursors and filters.** No command changes the cursor or filter of any folder but the one where you end up. That one is as you left it, unless you moved the cursor, edited the filter or went back to it, or the cursor's entry is gone, filtered out or hidden. Going back only drops a filter that would hide the entry you came through.
+- **Going back.** After going up, or stepping back to a folder from which you entered another, the cursor is on the entry that you came through, if the folder still has it. That's so in any order and under any filter.
+- **Cursors and filters.** No command changes the cursor or filter of any folder but the one where you end up. That one keeps its filter, unless you edit it or it would hide the entry that you're going back to. It keeps its cursor too, unless you move it or go back there, or its entry is gone, filtered out or hidden.
 - **Moving.** Going up reaches the nearest folder above, and a step the nearest place in the history. Each passes over a folder only if listing that folder failed. Entering and jumping reach the folder that you asked for, unless listing it failed. No other command moves you, and each move that isn't a step is added to the history.
 - **Bookmarks.** Marking sets that letter to the current folder. Nothing else adds, changes or loses a bookmark.
-- **Dot files.** They're shown at the start. Ctrl-D's command hides or shows them unless a question is open, and never changes your folder, filter, order, history or bookmarks. No other command hides them, or shows them unless it goes back onto one. While they're hidden no column has one, and a name that doesn't begin with a dot is only ever left out by the filter.
-- **The columns.** A column for a folder has every entry of that folder's listing, in the chosen order, before any filter or hiding. The left one is the parent's, and the right one is for the entry under the cursor. Both are read again when the order changes, when dot files are hidden or shown, on a reload, and whenever a folder is opened, even the one that you were in.
-- **Previews.** For a file under the cursor, the first 64 KiB are asked for, and the preview is a function of the bytes that come back, unless the read fails. If those have a NUL it's hex, and if they're UTF-8 with no control characters but tabs and line breaks it's text. Looking a name up calls it a file exactly when the system does.
-- **Reading.** Opening a file, and each command in the reader, leaves your folder, cursors, filters, order, history and bookmarks as they were, and dot files hidden or shown. Only Ctrl-Q's command quits there. A read that fails, or a search that finds nothing, leaves the rows as they were.
-- **The reader's screen.** Each row stands for the bytes that follow those of the row above. That's proved within a line, and checked on every read between lines. The screen is full unless it has the whole file. Tab and resizing keep the top row's first byte on screen, or after several in a row the byte that the first one kept, if the file still has it. That a line's rows include that byte is checked on every read.
-- **Cancelling.** During a wait, Esc and Ctrl-Q cancel it, and only Ctrl-Q is kept to act afterwards. Beginning a wait changes nothing but a question or a message, and once it's cancelled nothing of that command is kept, whatever it goes on to find. When a wait begins, and what it does to keys typed ahead, are only tested.
+- **Dot files.** They're shown at the start. Ctrl-D hides or shows them, unless a bookmark's question is open, and never changes your folder, filter, order, history or bookmarks. Nothing else hides them, and only going back onto one shows them again. While they're hidden, no column has one. No other name is ever left out, except by the filter.
+- **The columns.** The left column is the parent folder, and the right one is for the entry under the cursor. Both are read again on a new order, Ctrl-D or a reload, and whenever a folder is opened, even the one that you were in. A folder's column has every entry in the chosen order, apart from those that are filtered out or hidden. If a side's folder can't be listed, or takes too long, that side has a note instead.
+- **Previews.** For a file under the cursor, the first 64 KiB are asked for. Unless that read fails, the bytes that come back alone decide the preview. If they have a NUL it's hex, and if they're UTF-8 with no control characters but tabs and line breaks it's text. A single lookup calls a name a file exactly when the system does, but that the column gets that answer is only tested.
+- **Reading.** Opening a file, and each command in the reader, leaves your folder, cursors, filters, order, history and bookmarks as they were, and dot files hidden or shown. In the reader, only Ctrl-Q quits and prints the folder. A read that fails, or a search that finds nothing, leaves the rows as they were.
+- **The reader's screen.** Each row starts at the byte where the row above ends, and the screen is full unless it has all of the file as it was last read. Tab and resizing keep the top row's first byte on screen, if the file still has it. Several in a row keep the byte that the first one kept. Two parts of this are checked on every read instead of proved: that one line's rows meet the next's, and that the byte to keep has a row. That a row shows the text of its bytes is only tested.
+- **Cancelling.** During a wait, Esc and Ctrl-Q cancel it, and only Ctrl-Q is kept to act afterwards. Beginning a wait changes nothing but a question or a message. While a command stands cancelled, nothing that it finds is kept. That it stays cancelled until it ends, when a wait begins, and what that does to keys typed ahead are only tested.
 - **Control characters.** No text that the browser draws has one. Nor has the path that's printed to a terminal.
-- **Quitting.** If the screen ends by quitting, the path of the folder where you ended up is printed, once. No other ending prints it. A pipe or a file gets the exact path, with a / after it just when it ends in a line feed, so `$(…)` strips nothing from it.
+- **Quitting.** Quitting prints one path, and no other ending prints any. A pipe or a file gets it exactly, with a / after it just when it ends in a line feed, so `$(…)` strips nothing from it. That it's the folder which you last saw is only tested.
 
 The compiler also checks that the program only reads files and runs no other program, that the view draws only through the function that's proved, and that nothing else is printed but the help and the error messages.
 
@@ -74,7 +74,8 @@ The proofs trust Stet's libraries, and say nothing of a call that panics or neve
 - In the reader: which move each command makes, that a row's text is that of its bytes, that one screen follows on from the last as you scroll, the form that a file opens in, the percentage, and each file's place and search.
 - What a search finds and highlights, files that change or report no size, and the time and memory that large files take.
 - Every time limit, and that the screen answers while the disk doesn't. That's tested on a simulated disk that stops answering, and not on a real dead mount.
-- Previews of files that are neither of the two kinds above, wrapping, hex rows, the layout and the slide.
+- Previews of files that are neither of the two kinds above, such as UTF-8 that the 64 KiB cut in the middle of a character.
+- Wrapping, hex rows, the layout and the slide.
 - The exit codes and error messages, including their control characters.
 
 src/model.tests compares all three columns, the heading, the counts and the reader with a plain model after random keys, while folders are locked and unlocked. The scripts in test/ run the built program on hostile names, pipes, a removed file that's still open, files of 10 GiB and a folder of 100,000 files.
