@@ -1,8 +1,5 @@
 # Notes
 
-## Open question
-- What should going back out of a folder such as .cache do while dot files are hidden? The ticket hides that folder, but rule 1 puts the cursor on it. For now rule 1 wins, and dot files are shown again, everywhere, just as a filter that's in the way is cleared. The other choice is to keep them hidden and make an exception of that one entry.
-
 ## Rules that must always hold
 1. Going back puts my cursor on the entry that I came through, however the folder has been sorted or filtered since.
 2. Every place that I've visited keeps its own cursor and filter.
@@ -21,7 +18,7 @@
 ## Other rules
 - A filter matches anywhere in a name, and ignores case but not accents. The cursor stays on its entry while that matches, and otherwise goes to the top, as it does if its entry is gone.
 - Only the middle column is filtered. In the other two, › marks where the cursor would be. The left one has no › while the current folder's own name is hidden.
-- Going back clears a remembered filter if it would hide the entry that he came through, and shows dot files again if that entry is a hidden one. No other move shows them, even one into a hidden folder.
+- Going back clears a remembered filter if it would hide the entry that he came through, and shows dot files again, everywhere, if that entry is a hidden one. No other move shows them, even one into a hidden folder.
 - One order applies to every folder, with subfolders first and ties by name. Names that begin with a dot are sorted like any others.
 - Ctrl-D hides or shows the names that begin with a dot, in all three columns and every folder. Each run starts with them shown. While they're hidden, the heading says "dots hidden", and moving, filtering and the counts leave them out, even if the filter begins with a dot.
 - A cursor whose entry is hidden goes to the top, at Ctrl-D or when he next opens that folder. Until then the folder remembers the hidden entry.
@@ -32,7 +29,7 @@
 - A side column whose folder isn't listed within 2 seconds says that it's busy, and is tried again when it's next read. In a folder that he opens, a name that isn't looked up within 2 seconds is listed as one that can't be looked up.
 - Opening a folder has no time limit. Keys typed ahead act afterwards, in order, if it's listed within 2 seconds. Otherwise the status line says "Opening" until he arrives, and of all the keys that are waiting or typed meanwhile, Esc cancels, Ctrl-Q quits where he still is, and the rest are dropped. Cancelling a jump also closes its question.
 - Ctrl-C doesn't wait for the keys typed before it, unless Esc or Ctrl-Q is among them. It also ends the wait for the starting folder.
-- Control characters are drawn as pictures such as ␛, or as �. In a text preview, line breaks start a row and tab stops are 4 apart.
+- Control characters are drawn as pictures such as ␛, or as �. In text, LF and CR LF start a row, but a lone CR isn't a line break. Tab stops are 4 apart.
 - The printed path has those stand-ins if standard output is a terminal. A pipe or a file gets its exact bytes and a newline, with a / between them if the path ends in a line feed.
 - A link is marked with @. Once entered it stays in the path, so going up returns through it. Links in the starting path are resolved.
 - A folder that can't be listed isn't entered, and the status line says why. Going up and the history pass over such a folder. If it's the starting folder, the program exits with 1.
