@@ -444,3 +444,60 @@ test "resizing the terminal fills it, and on a dead disk is one wait that Esc en
     press(browser, escape, "0%", 5s)
   })
 }
+
+// Starts on the first of the files f00 to f39.
+fn start_among_files() -> HostProcess {
+  for number in 0..40 {
+    write_file("/files/f{number.zero_pad(2)}", "inside {number}")
+  }
+
+  browser = start_in("/files")
+  press(browser, "", "inside 0")
+  browser
+}
+
+test "a key that has waited 3 seconds begins a wait, which drops the keys" with scenarios {
+  scenarios.run(main.main, autostart: false, () => {
+    browser = start_among_files()
+    stall("/files")
+    press(browser, down.repeat(30), "Type to filter", 2900ms)
+    press(browser, "", "Esc cancels", 200ms)
+    expect status(frame(browser)) == "Working in /files Esc cancels"
+    press(browser, down, " 3/40", 1s)
+    press(browser, "", " 3/40", 1m)
+  })
+}
+
+test "Esc cancels that wait, and later keys act again" with scenarios {
+  scenarios.run(main.main, autostart: false, () => {
+    browser = start_among_files()
+    stall("/files")
+    press(browser, down.repeat(30), "Esc cancels", 3100ms)
+    press(browser, escape, " 2/40")
+    stall(none)
+    press(browser, "", " 2/40", 5s)
+    press(browser, down.repeat(2), "inside 3")
+  })
+}
+
+test "Ctrl-Q, or Esc and Ctrl-C, get him out from behind 30 slow keys" with scenarios {
+  (keys, exit_code, printed) = each(("\x11", 0, "/files\n"), ("\x1b[27u\x03", 130, ""))
+  scenarios.run(main.main, autostart: false, () => {
+    browser = start_among_files()
+    stall("/files")
+    browser.type_text(down.repeat(30) + keys)
+    expect browser.wait_for_exit(5s) == exit_code and browser.stdout() == printed
+  })
+}
+
+test "keys whose turn comes within 3 seconds all act" with scenarios {
+  delay = each(0s, 2900ms)
+  scenarios.run(main.main, autostart: false, () => {
+    browser = start_among_files()
+    stall("/files")
+    press(browser, down.repeat(30), "Type to filter", delay)
+    stall(none)
+    press(browser, "", " 31/40")
+    expect is_on(browser, "/files", "f30")
+  })
+}

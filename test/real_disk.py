@@ -8,11 +8,12 @@ import select
 import struct
 import subprocess
 import termios
+import threading
 import time
 
 RIGHT, LEFT, DOWN, END, QUIT = b"\x1b[C", b"\x1b[D", b"\x1b[B", b"\x1b[F", b"\x11"
 UP, PAGE_UP, PAGE_DOWN, HOME, ESCAPE = b"\x1b[A", b"\x1b[5~", b"\x1b[6~", b"\x1b[H", b"\x1b[27u"
-ENTER, PREVIOUS, CLEAR, DOTS = b"\r", b"\x10", b"\x15", b"\x04"
+ENTER, PREVIOUS, CLEAR, DOTS, GIVE_UP = b"\r", b"\x10", b"\x15", b"\x04", b"\x03"
 TOP = os.path.realpath(b".")
 
 
@@ -59,12 +60,29 @@ class Browser:
         print(f"{peak:6.1f} MB at most")
         return peak
 
-    def quit(self):
-        os.write(self.terminal, QUIT)
-        while self.read():
+    def hold(self, key, count):
+        """Presses the key 30 times a second."""
+        for _ in range(count):
+            os.write(self.terminal, key)
+            time.sleep(1 / 30)
+            while select.select([self.terminal], [], [], 0)[0]:
+                assert self.read()
+
+    def end(self, keys, within):
+        """Types the keys, which have to end it in that many seconds. Returns its code and output."""
+        began = time.monotonic()
+        threading.Thread(target=os.write, args=(self.terminal, keys), daemon=True).start()
+        while self.read() and time.monotonic() - began < within:
             pass
+        seconds = time.monotonic() - began
+        print(f"{seconds:6.3f} s until it ended")
+        assert seconds < within
         printed, _ = self.process.communicate(timeout=60)
-        assert self.process.returncode == 0
+        return self.process.returncode, printed
+
+    def quit(self):
+        code, printed = self.end(QUIT, within=60)
+        assert code == 0
         return printed
 
 
@@ -158,6 +176,16 @@ def huge_files():
     assert browser.quit() == TOP + b"/big\n"
 
 
+def held_key():
+    write(b"held/app.log", b"an ERROR here\n" * 10 + b"all is well\n" * 10_000)
+    os.truncate("held/app.log", 1500 << 20)
+    for keys, outcome in [(QUIT, (0, TOP + b"/held\n")), (ESCAPE + GIVE_UP, (130, b""))]:
+        browser = Browser("held")
+        browser.press(ENTER + b"error", b"error")
+        browser.hold(ENTER, 100)
+        assert browser.end(keys, within=5) == outcome
+
+
 def lines_that_are_slow_to_lay_out():
     for filler in ["\t", " ", "\u0301\u0323", "\u200b", "🇳🇴", "( ", "é"]:
         write(b"awkward/a", f"FIRST\n{filler * (8_000_000 // len(filler.encode()))}\nLAST".encode())
@@ -201,6 +229,7 @@ name_that_ends_in_a_line_feed()
 files_that_would_block_or_never_end()
 files_reached_through_proc()
 huge_files()
+held_key()
 lines_that_are_slow_to_lay_out()
 files_with_no_size()
 huge_folder()
