@@ -186,6 +186,14 @@ def held_key():
         assert browser.end(keys, within=5) == outcome
 
 
+def flood_of_keys():
+    """The keys come faster than the screen can be drawn, or than the reader can scroll."""
+    write(b"flood/one-line", "wordy héllo ".encode() * 100_000)
+    for start in [b"", ENTER]:
+        for key, outcome in [(QUIT, (0, TOP + b"/flood\n")), (GIVE_UP, (130, b""))]:
+            assert Browser("flood").end(start + DOWN * 3000 + key, within=5) == outcome
+
+
 def lines_that_are_slow_to_lay_out():
     for filler in ["\t", " ", "\u0301\u0323", "\u200b", "🇳🇴", "( ", "é"]:
         write(b"awkward/a", f"FIRST\n{filler * (8_000_000 // len(filler.encode()))}\nLAST".encode())
@@ -230,6 +238,7 @@ files_that_would_block_or_never_end()
 files_reached_through_proc()
 huge_files()
 held_key()
+flood_of_keys()
 lines_that_are_slow_to_lay_out()
 files_with_no_size()
 huge_folder()
