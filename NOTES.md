@@ -14,6 +14,7 @@
 11. Reading a file never changes my folder, cursor, filter, order, history or bookmarks.
 12. Pressing Ctrl-D never changes my folder, filter, order, history or bookmarks.
 13. Ctrl-D never hides a name that doesn't begin with a dot.
+14. However many keys I've typed ahead, I can always get out within a few seconds, and Ctrl-Q prints the folder that I last saw.
 
 ## Other rules
 - A filter matches anywhere in a name, and ignores case but not accents. The cursor stays on its entry while that matches, and otherwise goes to the top, as it does if its entry is gone.
@@ -28,7 +29,9 @@
 - Pipes, sockets, devices and the kernel's streams kmsg, trace_pipe and trace_pipe_raw are never read, wherever /proc and /sys are mounted. A file that isn't found, opened and read within 2 seconds is given up, and its preview says that it's busy.
 - A side column whose folder isn't listed within 2 seconds says that it's busy, and is tried again when it's next read. In a folder that he opens, a name that isn't looked up within 2 seconds is listed as one that can't be looked up.
 - Opening a folder has no time limit. Keys typed ahead act afterwards, in order, if it's listed within 2 seconds. Otherwise the status line says "Opening" until he arrives, and of all the keys that are waiting or typed meanwhile, Esc cancels, Ctrl-Q quits where he still is, and the rest are dropped. Cancelling a jump also closes its question.
+- Once any key has waited 3 seconds for its turn, the command that's under way becomes such a wait too. If it isn't opening, reading or searching, the status line says "Working in" and the folder. Keys whose turn comes sooner act in order.
 - Ctrl-C doesn't wait for the keys typed before it, unless Esc or Ctrl-Q is among them. It also ends the wait for the starting folder.
+- Ctrl-Q and Ctrl-C end the program within 5 seconds. They work with Alt too, since that's how they arrive straight after an Esc.
 - Control characters are drawn as pictures such as ␛, or as �. In text, LF and CR LF start a row, but a lone CR isn't a line break. Tab stops are 4 apart.
 - The printed path has those stand-ins if standard output is a terminal. A pipe or a file gets its exact bytes and a newline, with a / between them if the path ends in a line feed.
 - A link is marked with @. Once entered it stays in the path, so going up returns through it. Links in the starting path are resolved.

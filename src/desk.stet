@@ -19,7 +19,9 @@ pub shared port Desk = DeskState {
   is_over,
   start_next,
   set_job,
-  begin_wait,
+  begin_wait_for_job,
+  deadline,
+  begin_wait_for_key,
   awaited,
   is_canceled,
   finish,
@@ -28,14 +30,20 @@ pub shared port Desk = DeskState {
 // This is woken whenever the desk changes.
 pub const changed = tasks.Notify.new()
 
-// Work that has no time limit, so he's told if it's slow, and may then cancel it.
+// Work that he's told of if it's slow, and may then cancel.
 pub data Job { activity: Activity, location: Location }
 
 pub table Activity | title: Str {
   opening          | "Opening"
   reading          | "Reading"
   searching        | "Searching"
+  working          | "Working in"
 }
+
+// How long a key may wait for its turn.
+const max_key_wait = 3s
+
+type TypedKey { command: Command, time: MonotonicTime }
 
 // `shown` is the app as the last command left it, and `typed` has the commands that are yet to
 // start.
@@ -44,10 +52,10 @@ pub type DeskState {
   sliding: Slide = Slide.at_rest(),
   room: Area = Area { width: 1, height: 1 },  // The view sets this before any key is read.
   is_resized: Bool = false,
-  typed: Deque<Command> = Deque(),
+  typed: Deque<TypedKey> = Deque(),
   stage: Stage = :idle,
   job: Job? = none,
-  is_giving_up: Bool = false,
+  gave_up_at: MonotonicTime? = none,
 }
   // Once he has cancelled, nothing that's shown changes until that command has been dropped.
   claim every method {
@@ -56,7 +64,8 @@ pub type DeskState {
     }
   }
 
-// A command is `waiting` once it has taken too long over a job, and he may then cancel it.
+// A command is `waiting` once it has taken too long over a job, or a key has waited too long for
+// its turn. He may then cancel it.
 type Stage = idle | running(Command) | waiting(Job) | canceled
 
 pub fn DeskState.new(take app: App) -> DeskState { DeskState { shown: Frozen.of(app) } }
@@ -84,46 +93,75 @@ fn DeskState.awaited(self) -> Job? {
 
 fn DeskState.is_canceled(self) -> Bool { @stage is :canceled }
 
-fn DeskState.press(edit self, command: Command) {
+fn DeskState.press(edit self, command: Command, now: MonotonicTime) {
   claim identical(@shown, old @shown)
 
   // During a wait Esc only cancels, Ctrl-Q cancels and then quits, and other keys are dropped.
-  claim if old @stage is :waiting(_) and not @is_giving_up {
+  claim if old @stage is :waiting(_) and @gave_up_at is none {
     (@stage is :canceled) == (command is :escape | :quit)
       and @typed.size == old @typed.size + if command is :quit { 1 } else { 0 }
   }
 
-  if @is_giving_up { return }
-  if @stage is :waiting(_) { @interrupt(command) } else { @typed.push_back(command) }
+  if @gave_up_at is not none { return }
+  key = TypedKey { command, time: now }
+  if @stage is :waiting(_) { @interrupt(key) } else { @typed.push_back(key) }
   changed.wake_all()
 }
 
-fn DeskState.interrupt(edit self, command: Command) {
-  if may_quit(command) { @stage = :canceled }
-  if command is :quit { @typed.push_back(command) }
+fn DeskState.interrupt(edit self, key: TypedKey) {
+  if may_quit(key.command) { @stage = :canceled }
+  if key.command is :quit { @typed.push_back(key) }
 }
 
-fn DeskState.give_up(edit self) { @is_giving_up = true }
+fn DeskState.give_up(edit self, now: MonotonicTime) {
+  if @gave_up_at is none { @gave_up_at = now }
+  changed.wake_all()
+}
 
 // Ctrl-C doesn't wait for the keys that were typed before it, unless one of those may quit first.
 fn DeskState.is_over(self) -> Bool {
-  @shown.wants_to_quit or (@is_giving_up and not @may_still_quit())
+  @shown.wants_to_quit or (@gave_up_at is not none and not @may_still_quit())
 }
 
 fn DeskState.may_still_quit(self) -> Bool {
-  @typed.any(may_quit) or (@stage is :running(command) and may_quit(command))
+  @typed.any(key => may_quit(key.command)) or (@stage is :running(command) and may_quit(command))
 }
 
 fn may_quit(command: Command) -> Bool { command is :escape | :quit }
 
-fn DeskState.start_next(edit self) -> Command? {
-  if @stage is not :idle or @is_over() { return none }
+// Returns when the oldest of the waiting keys, which may be Ctrl-C, will have waited too long.
+fn DeskState.key_deadline(self) -> MonotonicTime? {
+  oldest = @typed.first()?.time else @gave_up_at
+  (try oldest) + max_key_wait
+}
+
+fn DeskState.is_overdue(self, now: MonotonicTime) -> Bool {
+  @key_deadline() is some(deadline) and deadline <= now
+}
+
+fn DeskState.start_next(edit self, now: MonotonicTime) -> Command? {
+  // The next key starts if its turn has come within 3 seconds. After that only Ctrl-Q does.
+  claim if result is some(command) and command is not :refit {
+    key = (old @typed)[0]
+    command == if now - key.time < 3s { key.command } else { :quit }
+  }
+
+  if @stage is not :idle { return none }
+
+  // With no command to wait for, the wait is over as soon as it begins.
+  if @is_overdue(now) {
+    @typed.retain(key => key.command is :quit)
+    changed.wake_all()
+  }
+
+  if @is_over() { return none }
 
   // The reader's rows are fitted to the screen before any key acts on them, unless he's leaving.
-  needs_refit = @is_resized and @shown.reader is not none and not @typed.any(may_quit)
+  needs_refit = @is_resized and @shown.reader is not none and not @may_still_quit()
   if needs_refit { @is_resized = false }
-  command: Command = if needs_refit { :refit } else { try @typed.pop_front() }
+  command: Command = if needs_refit { :refit } else { (try @typed.pop_front()).command }
   @stage = :running(command)
+  changed.wake_all()
   command
 }
 
@@ -133,15 +171,30 @@ fn DeskState.set_job(edit self, job: Job?) {
   changed.wake_all()
 }
 
-// If a job is under way, says so, and treats the keys typed ahead as typed during the wait.
-fn DeskState.begin_wait(edit self) {
+fn DeskState.begin_wait_for_job(edit self) {
+  if @job is some(job) { @begin_wait(job) }
+}
+
+// Returns when a wait is due to begin for a key's sake. Ctrl-Q is never held up by one.
+fn DeskState.deadline(self) -> MonotonicTime? {
+  if @stage is :running(command) and command is not :quit { @key_deadline() } else { none }
+}
+
+fn DeskState.begin_wait_for_key(edit self, now: MonotonicTime) {
+  if @deadline() is some(deadline) and deadline <= now {
+    @begin_wait(@job else Job { activity: :working, location: @shown.browser.location })
+  }
+}
+
+// Says what's under way, and treats the keys typed ahead as typed during the wait.
+fn DeskState.begin_wait(edit self, job: Job) {
   claim @shown.is_as_before(old @shown.value)
 
   if @stage is not :running(_) { return }
-  @stage = :waiting(@job else return)
+  @stage = :waiting(job)
   @shown.edit_value(app => app.abandon(none))
   typed_ahead = replace(edit @typed, Deque())
-  for command in typed_ahead { @interrupt(command) }
+  for key in typed_ahead { @interrupt(key) }
   changed.wake_all()
 }
 
@@ -159,8 +212,21 @@ fn DeskState.finish(edit self, take outcome: App) {
 }
 
 // Carries out the commands in order as they come, until its task is canceled.
-pub fn serve() {
-  while changed.wait_for_item(() => Desk.start_next()) is :ok(command) { carry_out(command) }
+pub fn serve() { tasks.cancel_when(carry_out_all, watch_waiting_keys) }
+
+fn carry_out_all() {
+  while changed.wait_for_item(() => Desk.start_next(Clock.monotonic())) is :ok(command) {
+    carry_out(command)
+  }
+}
+
+// A later key has a later deadline, so none is missed during the sleep.
+fn watch_waiting_keys() {
+  while changed.wait_for_item(() => Desk.deadline()) is :ok(deadline) {
+    if tasks.sleep(deadline - Clock.monotonic()) is :woke {
+      Desk.begin_wait_for_key(Clock.monotonic())
+    }
+  }
 }
 
 // The command works on a copy, so the screen shows nothing of it until it has finished, and a
@@ -181,6 +247,6 @@ pub fn carry_out(command: Command) {
 
 // A command does its job first and reads any sides after, so one look is enough.
 fn wait_for_cancel() {
-  if tasks.sleep(disk.patience) is :woke { Desk.begin_wait() }
+  if tasks.sleep(disk.patience) is :woke { Desk.begin_wait_for_job() }
   _ = changed.wait_until(() => Desk.is_canceled())
 }

@@ -230,7 +230,9 @@ test "keys typed ahead act in order if the folder answers within 2 seconds" with
 test "a slow side column isn't a wait, so it drops no keys" with scenarios {
   scenarios.run(main.main, autostart: false, () => {
     browser = start_beside_dead_mount()
-    browser.type_text("{down}{down}{right}g\x11")
+    browser.type_text("{down}{down}{right}")
+    wait(1500ms)  // Both ↓ and → meet the dead mount, and no key may wait 3 seconds.
+    browser.type_text("g\x11")
     expect browser.wait_for_exit(10s) == 0 and browser.stdout() == "/mnt/z\n"
   })
 }
@@ -491,7 +493,7 @@ test "Ctrl-Q, or Esc and Ctrl-C, get him out from behind 30 slow keys" with scen
 }
 
 test "keys whose turn comes within 3 seconds all act" with scenarios {
-  delay = each(0s, 2900ms)
+  delay = each(0s, 2700ms)  // The 30 keys then take a little time themselves.
   scenarios.run(main.main, autostart: false, () => {
     browser = start_among_files()
     stall("/files")

@@ -88,7 +88,7 @@ pub fn Driver.path(self) -> Text { @app.browser.location.path() }
 pub fn Driver.render(edit self) -> Frame {
   with Desk = copy @desk {
     _ = @session.render((edit provider) => with ui.View = edit provider { view.show() })
-    while Desk.start_next() is some(command) { desk.carry_out(command) }
+    while Desk.start_next(Clock.monotonic()) is some(command) { desk.carry_out(command) }
     frame = @session.render((edit provider) => with ui.View = edit provider { view.show() })
     (@app, @desk) = (Desk.app().value, Desk.state())
     frame

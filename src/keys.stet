@@ -9,7 +9,8 @@ pub const reader_hints =
 
 const line_breaks = ascii_set("\r\n")
 
-pub fn gives_up(event: Event) -> Bool { event is :key(:char('c'), :ctrl) }
+// An Esc that comes just before a key is read as Alt, and that mustn't stop Ctrl-C or Ctrl-Q.
+pub fn gives_up(event: Event) -> Bool { event is :key(:char('c'), :ctrl | :ctrl_alt) }
 
 // `page` is how many entries fit on the screen.
 pub fn command_for(event: Event, page: Size) -> Command? {
@@ -37,7 +38,7 @@ pub fn command_for(event: Event, page: Size) -> Command? {
     :key(:backspace, _) | :key(:char('h'), :ctrl) => :erase
     :key(:char('u'), :ctrl) => :clear_filter
     :key(:escape, _) => :escape
-    :key(:char('q'), :ctrl) => :quit
+    :key(:char('q'), :ctrl | :ctrl_alt) => :quit
     else => none
   }
 }

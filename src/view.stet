@@ -38,9 +38,9 @@ pub fn show() {
     Desk.set_area(area)
     ui.intercept_keys(event => {
       if keys.gives_up(event) {
-        Desk.give_up()
+        Desk.give_up(Clock.monotonic())
       } else {
-        Desk.press(keys.command_for(event, area.height) else return false)
+        Desk.press(keys.command_for(event, area.height) else return false, Clock.monotonic())
       }
 
       true
