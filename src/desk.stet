@@ -1,6 +1,7 @@
 // What the screen shares with the task that carries out commands. They're apart so that keys are
 // read and the screen is drawn, however long the disk takes.
 import tasks
+import extra/tui { Frame }
 import ./app { App, Command }
 import ./disk
 import ./location { Location }
@@ -14,7 +15,10 @@ pub shared port Desk = DeskState {
   advance_slide,
   area,
   set_area,
+  drawn,
+  set_drawn,
   press,
+  waiting_count,
   give_up,
   is_over,
   start_next,
@@ -46,12 +50,13 @@ const max_key_wait = 3s
 type TypedKey { command: Command, time: MonotonicTime }
 
 // `shown` is the app as the last command left it, and `typed` has the commands that are yet to
-// start.
+// start. `drawn` is the last frame, until something that it shows changes.
 pub type DeskState {
   shown: Frozen<App>,
   sliding: Slide = Slide.at_rest(),
   room: Area = Area { width: 1, height: 1 },  // The view sets this before any key is read.
   is_resized: Bool = false,
+  drawn: Frozen<Frame>? = none,
   typed: Deque<TypedKey> = Deque(),
   stage: Stage = :idle,
   job: Job? = none,
@@ -77,13 +82,25 @@ fn DeskState.app(self) -> Frozen<App> { @shown }
 
 fn DeskState.slide(self) -> Slide { @sliding }
 
-fn DeskState.advance_slide(edit self) { @sliding.advance() }
+fn DeskState.advance_slide(edit self) {
+  @sliding.advance()
+  @redraw()
+}
 
 fn DeskState.area(self) -> Area { @room }
 
 fn DeskState.set_area(edit self, area: Area) {
   if area == @room { return }
   (@room, @is_resized) = (area, true)
+  changed.wake_all()
+}
+
+fn DeskState.drawn(self) -> Frozen<Frame>? { @drawn }
+
+fn DeskState.set_drawn(edit self, take frame: Frame) { @drawn = Frozen.of(frame) }
+
+fn DeskState.redraw(edit self) {
+  @drawn = none
   changed.wake_all()
 }
 
@@ -109,9 +126,15 @@ fn DeskState.press(edit self, command: Command, now: MonotonicTime) {
 }
 
 fn DeskState.interrupt(edit self, key: TypedKey) {
-  if may_quit(key.command) { @stage = :canceled }
+  if may_quit(key.command) {
+    @stage = :canceled
+    @redraw()
+  }
+
   if key.command is :quit { @typed.push_back(key) }
 }
+
+fn DeskState.waiting_count(self) -> Size { @typed.size }
 
 fn DeskState.give_up(edit self, now: MonotonicTime) {
   if @gave_up_at is none { @gave_up_at = now }
@@ -168,7 +191,7 @@ fn DeskState.start_next(edit self, now: MonotonicTime) -> Command? {
 fn DeskState.set_job(edit self, job: Job?) {
   @job = job
   if @stage is :waiting(_) and job is some(further) { @stage = :waiting(further) }
-  changed.wake_all()
+  @redraw()
 }
 
 fn DeskState.begin_wait_for_job(edit self) {
@@ -195,7 +218,7 @@ fn DeskState.begin_wait(edit self, job: Job) {
   @shown.edit_value(app => app.abandon(none))
   typed_ahead = replace(edit @typed, Deque())
   for key in typed_ahead { @interrupt(key) }
-  changed.wake_all()
+  @redraw()
 }
 
 fn DeskState.finish(edit self, take outcome: App) {
@@ -208,7 +231,7 @@ fn DeskState.finish(edit self, take outcome: App) {
   }
 
   (@stage, @job) = (:idle, none)
-  changed.wake_all()
+  @redraw()
 }
 
 // Carries out the commands in order as they come, until its task is canceled.
@@ -217,6 +240,16 @@ pub fn serve() { tasks.cancel_when(carry_out_all, watch_waiting_keys) }
 fn carry_out_all() {
   while changed.wait_for_item(() => Desk.start_next(Clock.monotonic())) is :ok(command) {
     carry_out(command)
+    let_keys_be_read()
+  }
+}
+
+// A key's wait is only timed once it has been read, so a flood of them mustn't be read at the pace
+// of their commands.
+fn let_keys_be_read() {
+  loop {
+    count = Desk.waiting_count()
+    if tasks.sleep(0s) is not :woke or Desk.waiting_count() == count { return }
   }
 }
 

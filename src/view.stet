@@ -23,7 +23,7 @@ const highlight = Style { reverse: true }
 const warning = Style { color: :yellow, bold: true }
 
 // This runs again after every key, timer or command, so it changes the desk only inside a handler,
-// apart from telling it the screen's size.
+// apart from telling it the screen's size and what it drew.
 pub fn show() {
   // Everything on the screen comes from `draw`, whose claims keep control characters off it.
   claim never uses ui.View except [ui.every, ui.with_size, ui.intercept_keys, ui.quit, ui.canvas]
@@ -46,12 +46,21 @@ pub fn show() {
       true
     })
 
-    ui.canvas((edit frame) => {
-      draw(edit frame, Desk.app().value, Desk.slide(), Desk.awaited(), Clock.now())
-    })
+    ui.canvas((edit frame) => draw_if_changed(edit frame))
   })
 
   if Desk.is_over() { ui.quit() }
+}
+
+// A key that only joins the queue changes nothing on screen. Drawing for each would keep a Ctrl-Q
+// that's behind thousands of them from being read.
+fn draw_if_changed(edit frame: Frame) {
+  if Desk.drawn() is some(drawn) and (drawn.columns, drawn.rows) == (frame.columns, frame.rows) {
+    frame = drawn.value
+  } else {
+    draw(edit frame, Desk.app().value, Desk.slide(), Desk.awaited(), Clock.now())
+    Desk.set_drawn(frame)
+  }
 }
 
 // One row above the columns and two below them are taken.
