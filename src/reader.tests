@@ -125,6 +125,22 @@ test "an empty file opens" {
   expect body(frame) == [" empty file"] and status(frame).ends_with("100%")
 }
 
+test "a search finds what's written to a log that was emptied" {
+  var driver = reading(log_text(100))
+  Fs.write_file("/logs/app.log", "")
+  expect body(driver.press(down)) == [" empty file"]
+  Fs.write_file("/logs/app.log", "ERROR here\n".repeat(50))
+  expect highlight_after(edit driver, "error{enter}") == "ERROR"
+  expect driver.app.reader?.found == Span { start: 0, end: 5 }
+}
+
+test "a move shows what's written to a log that was opened empty" {
+  var driver = reading("")
+  Fs.write_file("/logs/app.log", "hello\n")
+  frame = driver.press(down)
+  expect body(frame) == ["hello"] and status(frame).ends_with("100%")
+}
+
 test "a file that reports a wrong size shows what it held, until End or Ctrl-R" {
   var driver = beside(log_text(99))
   Disk.size.answer_next(:ok(each(0, 4096)))
