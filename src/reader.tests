@@ -1,6 +1,7 @@
 import file_details
 import io
 import system { FakeDisk }
+import unix
 import extra/term_ui as ui
 import ./helpers {
   Driver, back, body, clear_filter, down, end, enter, escape, forward, home, jump, left, log_lines,
@@ -139,6 +140,71 @@ test "a move shows what's written to a log that was opened empty" {
   Fs.write_file("/logs/app.log", "hello\n")
   frame = driver.press(down)
   expect body(frame) == ["hello"] and status(frame).ends_with("100%")
+}
+
+// What Linux says of the disk under /proc and /sys, but also of ramfs and some FUSE mounts.
+const no_storage = unix.DiskSpace { total: 0, free: 0, available: 0, files: 0, files_free: 0 }
+
+// A log's lines are all one size, and those that are true have an error.
+type Lines = List<Bool> where it.size <= 12
+
+fn write_log(log: [Bool]) -> List<Text> {
+  lines = log.map(has_error => Text(if has_error { "an ERROR" } else { "all fine" }))
+  Fs.write_file("/logs/app.log", lines.map(line => line + "\n").join(""))
+  lines
+}
+
+table Action | keys: Str {
+  up         | up
+  down       | down
+  page_down  | page_down
+  home       | home
+  end        | end
+  tabs       | tab + tab
+  next       | enter
+  previous   | previous
+}
+
+// Checks one key against the log as it's just been written, on a screen with 3 rows for it.
+fn check_action(edit driver: Driver, action: Action, log: [Bool]) {
+  lines = write_log(log)
+  top = min(on_screen(driver).start / 9, max(log.size - 3, 0))
+  shown = Span { start: top, end: min(top + 3, log.size) }
+  lit = driver.app.reader?.found.map(found => found.start / 9)
+  frame = driver.press(action.keys)
+  if action is :next | :previous {
+    ahead = match lit {
+      some(line) if shown.has(line) and log[line] => if action is :next {
+        log[line + 1..]
+      } else {
+        log[..line]
+      }
+      else => if action is :next { log[shown.start..] } else { log[..shown.end] }
+    }
+
+    expect status(frame).starts_with("No more matches") == not ahead.has(true)
+    if not ahead.has(true) { return }
+    expect ui.highlighted_text(frame) == "ERROR"
+  }
+
+  rows = lines[on_screen(driver).start / 9..].first_items(3)
+  expect rows.size == min(log.size, 3)
+  expect body(frame) == if log.is_empty() { [Text(" empty file")] } else { copy rows }
+}
+
+test "each move and search sees a log as it is now, however it has changed" (
+  first: Lines,
+  steps: List<(Lines, Action)>,
+  has_storage: Bool,
+) {
+  _ = write_log(first)
+  var driver = Driver.open("/logs", (40, 6))
+  if not has_storage {
+    for _ in 0..=4 * (steps.size + 1) { FileInfo.disk_space.answer_next(:ok(no_storage)) }
+  }
+
+  _ = driver.press("{enter}error")
+  for (log, action) in steps { check_action(edit driver, action, log) }
 }
 
 test "a file that reports a wrong size shows what it held, until End or Ctrl-R" {
