@@ -15,6 +15,7 @@
 12. Pressing Ctrl-D never changes my folder, filter, order, history or bookmarks.
 13. Ctrl-D never hides a name that doesn't begin with a dot.
 14. However many keys I've typed ahead, I can always get out within a few seconds, and Ctrl-Q prints the folder that I last saw.
+15. A search of an ordinary file never says "No more matches" when the file has one in that direction as the search begins.
 
 ## Other rules
 - A filter matches anywhere in a name, and ignores case but not accents. The cursor stays on its entry while that matches, and otherwise goes to the top, as it does if its entry is gone.
@@ -47,9 +48,9 @@ In the reader:
 - Tab and resizing keep the top row's first byte on screen. Several Tabs in a row, or several resizes, keep the byte that the first one kept.
 - A line over 64 KiB may have an extra row break every 64 KiB, between two characters. There and in a search, a letter with its accents or a joined emoji is one character, unless it's over 256 bytes.
 - A search matches the file's own text, and not its stand-ins or hex digits. Matches may overlap, and in hex both the digits and the letters are highlighted.
-- A search goes on from the highlighted match if any of that is on screen. Otherwise Enter finds the first match that starts at or below the screen's top, and Ctrl-P the last that starts at or above its bottom. The row where it starts is centered.
+- A search goes on from the highlighted match if any of that is on screen. Otherwise Enter finds the first match that starts at or below the screen's top, and Ctrl-P the last that starts at or above its bottom. If the file has changed, that's the screen as it would be now. The row where the match starts is centered.
 - A match stays highlighted until he edits the search or leaves, or the file no longer has it there.
-- Every move, search, Tab and resize reads the file that has that name now. If his place is past its end, he sees its end. If a read fails, the status line says why, and the old rows stay. If those were for another screen size, the next scroll only fits them to this one.
-- A file that reports no size, or more than it holds, as in /proc and /sys, is read whole, up to 16 MiB, and is read again only by opening, End and Ctrl-R. The status line says if it's cut.
+- Every move, search, Tab and resize reads the file that has that name now, even if it was empty. If his place is past its end, he sees its end. If a read fails, the status line says why, and the old rows stay. If those were for another screen size, the next scroll only fits them to this one.
+- A file that reports no size, or more than it holds, is read whole, up to 16 MiB. The status line says if it's cut. If it has no disk under it and goes on reporting that size, as in /proc and /sys, it's read again only by opening, End and Ctrl-R.
 - A file's place and search are kept by its path. →, Shift-Tab, Ctrl-D, and the history and bookmark keys do nothing.
 - Opening, reading and searching are waited for as a folder is, with no time limit.

@@ -165,13 +165,14 @@ fn read_up_to(file: io.File, at: Size, max_bytes: Size) -> List<u8> fails io.Err
 // anywhere, so they're known by having no size and no disk under them, and only then by name.
 fn is_kernel_stream(path: Path) -> Bool {
   stat = io.stat(path) catch _ { none }  // Opening it will say what's wrong.
-  if stat?.size != 0 { return false }
-  if FileInfo.disk_space(path) is :ok(space) and space.total > 0 { return false }
+  if stat?.size != 0 or has_storage(path) { return false }
 
   // A link that can't be resolved may lead to a stream in another process's mounts.
   name = target_name(path) catch _ { return true }
   name is "kmsg" | "trace_pipe" | "trace_pipe_raw"
 }
+
+fn has_storage(path: Path) -> Bool { FileInfo.disk_space(path) is :ok(space) and space.total > 0 }
 
 // Returns the file's own name, or if it's a link, the name of what it leads to.
 fn target_name(path: Path) -> Text fails io.Error {

@@ -4,23 +4,34 @@ part of disk
 // A file that doesn't report its true size has to be read whole, up to this many MiB.
 pub const snapshot_mib = 16
 
-pub data Snapshot { bytes: Frozen<List<u8>>, is_cut: Bool = false }
+// `nominal_size` is the size that the file reported, if it has no disk under it.
+pub data Snapshot { bytes: Frozen<List<u8>>, is_cut: Bool = false, nominal_size: Size? = none }
 
 // A file while one command reads it.
 pub type Source = open(io.File, size: Size) | held(Snapshot)
 
-// Lets `use` read the file that has that name now, or else the snapshot if there's one. This waits
-// for as long as its task may. The file isn't kept open, since even closing it can hang.
+// Lets `use` read the file that has that name now, or else the snapshot if that stands for it. This
+// waits for as long as its task may. The file isn't kept open, since even closing it can hang.
 pub fn with_source<R: Owned>(
   location: Location,
   snapshot: Snapshot?,
   use: concurrent fn(Source) -> R fails io.Error,
 ) -> R fails io.Error {
   path = path_of(location)
-  interruptibly(
-    path,
-    () => use(if snapshot is some(held) { :held(held) } else { open_source(path) }),
-  )
+  interruptibly(path, () => {
+    use(
+      if snapshot is some(held) and held.stands_for(path) { :held(held) } else { open_source(path) }
+    )
+  })
+}
+
+// An ordinary file is read whole too, if it's empty or is caught as it changes. So a snapshot only
+// stands for a file that's like those in /proc and /sys, with no disk under it and a size that
+// never changes. It also outlasts such a file, which may end with its process.
+fn Snapshot.stands_for(self, path: Path) -> Bool {
+  nominal = @nominal_size else return false
+  stat = io.stat(path) catch _ { none }
+  stat is none or stat?.size == nominal
 }
 
 const chunk_size = 64 * 1024
@@ -30,10 +41,11 @@ fn open_source(path: Path) -> Source fails io.Error {
   file = open_regular_file(path)
   size = file.size()
   is_size_true = size > 0 and read_up_to(file, 0, chunk_size).size >= min(size, chunk_size)
-  if is_size_true { :open(file, size) } else { :held(read_snapshot(file)) }
+  if is_size_true { return :open(file, size) }
+  :held(read_snapshot(file, if has_storage(path) { none } else { size }))
 }
 
-fn read_snapshot(file: io.File) -> Snapshot fails io.Error {
+fn read_snapshot(file: io.File, nominal_size: Size?) -> Snapshot fails io.Error {
   max_size = snapshot_mib << 20
   var bytes = List<u8>()
   while bytes.size <= max_size {
@@ -44,7 +56,7 @@ fn read_snapshot(file: io.File) -> Snapshot fails io.Error {
 
   is_cut = bytes.size > max_size
   bytes.truncate(max_size)
-  Snapshot { bytes: Frozen.of(bytes), is_cut }
+  Snapshot { bytes: Frozen.of(bytes), is_cut, nominal_size }
 }
 
 pub fn Source.size(self) -> Size {

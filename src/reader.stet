@@ -90,14 +90,14 @@ pub fn Reader.set_search(edit self, typed: Str) { (@sought, @found) = (Filter.ne
 pub fn Reader.find(edit self, direction: Direction, area: Area) -> Bool fails io.Error {
   claim if fails or not result { identical(self, old self) }
 
-  shown = @page.bytes()
-  (from, limit) = if @found is some(found) and found.overlaps(shown) {
-    (found.start + 1, found.start)
-  } else {
-    (shown.start, shown.end)
-  }
-
   self = disk.with_source(@file, @snapshot, source => {
+    shown = @shown_in(source)
+    (from, limit) = if @found_in(source) is some(found) and found.overlaps(shown) {
+      (found.start + 1, found.start)
+    } else {
+      (shown.start, shown.end)
+    }
+
     next = try match direction {
       :forward => search.first_from(source, @sought, from)
       :back => search.last_before(source, @sought, limit)
@@ -110,14 +110,24 @@ pub fn Reader.find(edit self, direction: Direction, area: Area) -> Bool fails io
   true
 }
 
+// Returns the part of the file that would be on screen now, since it may have shrunk or grown.
+fn Reader.shown_in(self, source: Source) -> Span fails io.Error {
+  if source.size() == @page.file_size { return @page.bytes() }
+  Page.read(source, @page.form, @page.area, @top()).bytes()
+}
+
+// Returns the highlighted match, if the file still has it.
+fn Reader.found_in(self, source: Source) -> Span? fails io.Error {
+  if @found is some(found) and search.is_match(source, @sought, found) { found } else { none }
+}
+
 // With `is_fresh`, even a file that's held as a snapshot is read again.
 fn Reader.show(edit self, form: Form, area: Area, at: Size, shift: Int = 0, is_fresh: Bool = false)
     fails io.Error {
   claim if fails { identical(self, old self) }
 
   self = disk.with_source(@file, if is_fresh { none } else { @snapshot }, source => {
-    is_gone = @found is some(found) and not search.is_match(source, @sought, found)
-    kept: Span? = if is_gone { none } else { @found }
+    kept = @found_in(source)
     @showing(source, Page.read(source, form, area, at, shift, kept), kept)
   })
 }

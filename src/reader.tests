@@ -207,13 +207,56 @@ test "each move and search sees a log as it is now, however it has changed" (
   for (log, action) in steps { check_action(edit driver, action, log) }
 }
 
-test "a file that reports a wrong size shows what it held, until End or Ctrl-R" {
-  var driver = beside(log_text(99))
-  Disk.size.answer_next(:ok(each(0, 4096)))
+// Has the log's next lookup report this size.
+fn report_size(size: Size) {
+  _ = io.stat("/logs/app.log")
+  some(:ok(stat)) = FileInfo.stat.calls.last()?.result else panic("there's no log")
+  FileInfo.stat.answer_next(:ok(unix.Metadata { ..stat, size }))
+}
+
+// Opens the log as if it were in /proc or /sys.
+fn open_as_kernel_file(edit driver: Driver, size: Size) {
+  Disk.size.answer_next(:ok(size))
+  FileInfo.disk_space.answer_next(:ok(no_storage))
   expect_log(edit driver, enter, 1, "21%")
+}
+
+test "a file in /proc or /sys shows what it held, until End or Ctrl-R" {
+  var driver = beside(log_text(99))
+  size = each(0, 4096)
+  open_as_kernel_file(edit driver, size)
   Fs.write_file("/logs/app.log", "new")
+  report_size(size)
   expect_log(edit driver, page_down, 22, "42%")
+  report_size(size)
   expect body(driver.press(each(end, reload))) == ["new"]
+}
+
+test "a file in /proc can still be scrolled once it's gone" {
+  var driver = beside(log_text(99))
+  open_as_kernel_file(edit driver, 0)
+  io.remove("/logs/app.log")
+  expect_log(edit driver, page_down, 22, "42%")
+}
+
+test "a log that changes just as its size is asked for is read again by the next key" {
+  var driver = beside(log_text(99))
+  size = each(0, 4000)
+  Disk.size.answer_next(:ok(size))
+  expect_log(edit driver, enter, 1, "21%")
+  Fs.write_file("/logs/app.log", "\n".repeat(size))
+  expect body(driver.press(page_down)) == if size == 0 { [Text(" empty file")] } else { [] }
+}
+
+test "a resize reads an empty log again, and says so if it's gone" {
+  var driver = reading("")
+  Fs.write_file("/logs/app.log", "hello\n")
+  driver.session.resize((70, 24))
+  expect body(driver.press("")) == ["hello"]
+  Fs.write_file("/logs/app.log", "")
+  _ = driver.press(down)
+  io.remove("/logs/app.log")
+  expect status(driver.press(down)).starts_with("Can't read this file: no such file")
 }
 
 test "a file with no size is cut after 16 MiB, and says so" {
