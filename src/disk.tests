@@ -552,3 +552,65 @@ test "whatever stalls and whatever he has typed, he can leave within 5 seconds" 
     expect browser.stdout() == if exit.code == 0 { "{last_folder_seen(browser)}\n" } else { "" }
   })
 }
+
+// Starts in /mnt, whose folder nas and file a.txt can't be looked up until the stall ends.
+fn start_beside_slow_names() -> HostProcess {
+  write_file("/slow/nas/x", "inside x")
+  write_file("/slow/a.txt", "inside a")
+  write_file("/mnt/z", "")
+  main_host().edit_disk(disk => with Fs, Disk, FileInfo, FileControl = edit disk {
+    file_details.make_symlink("/slow/nas", "/mnt/nas") catch _ { panic("no link") }
+    file_details.make_symlink("/slow/a.txt", "/mnt/a.txt") catch _ { panic("no link") }
+  })
+
+  stall("/slow")
+  browser = start_in("/mnt")
+  press(browser, "", "can't be looked up", 2300ms)
+  browser
+}
+
+test "names that were slow to look up open as what they are, with no reload" with scenarios {
+  scenarios.run(main.main, autostart: false, () => {
+    browser = start_beside_slow_names()
+    stall(none)
+    press(browser, enter, "text/hex")
+    expect body(frame(browser)) == ["inside a"]
+    press(browser, left + down + each(enter, right), "inside x")
+    browser.type_text("\x11")
+    expect browser.wait_for_exit(1s) == 0 and browser.stdout() == "/mnt/nas\n"
+  })
+}
+
+// Starts in /mnt, which has only the stalled folder nas, and presses Enter on that.
+fn open_slow_folder() -> HostProcess {
+  write_file("/mnt/nas/x", "inside x")
+  stall("/mnt/nas")
+  browser = start_in("/mnt")
+  press(browser, "", "can't be looked up", 2300ms)
+  press(browser, enter, "Opening", 1m)
+  expect is_opening(browser, "/mnt/nas")
+  browser
+}
+
+test "a folder that can't be looked up is waited for, entered and stepped back from"
+    with scenarios {
+  scenarios.run(main.main, autostart: false, () => {
+    browser = open_slow_folder()
+    stall(none)
+    press(browser, "", "inside x")
+    expect is_on(browser, "/mnt/nas", "x")
+    stall("/mnt/nas")
+    press(browser, back, "can't be looked up", 2300ms)
+    expect is_on(browser, "/mnt", "nas")
+  })
+}
+
+test "Esc cancels that wait, and he stays even once the folder has answered" with scenarios {
+  scenarios.run(main.main, autostart: false, () => {
+    browser = open_slow_folder()
+    press(browser, escape, "Type to filter")
+    stall(none)
+    press(browser, "", "Type to filter", 10s)
+    expect is_on(browser, "/mnt", "nas")
+  })
+}
