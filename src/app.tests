@@ -3,8 +3,8 @@ import io
 import system
 import unix
 import ./helpers {
-  Driver, back, forward, disk_with, down, end, escape, jump, left, mark, next_order, reload,
-  reverse_order, right,
+  Driver, back, forward, disk_with, down, end, enter, escape, jump, left, mark, next_order, reload,
+  reverse_order, right, status,
 }
 
 with Fs, Disk, FileInfo, FileControl = disk_with([
@@ -325,4 +325,46 @@ test "a device isn't opened" {
   expect driver.cursor_after("tape") == "tape"
   expect driver.rows(:preview) == ["a pipe, socket or device"]
   expect driver.app.browser.column.selected()?.kind == :special and Disk.open never called
+}
+
+type Thing = folder | locked_folder | file | locked_file | pipe | broken_link | link_to_folder
+
+fn make(thing: Thing) {
+  match thing {
+    :folder | :locked_folder => io.make_folders("/things/it")
+    :file | :locked_file => Fs.write_file("/things/it", "text")
+    :pipe => file_details.make_pipe("/things/it", 0o600)
+    :broken_link => file_details.make_symlink("/nowhere", "/things/it")
+    :link_to_folder => file_details.make_symlink("/top", "/things/it")
+  }
+
+  if thing is :locked_folder | :locked_file { file_details.chmod("/things/it", 0) }
+}
+
+// What the heading and the status line say after Enter.
+table opening(thing: Thing) -> (Str, Str) {
+  :folder                        => ("/things/it", "Type to filter 0/0")
+  :link_to_folder                => ("/things/it", "Type to filter 1/4")
+  :file                          => ("/things/it", "Type to search 100%")
+  :locked_folder or :locked_file => ("/things", "Can't open /things/it: access is denied")
+  :pipe                          => ("/things", "Can't open /things/it: it's a pipe, socket or device")
+  :broken_link                   => ("/things", "Can't open /things/it: no such file or folder")
+}
+
+test "a name that wasn't listed as a folder opens as what it is now, or he's told why not" {
+  listed: Thing? = each(none, some(:file), some(:pipe), some(:broken_link))
+  actual = each(Thing.all)
+  io.make_folders("/things")
+  make(listed else actual)
+  if listed is none { file_details.chmod("/things", 0o400) }  // Its names can't be looked up.
+  var driver = Driver.open("/things")
+  file_details.chmod("/things", 0o700)
+  if listed is not none {
+    io.remove("/things/it")
+    make(actual)
+  }
+
+  frame = driver.press(each(enter, right))
+  (heading, status_line) = opening(actual)
+  expect frame.text().words().first() == heading and status(frame) == status_line
 }
