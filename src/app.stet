@@ -270,8 +270,7 @@ fn App.visit(edit self, folder: Location, take entries: List<Entry>, through: Te
 }
 
 fn App.enter(edit self) {
-  entry = @browser.column.selected() else return
-  if entry.kind is :folder { @go_to(@browser.location.child(entry.name)) }
+  if @browser.selection() is some(folder) { @go_to(folder) }
 }
 
 // Passes over any folder that's gone or can't be read, which would otherwise trap him below it.

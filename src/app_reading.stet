@@ -4,12 +4,9 @@ part of app
 pub fn App.handle(edit self, command: Command) {
   // The columns get each command that's meant for them, so `run`'s claims apply. Opening or reading
   // a file leaves them alone.
-  spec is_for_columns = old @reader is none
-    and command is not :find_previous
-    and (old self).file_opened_by(command) is none
-  claim App.run.calls.size == if is_for_columns { 1 } else { 0 }
+  claim App.run.calls.size == if (old self).gives_columns(command) { 1 } else { 0 }
   claim before App.run(_, passed) { passed == command }
-  claim is_for_columns or @has_columns_of(old self)
+  claim (old self).gives_columns(command) or @has_columns_of(old self)
   claim if @reader is not none { @has_columns_of(old self) }
 
   // A read that fails, or a search that finds nothing, moves nothing. A resize keeps an old notice.
@@ -22,22 +19,27 @@ pub fn App.handle(edit self, command: Command) {
 
   if @reader is not none { return @read(command) }
   if command is :find_previous { return }  // It doesn't even close a question.
-  if @file_opened_by(command) is some(file) { @open_file(file) } else { @run(command) }
+  if @file_opened_by(command) is some(file) and @open_unless_folder(file) { return }
+  @run(command)
 }
 
-// Anything but a folder is tried, so that he's told why it can't be read.
+// Anything that wasn't listed as a folder is tried, so that he's told why it can't be read.
 fn App.file_opened_by(self, command: Command) -> Location? {
   if @prompt is not none or command is not :enter | :enter_or_find { return none }
   if @browser.column.selected()?.kind == :folder { none } else { @browser.selection() }
 }
 
-fn App.open_file(edit self, file: Location) {
+// Returns false if it's a folder after all, as a name that couldn't be looked up may be.
+fn App.open_unless_folder(edit self, file: Location) -> Bool {
   Desk.set_job(Job { activity: :opening, location: file })
   @notice = none
   @reader = Reader.open(file, @places.get(file) else Place {}, Desk.area()) catch e {
+    if e.reason is :is_folder { return false }
     @notice = :cant_open(file, e.reason)
-    return
+    none
   }
+
+  true
 }
 
 fn App.read(edit self, command: Command) {

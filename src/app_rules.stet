@@ -9,11 +9,18 @@ spec fn App.letter_marked_by(self, command: Command) -> Char? {
 // The folder that the command asks for: the one under the cursor, or a bookmark.
 spec fn App.goal_of(self, command: Command) -> Location? {
   match (@prompt, command) {
-    (none, :enter | :enter_or_find) if @browser.column.selected()?.kind == :folder =>
-      @browser.selection()
+    (none, :enter | :enter_or_find) => @browser.selection()
     (some(:jump), _) if letter_of(command) is some(letter) => @bookmarks.get(letter)
     else => none
   }
+}
+
+// The command is for the columns, unless it opened a file or failed to. A name that turned out to
+// be a folder is theirs.
+spec fn App.gives_columns(self, command: Command) -> Bool {
+  @reader is none
+    and command is not :find_previous
+    and (@file_opened_by(command) is none or any Reader.open failed e { e.reason is :is_folder })
 }
 
 // It was tried, and couldn't be listed.

@@ -6,8 +6,8 @@ import extra/term_ui as ui
 import extra/tui
 import server/scenarios { HostProcess, becomes_true, main_host, start_command, wait, write_file }
 import ./helpers {
-  Third, back, body, down, end, enter, escape, forward, jump, left, log_lines, log_text, mark,
-  next_order, page_down, reload, right, status, up,
+  Third, back, body, clear_filter, down, end, enter, escape, forward, jump, left, log_lines,
+  log_text, mark, next_order, page_down, reload, right, status, up,
 }
 import ./main
 
@@ -553,29 +553,18 @@ test "whatever stalls and whatever he has typed, he can leave within 5 seconds" 
   })
 }
 
-// Starts in /mnt, whose folder nas and file a.txt can't be looked up until the stall ends.
-fn start_beside_slow_names() -> HostProcess {
-  write_file("/slow/nas/x", "inside x")
-  write_file("/slow/a.txt", "inside a")
-  write_file("/mnt/z", "")
-  main_host().edit_disk(disk => with Fs, Disk, FileInfo, FileControl = edit disk {
-    file_details.make_symlink("/slow/nas", "/mnt/nas") catch _ { panic("no link") }
-    file_details.make_symlink("/slow/a.txt", "/mnt/a.txt") catch _ { panic("no link") }
-  })
-
-  stall("/slow")
-  browser = start_in("/mnt")
-  press(browser, "", "can't be looked up", 2300ms)
-  browser
-}
-
 test "names that were slow to look up open as what they are, with no reload" with scenarios {
+  slow = each("a.txt", "nas")  // The fake disk stalls one path at a time.
   scenarios.run(main.main, autostart: false, () => {
-    browser = start_beside_slow_names()
+    for path in ["a.txt", "nas/x"] { write_file("/mnt/{path}", "inside {path}") }
+    stall("/mnt/{slow}")
+    browser = start_in("/mnt")
+    press(browser, "", "a.txt", 2300ms)
+    expect column(browser, :middle).has(slow)  // It has no size or slash.
     stall(none)
-    press(browser, enter, "text/hex")
-    expect body(frame(browser)) == ["inside a"]
-    press(browser, left + down + each(enter, right), "inside x")
+    press(browser, "txt{enter}", "text/hex")
+    expect body(frame(browser)) == ["inside a.txt"]
+    press(browser, "{left}{clear_filter}nas{each(enter, right)}", "inside nas/x")
     browser.type_text("\x11")
     expect browser.wait_for_exit(1s) == 0 and browser.stdout() == "/mnt/nas\n"
   })
