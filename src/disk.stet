@@ -142,6 +142,7 @@ fn read_regular_file(path: Path, max_bytes: Size) -> List<u8> fails io.Error {
   // A file that has a size is only refused if the system won't open or read it.
   claim if fails {
     (is_kernel_stream returned true and any io.stat(_) returned stat { stat?.size == 0 })
+      or any io.stat(_) returned stat { stat?.kind == :folder }
       or file_details.open_regular_file failed _
       or io.File.read_at failed _
   }
@@ -150,7 +151,11 @@ fn read_regular_file(path: Path, max_bytes: Size) -> List<u8> fails io.Error {
 }
 
 fn open_regular_file(path: Path) -> io.File fails io.Error {
-  if is_kernel_stream(path) { fail io.error(path, :not_file) }
+  stat = io.stat(path) catch _ { none }  // Opening it will say what's wrong.
+
+  // Opening would say this too, but only after four more calls on what may be a slow disk.
+  if stat?.kind == :folder { fail io.error(path, :is_folder) }
+  if is_kernel_stream(path, stat) { fail io.error(path, :not_file) }
   file_details.open_regular_file(path)
 }
 
@@ -163,8 +168,7 @@ fn read_up_to(file: io.File, at: Size, max_bytes: Size) -> List<u8> fails io.Err
 
 // Linux calls these regular files, but they behave as pipes do. /proc and /sys can be mounted
 // anywhere, so they're known by having no size and no disk under them, and only then by name.
-fn is_kernel_stream(path: Path) -> Bool {
-  stat = io.stat(path) catch _ { none }  // Opening it will say what's wrong.
+fn is_kernel_stream(path: Path, stat: system.Stat?) -> Bool {
   if stat?.size != 0 or has_storage(path) { return false }
 
   // A link that can't be resolved may lead to a stream in another process's mounts.
