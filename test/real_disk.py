@@ -3,9 +3,7 @@
 import os
 import re
 import subprocess
-import sys
 
-sys.dont_write_bytecode = True
 from terminal import *
 
 

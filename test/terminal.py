@@ -13,6 +13,7 @@ import time
 RIGHT, LEFT, DOWN, END, QUIT = b"\x1b[C", b"\x1b[D", b"\x1b[B", b"\x1b[F", b"\x11"
 UP, PAGE_UP, PAGE_DOWN, HOME, ESCAPE = b"\x1b[A", b"\x1b[5~", b"\x1b[6~", b"\x1b[H", b"\x1b[27u"
 ENTER, PREVIOUS, CLEAR, DOTS, GIVE_UP = b"\r", b"\x10", b"\x15", b"\x04", b"\x03"
+REPAINT = b"\x0c"
 TOP = os.path.realpath(b".")
 
 
@@ -52,6 +53,24 @@ class Browser:
         seconds = time.monotonic() - began
         print(f"{seconds:6.3f} s until {expected}")
         return seconds
+
+    def watch(self, keys, expected):
+        """Like `press`, but has the whole screen repainted again and again. Returns the seconds
+        that it took, and the longest that the program took to answer."""
+        began, pause = time.monotonic(), 0
+        os.write(self.terminal, keys)
+        while True:
+            self.drawn, asked = b"", time.monotonic()
+            os.write(self.terminal, REPAINT)
+            while b"quit" not in self.drawn:
+                assert self.read(), f"it ended before {expected}: {self.drawn[-2000:]}"
+            pause = max(pause, time.monotonic() - asked)
+            seconds = time.monotonic() - began
+            if expected in self.drawn:
+                print(f"{seconds:6.3f} s until {expected}, frozen for {pause:.3f} s at most")
+                return seconds, pause
+            assert seconds < 120, f"it didn't show {expected}: {self.drawn[-2000:]}"
+            time.sleep(0.02)
 
     def peak_megabytes(self):
         with open(f"/proc/{self.process.pid}/status") as status:
