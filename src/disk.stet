@@ -88,6 +88,10 @@ const batch_time = 100ms
 fn look_up_all(folder: Str, names: [Text]) -> List<Entry> {
   claim has_names(result, names)
 
+  // The work that's done once time is up doesn't grow with the folder.
+  claim before look_up_batch { last is_cut_short returned false }
+  claim before look_up_each(_, batch) { batch.size <= batch_size }
+
   var entries = List<Entry>()
   while names.size - entries.size > batch_size {
     entries.append(look_up_batch(folder, names[entries.size..entries.size + batch_size]))

@@ -31,5 +31,27 @@ def passing_and_cancelling():
     assert browser.end(GIVE_UP, within=1) == (130, b"")
 
 
+def every_command_inside():
+    """Ctrl-C can't act until the screen answers, so no command may freeze that."""
+    browser = Browser("top")
+    for keys, expected in [
+        (DOWN, b"2/3"),
+        (ENTER, b"1/1000000"),
+        (TAB, b"largest"),
+        (TAB, b"newest"),
+        (TAB, b"A to Z"),
+        (DOTS, b"hidden"),
+        (b"p", b"Filter"),
+        (TAB, b"largest"),
+    ]:
+        assert browser.watch(keys, expected)[1] < 1
+
+    # Nor may it wait for a sort to end.
+    os.write(browser.terminal, TAB)
+    time.sleep(0.1)
+    assert browser.end(GIVE_UP, within=1) == (130, b"")
+
+
 make_folders()
 passing_and_cancelling()
+every_command_inside()
