@@ -39,8 +39,7 @@ pub fn list(folder: Location) -> List<Entry> fails io.Error {
 
   path = path_of(folder)
   entries = look_up_all(folder.path().trim_suffix("/"), read_names(path))
-  if is_cut_short() { fail io.error(path, :busy) }
-  entries
+  entries else fail io.error(path, :busy)
 }
 
 // If so, lookups were given up before they'd had their time.
@@ -85,8 +84,9 @@ spec fn has_names(entries: [Entry], names: [Text]) -> Bool {
 const batch_size = 500
 const batch_time = 100ms
 
-fn look_up_all(folder: Str, names: [Text]) -> List<Entry> {
-  claim has_names(result, names)
+// Returns none if the wait is cut short.
+fn look_up_all(folder: Str, names: [Text]) -> List<Entry>? {
+  claim if result is some(entries) { has_names(entries, names) } else { is_cut_short returned true }
 
   // The work that's done once time is up doesn't grow with the folder.
   claim before look_up_batch { last is_cut_short returned false }
@@ -94,11 +94,12 @@ fn look_up_all(folder: Str, names: [Text]) -> List<Entry> {
 
   var entries = List<Entry>()
   while names.size - entries.size > batch_size {
+    if is_cut_short() { return none }
     entries.append(look_up_batch(folder, names[entries.size..entries.size + batch_size]))
   }
 
   entries.append(look_up_each(folder, names[entries.size..]))
-  entries
+  if is_cut_short() { none } else { entries }
 }
 
 fn look_up_batch(folder: Str, names: [Text]) -> List<Entry> {
