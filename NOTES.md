@@ -28,11 +28,12 @@
 - The hints fit in 80 columns.
 - A file is hex if its first 64 KiB have a NUL, or if over a tenth of their characters are invalid UTF-8 or unusual controls. So UTF-16 is hex. The preview doesn't scroll.
 - Pipes, sockets, devices and the kernel's streams kmsg, trace_pipe and trace_pipe_raw are never read, wherever /proc and /sys are mounted. A file that isn't found, opened and read within 2 seconds is given up, and its preview says that it's busy.
-- A side column whose folder isn't listed within 2 seconds says that it's busy, and is tried again when it's next read. In a folder that he opens, a name that isn't looked up within 2 seconds is listed as one that can't be looked up.
+- A side column whose folder isn't listed within 2 seconds, however large it is, says that it's busy, and is tried again when it's next read. In a folder that he opens, a name that isn't looked up within 2 seconds is listed as one that can't be looked up.
 - Enter or → on a name that wasn't listed as a folder opens whatever it turns out to be, with no time limit. A folder is entered, a file is read, and otherwise the status line says why not.
 - Opening a folder has no time limit. Keys typed ahead act afterwards, in order, if it's listed within 2 seconds. Otherwise the status line says "Opening" until he arrives, and of all the keys that are waiting or typed meanwhile, Esc cancels, Ctrl-Q quits where he still is, and the rest are dropped. Cancelling a jump also closes its question.
-- Once any key has waited 3 seconds for its turn, the command that's under way becomes such a wait too. If it isn't opening, reading or searching, the status line says "Working in" and the folder. Keys whose turn comes sooner act in order.
+- Once any key has waited 3 seconds for its turn, the command that's under way becomes such a wait too. If it isn't opening, reading or searching, the status line says "Working in" and the folder. The wait ends with that command, which may be at once. Keys whose turn comes sooner act in order.
 - Ctrl-C doesn't wait for the keys typed before it, unless Esc or Ctrl-Q is among them. It also ends the wait for the starting folder.
+- Even in or beside a huge folder, Ctrl-C and the key after a cancel act within a second.
 - Ctrl-Q and Ctrl-C end the program within 5 seconds. They work with Alt too, since that's how they arrive straight after an Esc.
 - Control characters are drawn as pictures such as ␛, or as �. In text, LF and CR LF start a row, but a lone CR isn't a line break. Tab stops are 4 apart.
 - The printed path has those stand-ins if standard output is a terminal. A pipe or a file gets its exact bytes and a newline, with a / between them if the path ends in a line feed.

@@ -299,16 +299,23 @@ const streams: List<Text> = [
   "/sys/kernel/debug/tracing/per_cpu/cpu0/trace_pipe_raw",
 ]
 
+// A folder is opened to be listed, by a path that only a folder can have.
+fn files_opened() -> Size {
+  Disk.open.calls.count(
+    call => not (call.args.at is :path(path) and path.display().ends_with("/."))
+  )
+}
+
 test "the kernel's streams aren't read, wherever they're mounted and even through a link" {
   stream = each("", "/host", "/srv/chroot") + each(streams)
   Fs.write_file(stream, "")
   file_details.make_symlink(system.any_path(stream), "/top/art/a-link")
   FileInfo.disk_space.answer_next(:ok(no_storage))
-  opened = Disk.open.calls.size
+  opened = files_opened()
   var driver = Driver.open(each("/top/art", stream.cut_last('/').0))
-  expect driver.rows(:preview) == ["a pipe, socket or device"] and Disk.open.calls.size == opened
+  expect driver.rows(:preview) == ["a pipe, socket or device"] and files_opened() == opened
   FileInfo.disk_space.answer_next(:ok(no_storage))
-  expect driver.press(right).text().contains("Can't open") and Disk.open.calls.size == opened
+  expect driver.press(right).text().contains("Can't open") and files_opened() == opened
 }
 
 test "an ordinary file isn't taken for a kernel stream, wherever it is" {
@@ -324,7 +331,7 @@ test "a device isn't opened" {
   var driver = Driver.open("/dev")
   expect driver.cursor_after("tape") == "tape"
   expect driver.rows(:preview) == ["a pipe, socket or device"]
-  expect driver.app.browser.column.selected()?.kind == :special and Disk.open never called
+  expect driver.app.browser.column.selected()?.kind == :special and files_opened() == 0
 }
 
 type Thing = folder | locked_folder | file | locked_file | pipe | broken_link | link_to_folder

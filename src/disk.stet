@@ -57,22 +57,30 @@ fn list_names(path: Path) -> List<Text> fails io.Error {
   // The names are the system's, and are only refused if the system refuses them.
   claim if succeeds {
     any io.list_names(_) returned names { result == names }
-      or any list_names_patiently(_) returned names { result == names }
+      or any list_names_in_batches(_) returned names { result == names }
   } else {
     io.list_names failed _
   }
 
-  io.list_names(path) catch io.Error { reason: :busy, .. } { list_names_patiently(path) }
+  list_names_in_batches(path) catch _ { io.list_names(path) }
 }
 
-// `io.list_names` gives up after 30 seconds. This never does, but it can't open every folder that
-// the other can list, such as one that may not be searched.
-fn list_names_patiently(path: Path) -> List<Text> fails io.Error {
+// `io.list_names` gives up after 30 seconds, and freezes the screen while it sorts a huge folder.
+// This does neither, but it can't open every folder that the other can list, such as one that may
+// not be searched.
+fn list_names_in_batches(path: Path) -> List<Text> fails io.Error {
   folder = io.Folder.open_to_read(path)
-  match FileInfo.read_folder(folder.handle) {
-    :ok(found) => found.map(entry => entry.text()).sorted()
-    :failed(reason) => fail io.error(path, reason)
+  var names = List<Text>()
+  loop {
+    match FileInfo.read_names(folder.handle, false) {
+      :ok([]) => break
+      :ok(batch) => names.append(batch.map(entry => entry.text()))
+      :failed(reason) => fail io.error(path, reason)
+    }
   }
+
+  // In this order they're quicker to look up, and then to sort as entries.
+  cores.compute(() => names.sorted()) else fail io.error(path, :busy)
 }
 
 spec fn has_names(entries: [Entry], names: [Text]) -> Bool {
