@@ -49,6 +49,28 @@ test "a row takes the full width" {
   expect body(reading("x".repeat(81)).press("")) == ["x".repeat(80), "x"]
 }
 
+test "text with soft hyphens fills its rows, and breaks at those or at spaces" {
+  line = "Die Ge-sell-schaft bit-tet um Ver-ständ-nis. ".repeat(4)
+  var driver = beside(line.replace("-", "\u{ad}"))
+  expect driver.rows(:preview).map(row => row.replace("\u{ad}", "-")) == [
+    "Die Ge-sell-schaft bit-tet um Ver-",
+    "ständ-nis. Die Ge-sell-schaft bit-tet",
+    "um Ver-ständ-nis. Die Ge-sell-schaft",
+    "bit-tet um Ver-ständ-nis. Die Ge-sell-",
+    "schaft bit-tet um Ver-ständ-nis.",
+  ]
+  expect body(driver.press(enter)).map(row => row.replace("\u{ad}", "-")) == [
+    "Die Ge-sell-schaft bit-tet um Ver-ständ-nis. Die Ge-sell-schaft bit-tet um Ver-",
+    "ständ-nis. Die Ge-sell-schaft bit-tet um Ver-ständ-nis. Die Ge-sell-schaft bit-",
+    "tet um Ver-ständ-nis.",
+  ]
+}
+
+test "text with Japanese spaces or em spaces fills its rows" {
+  rows = body(reading(each("a\u{3000}", "ab\u{2003}").repeat(60)).press(""))
+  expect rows.map(row => row.count("a")) == [27, 27, 6]
+}
+
 test "a file opens in its preview's form, whatever its name or its end" {
   var driver = reading(log_text(7000) + "\x00\x1b[2Jend", "photo.png")
   expect body(driver.press(end)).last() == "␀␛[2Jend"
