@@ -1,3 +1,5 @@
+import unicode
+
 fn rows_of(line: [u8], width: Size) -> List<Row> {
   line_rows(line, width, Span { start: 100, end: 100 + line.size + 1 })
 }
@@ -37,6 +39,50 @@ test "a line's rows share out its bytes, and each shows its own" (
   }
 
   expect start == 100 + line.size + 1
+}
+
+// What may end a syllable. Of the spaces, the first is the ordinary one and the last is wide.
+const joints: List<Text> = [
+  "\u{ad}",
+  "\u{200b}",
+  "\u{2010}",
+  " ",
+  "\u{1680}",
+  "\u{2000}",
+  "\u{2002}",
+  "\u{2003}",
+  "\u{2009}",
+  "\u{200a}",
+  "\u{205f}",
+  "\u{3000}",
+]
+
+const letters: List<Text> = ["a", "é", "e\u{301}", "ж", "a\u{2060}b"]
+
+type Syllable { letter: Letter, length: Length, joint: Joint }
+type Letter = Int where 0 <= it < letters.size
+type Length = Int where 1 <= it <= 4
+type Joint = Int where 0 <= it < joints.size
+type Room = Int where 9 <= it <= 30  // Any one syllable fits.
+
+fn ink_width(text: Str) -> Size { tui.display_width(unicode.trim(text)) }
+
+test "each row has as many whole syllables as fit when they're drawn" (
+  syllables: List<Syllable>,
+  width: Room,
+) {
+  var expected: List<Text> = [""]
+  for syllable in syllables {
+    text = letters[syllable.letter].repeat(syllable.length) + joints[syllable.joint]
+    last = expected.size - 1
+    if ink_width(expected[last] + text) <= width {
+      expected[last].add(text)
+    } else {
+      expected.push(text)
+    }
+  }
+
+  expect rows_of(expected.join(""), width).map(row => row.text) == expected
 }
 
 test "a hex row makes room for its file's longest offset" {
