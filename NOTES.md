@@ -36,6 +36,7 @@
 - Even in or beside a huge folder, Ctrl-C and the key after a cancel act within a second.
 - Ctrl-Q and Ctrl-C end the program within 5 seconds. They work with Alt too, since that's how they arrive straight after an Esc.
 - Control characters are drawn as pictures such as ␛, or as �. In text, LF and CR LF start a row, but a lone CR isn't a line break. Tab stops are 4 apart.
+- Wrapped rows fill the width. Spaces of any width may pass the edge. A soft hyphen takes a column wherever it is, and a row may end after it.
 - The printed path has those stand-ins if standard output is a terminal. A pipe or a file gets its exact bytes and a newline, with a / between them if the path ends in a line feed.
 - A link is marked with @. Once entered it stays in the path, so going up returns through it. Links in the starting path are resolved.
 - A folder that can't be listed isn't entered, and the status line says why. Going up and the history pass over such a folder. If it's the starting folder, the program exits with 1.

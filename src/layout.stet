@@ -1,4 +1,5 @@
 // Lays a file's bytes out in rows, as wrapped text or as hex.
+import unicode
 import extra/tui
 import ./characters
 import ./printable
@@ -60,13 +61,21 @@ fn marked_in(origins: [Size], found: Span?) -> List<Span> {
   if start < end { [Span { start, end }] } else { [] }
 }
 
+// `tui.wrap` gives a soft hyphen no room, though it's drawn in a column. So it's given this
+// Armenian hyphen instead, which has as many bytes and also lets a row end.
+const soft_hyphen = "\u{ad}"
+const drawn_hyphen = "\u{58a}"
+
 // Returns where in the text each of its rows ends. Even an empty text has a row.
 fn row_ends(shown: Str, width: Size) -> List<Size> {
   if shown.is_empty() { return [0] }
   var ends = List<Size>(), start = 0
-  for runs in tui.wrap([tui.Run { text: shown }], width) {
+  for runs in tui.wrap([tui.Run { text: shown.replace(soft_hyphen, drawn_hyphen) }], width) {
     end = start + runs.sum(run => run.text.size)
-    for split in splits_if_wide(shown[start..end].trim_end(), width) { ends.push(start + split) }
+
+    // Spaces of any kind may pass the edge.
+    (words, _) = unicode.split_suffix_where(shown[start..end], char => char.is_space())
+    for split in splits_if_wide(words, width) { ends.push(start + split) }
     ends.push(end)
     start = end
   }
@@ -86,7 +95,7 @@ fn splits_if_wide(row: Str, width: Size) -> List<Size> {
   splits
 }
 
-// Any number of spaces may pass a row's edge. This keeps no more than could be seen.
+// Any number of spaces may pass a row's edge. This keeps no more plain ones than could be seen.
 fn fitted(row: Str, width: Size) -> Str { row.first_bytes(row.trim_end().size + width) }
 
 // The preview is narrow, so tab stops are closer than a terminal's.

@@ -1,4 +1,5 @@
 import random
+import unicode
 import extra/tui
 
 fn is_text(sample: [u8]) -> Bool { Preview.of(sample) is :text(_) }
@@ -72,7 +73,11 @@ type Width = Int where 10 <= it <= 100
 
 test "wrapping loses nothing but spaces, and every row fits" (text: Text, width: Width) {
   rows = text_rows(text, width, 1_000_000)
-  expect rows.all(row => tui.display_width(row) <= width)
+  for row in rows {
+    (words, _) = unicode.split_suffix_where(row, char => char.is_space())
+    expect tui.display_width(words) <= width
+  }
+
   lines = text.lines().map(line => printable.of(line.replace("\t", "")))
   expect rows.join("").replace(" ", "") == lines.join("").replace(" ", "")
 }
