@@ -1,8 +1,6 @@
 // Carries out the user's commands, reading the disk as they need.
 part app_reading, app_rules
 
-import cores
-import runtime
 import system { FsError }
 import tasks
 import unicode
@@ -189,7 +187,6 @@ pub fn App.abandon(edit self, notice: Notice?) { (@prompt, @notice) = (none, not
 
 fn App.carry_out(edit self, command: Command) {
   filter = @browser.column.filter.typed
-  order = @browser.order
   match command {
     :move_cursor(motion) => @browser.move_cursor(motion)
     :enter | :enter_or_find => @enter()
@@ -197,8 +194,8 @@ fn App.carry_out(edit self, command: Command) {
     :step(direction) => @step(direction)
     :ask(prompt) => @prompt = prompt
     :reload => @go_to(@browser.location)
-    :next_order => in_background(edit @browser, (edit browser) => browser.sort(order.next()))
-    :reverse_order => in_background(edit @browser, (edit browser) => browser.sort(order.reversed()))
+    :next_order => @browser.sort(@browser.order.next())
+    :reverse_order => @browser.sort(@browser.order.reversed())
     :toggle_dots => @browser.toggle_dots()
     :typed(text) => @browser.set_filter(filter + text)
     :erase => @browser.set_filter(without_last_grapheme(filter))
@@ -207,16 +204,6 @@ fn App.carry_out(edit self, command: Command) {
     :escape | :quit => @wants_to_quit = true
     :find_previous | :refit => {}
   }
-}
-
-// Sorting a huge folder takes seconds, so another thread does it while the screen answers. A cancel
-// ends the whole command there, since nothing that it finds would be kept.
-inline fn in_background(edit browser: Browser, change: pure fn(edit Browser)) {
-  browser = cores.compute(() => {
-    var changed = browser
-    change(edit changed)
-    changed
-  }) else runtime.abort_task(:transient("canceled"))
 }
 
 fn letter_of(command: Command) -> Char? {
@@ -277,9 +264,12 @@ fn App.go_to(edit self, folder: Location) {
   @visit(folder, entries, none)
 }
 
-fn App.visit(edit self, folder: Location, take entries: List<Entry>, through: Text?) {
+fn App.visit(edit self, folder: Location, entries: List<Entry>, through: Text?) {
+  claim @browser.location == folder
+  claim if through is some(name) { @browser.column.is_on_if_listed(name) }
+
   @history.visit(folder)
-  in_background(edit @browser, (edit browser) => browser.arrive(folder, entries, through))
+  @browser.arrive(folder, entries, through)
 }
 
 fn App.enter(edit self) {
@@ -320,7 +310,7 @@ fn App.step(edit self, direction: Direction) {
     entries = @try_list(folder) else continue
     @history.move_to(position)
     through = if direction is :back { @history.way_out(position) } else { none }
-    return in_background(edit @browser, (edit browser) => browser.arrive(folder, entries, through))
+    return @browser.arrive(folder, entries, through)
   }
 
   if @notice is none { @notice = :history_ends(direction) }

@@ -57,13 +57,14 @@ pub fn Browser.sort(edit self, order: Order) {
   claim @column.filter == old @column.filter
 
   @order = order
-  @column = Column.new(order.sorted(copy @column.entries.value), @column.spot(), @column.dots)
+  @column =
+    Column.new(order.sorted_in_background(@column.entries.value), @column.spot(), @column.dots)
 }
 
 // Goes to a folder that holds `entries`. If he's going back, `through` is the entry that he came
 // through.
-pub fn Browser.arrive(edit self, folder: Location, take entries: List<Entry>, through: Text?) {
-  claim @location == folder and is_permutation(@column.entries.value, old entries)
+pub fn Browser.arrive(edit self, folder: Location, entries: List<Entry>, through: Text?) {
+  claim @location == folder and is_permutation(@column.entries.value, entries)
 
   // Going back puts the cursor on the entry that he came through, if it's still there.
   claim if through is some(name) { @column.is_on_if_listed(name) }
@@ -94,5 +95,5 @@ pub fn Browser.arrive(edit self, folder: Location, take entries: List<Entry>, th
 
   @spots[@location] = @column.spot()
   @location = folder
-  @column = Column.new(@order.sorted(entries), spot, dots)
+  @column = Column.new(@order.sorted_in_background(entries), spot, dots)
 }

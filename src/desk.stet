@@ -165,8 +165,8 @@ fn DeskState.is_overdue(self, now: MonotonicTime) -> Bool {
 fn DeskState.start_next(edit self, now: MonotonicTime) -> Command? {
   // The next key starts if its turn has come within 3 seconds. After that only Ctrl-Q does.
   claim if result is some(command) and command is not :refit {
-    key = (old @typed)[0]
-    command == if now - key.time < 3s { key.command } else { :quit }
+    (old @typed).first() is some(key)
+      and command == if now < key.time + 3s { key.command } else { :quit }
   }
 
   if @stage is not :idle { return none }

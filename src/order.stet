@@ -1,4 +1,6 @@
 // How folders are sorted. Subfolders always come before files.
+import cores
+import runtime
 import ./entry { Entry }
 
 pub table SortKey | title: Str      | reversed_title: Str {
@@ -54,6 +56,15 @@ pub fn Order.sorted(self, take entries: List<Entry>) -> Frozen<List<Entry>> {
   if @is_reversed { entries.reverse() }
   entries.sort_by(entry => entry.kind is not :folder)
   Frozen.of(entries)
+}
+
+// Sorting a huge folder takes seconds, so this has another thread do it while the screen answers.
+// A cancel ends the whole command here, since nothing that it finds would be kept.
+pub fn Order.sorted_in_background(self, entries: List<Entry>) -> Frozen<List<Entry>> {
+  claim result == @sorted(entries)
+  claim is_permutation(result.value, entries) and @is_sorted(result.value)
+
+  cores.compute(() => @sorted(entries)) else runtime.abort_task(:transient("canceled"))
 }
 
 fn Order.rank(self, entry: Entry) -> Int {
