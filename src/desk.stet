@@ -134,6 +134,8 @@ fn DeskState.interrupt(edit self, key: TypedKey) {
   if key.command is :quit { @typed.push_back(key) }
 }
 
+fn DeskState.drop_keys(edit self) { @typed.retain(key => key.command is :quit) }
+
 fn DeskState.waiting_count(self) -> Size { @typed.size }
 
 fn DeskState.give_up(edit self, now: MonotonicTime) {
@@ -149,6 +151,8 @@ fn DeskState.is_over(self) -> Bool {
 fn DeskState.may_still_quit(self) -> Bool {
   @typed.any(key => may_quit(key.command)) or (@stage is :running(command) and may_quit(command))
 }
+
+spec fn DeskState.has_quit_waiting(self) -> Bool { @typed.any(key => key.command is :quit) }
 
 fn may_quit(command: Command) -> Bool { command is :escape | :quit }
 
@@ -169,11 +173,14 @@ fn DeskState.start_next(edit self, now: MonotonicTime) -> Command? {
       and command == if now < key.time + 3s { key.command } else { :quit }
   }
 
+  // However long it has waited, a Ctrl-Q isn't dropped.
+  claim if (old self).has_quit_waiting() { @has_quit_waiting() or result is some(:quit) }
+
   if @stage is not :idle { return none }
 
   // With no command to wait for, the wait is over as soon as it begins.
   if @is_overdue(now) {
-    @typed.retain(key => key.command is :quit)
+    @drop_keys()
     changed.wake_all()
   }
 
@@ -204,6 +211,13 @@ fn DeskState.deadline(self) -> MonotonicTime? {
 }
 
 fn DeskState.begin_wait_for_key(edit self, now: MonotonicTime) {
+  // A key that has waited 3 seconds begins a wait, and one that hasn't changes nothing.
+  claim if old @stage is :running(command)
+      and command is not :quit
+      and (old @typed).first() is some(key) {
+    if now < key.time + 3s { identical(self, old self) } else { @stage is :waiting(_) | :canceled }
+  }
+
   if @deadline() is some(deadline) and deadline <= now {
     @begin_wait(@job else Job { activity: :working, location: @shown.browser.location })
   }
@@ -213,11 +227,17 @@ fn DeskState.begin_wait_for_key(edit self, now: MonotonicTime) {
 fn DeskState.begin_wait(edit self, job: Job) {
   claim @shown.is_as_before(old @shown.value)
 
+  // Of the keys typed ahead, Ctrl-Q is kept and cancels the wait, and no other is kept.
+  claim if old @stage is :running(_) {
+    @stage is :waiting(_) | :canceled
+      and @typed.all(key => key.command is :quit)
+      and if (old self).has_quit_waiting() { @has_quit_waiting() and @stage is :canceled }
+  }
+
   if @stage is not :running(_) { return }
-  @stage = :waiting(job)
+  @stage = if @typed.any(key => may_quit(key.command)) { :canceled } else { :waiting(job) }
   @shown.edit_value(app => app.abandon(none))
-  typed_ahead = replace(edit @typed, Deque())
-  for key in typed_ahead { @interrupt(key) }
+  @drop_keys()
   @redraw()
 }
 

@@ -69,6 +69,14 @@ fn list_names(path: Path) -> List<Text> fails io.Error {
 // This does neither, but it can't open every folder that the other can list, such as one that may
 // not be searched.
 fn list_names_in_batches(path: Path) -> List<Text> fails io.Error {
+  // It reads to the folder's end, and leaves out no name.
+  claim if succeeds {
+    last FileInfo.read_names returned :ok([])
+      and every FileInfo.read_names returned answer {
+        answer is :ok(batch) and every entry in batch { result.has(entry.text()) }
+      }
+  }
+
   folder = io.Folder.open_to_read(path)
   var names = List<Text>()
   loop {
