@@ -162,10 +162,6 @@ fn DeskState.key_deadline(self) -> MonotonicTime? {
   (try oldest) + max_key_wait
 }
 
-fn DeskState.is_overdue(self, now: MonotonicTime) -> Bool {
-  @key_deadline() is some(deadline) and deadline <= now
-}
-
 fn DeskState.start_next(edit self, now: MonotonicTime) -> Command? {
   // The next key starts if its turn has come within 3 seconds. After that only Ctrl-Q does.
   claim if result is some(command) and command is not :refit {
@@ -179,7 +175,7 @@ fn DeskState.start_next(edit self, now: MonotonicTime) -> Command? {
   if @stage is not :idle { return none }
 
   // With no command to wait for, the wait is over as soon as it begins.
-  if @is_overdue(now) {
+  if @key_deadline() is some(deadline) and deadline <= now {
     @drop_keys()
     changed.wake_all()
   }
@@ -285,8 +281,10 @@ fn watch_waiting_keys() {
 // The command works on a copy, so the screen shows nothing of it until it has finished, and a
 // cancel or a panic leaves no trace of it.
 pub fn carry_out(command: Command) {
+  // This is taken before any pause, since a wait closes the question that the command may answer.
+  start = Desk.app()
   outcome = tasks.isolated(() => {
-    var draft = Desk.app().value
+    var draft = start.value
     tasks.cancel_when(() => draft.handle(command), wait_for_cancel)
     draft
   }) catch tasks.StopReport(_) {
