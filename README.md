@@ -20,13 +20,15 @@ A folder browser for the terminal. It shows the parent folder, the current folde
 | Ctrl-K and a letter | Bookmark this folder |
 | Ctrl-G and a letter | Go to that bookmark |
 | Ctrl-R | Read the folder again |
-| Esc | Clear the filter, or quit if there's none. While the status line says "Opening", cancel that |
+| Esc | Clear the filter, or quit if there's none. While the status line says "Opening" or "Working", cancel that |
 | Ctrl-Q | Quit |
 | Ctrl-C | Give up: print nothing, and exit with 130 |
 
 Going back, whether by going up or by a step back in the history, puts the cursor on the entry that you came through. If that's a hidden one, dot files are shown again. Bookmarks last for one run, and the program writes no file.
 
-A dead mount doesn't trap you. A side column that isn't read within 2 seconds says that it's busy, and a name that isn't looked up by then is listed as one that can't be. Opening a folder has no time limit, but after 2 seconds the status line says "Opening". Then Esc cancels, Ctrl-Q and Ctrl-C end the program, and other keys are dropped.
+A dead mount doesn't trap you. A side column that isn't read within 2 seconds says that it's busy, and a name that isn't looked up by then is listed as one that can't be. Enter still opens such a name, as whatever it turns out to be. Opening a folder has no time limit, but after 2 seconds the status line says "Opening". Then Esc cancels, Ctrl-Q and Ctrl-C end the program, and other keys are dropped.
+
+Nor does a held key. Once a key has waited 3 seconds for its turn, the status line says what's under way, and the keys that are waiting are treated in the same way. So Ctrl-Q and Ctrl-C end the program within 5 seconds, whatever you typed before.
 
 ## Reading a file
 The reader replaces the columns, and opens in the form that the file's preview has. The status line gives the percentage of the file up to the end of the screen.
@@ -42,21 +44,23 @@ The reader replaces the columns, and opens in the form that the file's preview h
 | Esc | Clear the search, or return if there's none. While the status line says "Opening", "Reading" or "Searching", cancel that |
 | Ctrl-Q, Ctrl-C | Quit or give up, as in the columns |
 
-Each file keeps its place and search for the run. A move reads only the part of the file around the screen, so 10 GiB is as quick as a small file. A search has no time limit. It covers about 1 GB of ASCII a second, but only some 30 MB of random bytes. A file that reports no size, as in /proc, is shown up to 16 MiB.
+Each file keeps its place and search for the run. Every move and search reads the file as it is now, even a log that has been emptied. A move reads only the part around the screen, so 10 GiB is as quick as a small file. A search has no time limit. It covers about 1 GB of ASCII a second, but only some 30 MB of random bytes. A file that reports no size, as in /proc, is shown up to 16 MiB. One in /proc or /sys is only read again by End and Ctrl-R.
 
 ## What's proved
 These rules are proved of the browser's commands and of what it remembers. Which key gives which command is only tested, and so is how all that is drawn, apart from control characters. The first six hold after every command in the columns that isn't cancelled.
 
 - **Going back.** After going up, or stepping back to a folder from which you entered another, the cursor is on the entry that you came through, if the folder still has it. That's so in any order and under any filter.
 - **Cursors and filters.** No command changes the cursor or filter of any folder but the one where you end up. That one keeps its filter, unless you edit it or it would hide the entry that you're going back to. It keeps its cursor too, unless you move it or go back there, or its entry is gone, filtered out or hidden.
-- **Moving.** Going up reaches the nearest folder above, and a step the nearest place in the history. Each passes over a folder only if listing that folder failed. Entering and jumping reach the folder that you asked for, unless listing it failed. No other command moves you, and each move that isn't a step is added to the history.
+- **Moving.** Going up reaches the nearest folder above, and a step the nearest place in the history. Each passes over a folder only if listing that folder failed. Entering and jumping reach the folder that you asked for, unless listing it failed. That includes a name that wasn't listed as a folder, if opening it says that it is one. No other command moves you, and each move that isn't a step is added to the history.
 - **Bookmarks.** Marking sets that letter to the current folder. Nothing else adds, changes or loses a bookmark.
 - **Dot files.** They're shown at the start. Ctrl-D hides or shows them, unless a bookmark's question is open, and never changes your folder, filter, order, history or bookmarks. Nothing else hides them, and only going back onto one shows them again. While they're hidden, no column has one. No other name is ever left out, except by the filter.
 - **The columns.** The left column is the parent folder, and the right one is for the entry under the cursor. Both are read again on a new order, Ctrl-D or a reload, and whenever a folder is opened, even the one that you were in. A folder's column has every entry in the chosen order, apart from those that are filtered out or hidden. If a side's folder can't be listed, or takes too long, that side has a note instead.
 - **Previews.** For a file under the cursor, the first 64 KiB are asked for. Unless that read fails, the bytes that come back alone decide the preview. If they have a NUL it's hex, and if they're UTF-8 with no control characters but tabs and line breaks it's text. A single lookup calls a name a file exactly when the system does, but that the column gets that answer is only tested.
 - **Reading.** Opening a file, and each command in the reader, leaves your folder, cursors, filters, order, history and bookmarks as they were, and dot files hidden or shown. In the reader, only Ctrl-Q quits and prints the folder. A read that fails, or a search that finds nothing, leaves the rows as they were.
 - **The reader's screen.** Each row starts at the byte where the row above ends, and the screen is full unless it has all of the file as it was last read. Tab and resizing keep the top row's first byte on screen, if the file still has it. Several in a row keep the byte that the first one kept. Two parts of this are checked on every read instead of proved: that one line's rows meet the next's, and that the byte to keep has a row. That a row shows the text of its bytes is only tested.
-- **Cancelling.** During a wait, Esc and Ctrl-Q cancel it, and only Ctrl-Q is kept to act afterwards. Beginning a wait changes nothing but a question or a message. While a command stands cancelled, nothing that it finds is kept. That it stays cancelled until it ends, when a wait begins, and what that does to keys typed ahead are only tested.
+- **Cancelling.** During a wait, Esc and Ctrl-Q cancel it, and only Ctrl-Q is kept to act afterwards. Beginning a wait changes nothing but a question or a message. While a command stands cancelled, nothing that it finds is kept. That it stays cancelled until it ends, and when a slow folder or file begins a wait, are only tested.
+- **Keys typed ahead.** The key that starts is the oldest one waiting, unless that has waited 3 seconds, and then only Ctrl-Q can start. Checking on a key that has waited that long begins a wait, which keeps no key but Ctrl-Q. Neither of those drops a Ctrl-Q. That the check is made on time is only tested.
+- **Huge folders.** A listing looks names up 500 at a time, and before each batch but the last it checks that its time isn't up. How long that, or anything else, takes is only tested.
 - **Control characters.** No text that the browser draws has one. Nor has the path that's printed to a terminal.
 - **Quitting.** Quitting prints one path, and no other ending prints any. A pipe or a file gets it exactly, with a / after it just when it ends in a line feed, so `$(…)` strips nothing from it. That it's the folder which you last saw is only tested.
 
@@ -75,12 +79,12 @@ The proofs trust Stet's libraries, and say nothing of a call that panics or neve
 - What a search finds and highlights, files that change or report no size, and the time and memory that large files take.
 - Every time limit, and that the screen answers while the disk doesn't. That's tested on a simulated disk that stops answering, and not on a real dead mount.
 - Previews of files that are neither of the two kinds above, such as UTF-8 that the 64 KiB cut in the middle of a character.
-- Wrapping, hex rows, the layout and the slide.
+- Wrapping, hex rows, the layout and the slide, and that the last frame is only reused while it's up to date.
 - The exit codes and error messages, including their control characters.
 
-src/model.tests compares all three columns, the heading, the counts and the reader with a plain model after random keys, while folders are locked and unlocked. The scripts in test/ run the built program on hostile names, pipes, a removed file that's still open, files of 10 GiB and a folder of 100,000 files.
+src/model.tests compares all three columns, the heading, the counts and the reader with a plain model after random keys, while folders are locked and unlocked. The scripts in test/ run the built program on hostile names, pipes, a removed file that's still open, files of 10 GiB, a held key, a flood of keys and a folder of 1,000,000 files.
 
-Other threads make the calls on the disk, so that they can be given up. That's slower: a folder of 100,000 files takes about a second, and longer on a busy machine.
+Other threads make the calls on the disk, so that they can be given up. That's slower: a folder of 100,000 files takes about a second and one of 1,000,000 about ten, and longer on a busy machine. Another thread sorts the current folder too. Filtering it pauses the screen for about 0.15 seconds per million names.
 
 ## The code
 | In src/ | What it has |
