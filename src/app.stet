@@ -249,6 +249,13 @@ fn without_last_grapheme(text: Str) -> Text {
 
 // Returns the folder's entries, or else tells the user why it can't.
 fn App.try_list(edit self, folder: Location) -> List<Entry>? {
+  claim identical(self, App { ..old self, notice: @notice })
+  claim if result is some(entries) {
+    any disk.list(listed) returned found { listed == folder and found == entries }
+  } else {
+    is_unlistable(folder.names)
+  }
+
   Desk.set_job(Job { activity: :opening, location: folder })
   entries: List<Entry>? = disk.list(folder) catch e {
     @notice = :cant_open(folder, e.reason)
@@ -265,7 +272,7 @@ fn App.go_to(edit self, folder: Location) {
 }
 
 fn App.visit(edit self, folder: Location, entries: List<Entry>, through: Text?) {
-  claim @browser.location == folder
+  claim @browser.location == folder and @history.has_visited(folder, old @history)
   claim if through is some(name) { @browser.column.is_on_if_listed(name) }
 
   @history.visit(folder)
