@@ -528,6 +528,18 @@ fn last_folder_seen(browser: HostProcess) -> Text {
   if text.contains("text/hex") { path.cut_last('/').0 } else { path }
 }
 
+test "a folder that keys typed ahead take him to is drawn before Ctrl-Q prints it" with scenarios {
+  scenarios.run(main.main, autostart: false, () => {
+    make_mounts()
+    browser = start_in("/mnt/nfs")
+    press(browser, "", "inside nfs/f")
+    stall("/mnt/nfs/f")
+    browser.type_text("{left}{left}\x11")
+    expect browser.wait_for_exit(5s) == 0 and browser.stdout() == "/\n"
+    expect last_folder_seen(browser) == "/"
+  })
+}
+
 test "whatever stalls and whatever he has typed, he can leave within 5 seconds" (
   dead: Dead,
   holds: Holds,

@@ -26,7 +26,14 @@ const warning = Style { color: :yellow, bold: true }
 // apart from telling it the screen's size and what it drew.
 pub fn show() {
   // Everything on the screen comes from `draw`, whose claims keep control characters off it.
-  claim never uses ui.View except [ui.every, ui.with_size, ui.intercept_keys, ui.quit, ui.canvas]
+  claim never uses ui.View except [
+    ui.every,
+    ui.after,
+    ui.with_size,
+    ui.intercept_keys,
+    ui.quit,
+    ui.canvas,
+  ]
   claim never uses tui.Frame.append except [draw]
   claim never uses Stdout
   claim never uses Log
@@ -49,7 +56,8 @@ pub fn show() {
     ui.canvas((edit frame) => draw_if_changed(edit frame))
   })
 
-  if Desk.is_over() { ui.quit() }
+  // The timer lets the last frame be painted, so the folder that's printed is one that he has seen.
+  if Desk.is_over() and ui.after("quit", 1ms) { ui.quit() }
 }
 
 // A key that only joins the queue changes nothing on screen. Drawing for each would keep a Ctrl-Q
