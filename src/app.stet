@@ -114,9 +114,7 @@ fn App.run(edit self, command: Command) {
   }
 
   // No command changes the cursor or filter of any folder but the one where he ends up.
-  claim every folder: Location {
-    folder == @browser.location or @browser.spot_at(folder) == (old self).browser.spot_at(folder)
-  }
+  claim @keeps_other_spots(old self)
 
   claim @keeps_spot(command, old self)
 
@@ -267,6 +265,8 @@ fn App.try_list(edit self, folder: Location) -> List<Entry>? {
 }
 
 fn App.go_to(edit self, folder: Location) {
+  claim @history.has_visited(@browser.location, old @history) and @keeps_other_spots(old self)
+
   entries = @try_list(folder) else return
   @visit(folder, entries, none)
 }
@@ -274,6 +274,7 @@ fn App.go_to(edit self, folder: Location) {
 fn App.visit(edit self, folder: Location, entries: List<Entry>, through: Text?) {
   claim @browser.location == folder and @history.has_visited(folder, old @history)
   claim if through is some(name) { @browser.column.is_on_if_listed(name) }
+  claim @keeps_other_spots(old self)
 
   @history.visit(folder)
   @browser.arrive(folder, entries, through)
@@ -285,7 +286,7 @@ fn App.enter(edit self) {
 
 // Passes over any folder that's gone or can't be read, which would otherwise trap him below it.
 fn App.leave(edit self) {
-  claim has_gone_up(@browser, old @browser.location)
+  claim has_gone_up(@browser, old @browser.location) and @keeps_other_spots(old self)
 
   var below = @browser.location
   while below.parent() is some((folder, through)) {
@@ -301,7 +302,7 @@ fn App.leave(edit self) {
 
 // Like `leave`, this passes over any folder that's gone or can't be read.
 fn App.step(edit self, direction: Direction) {
-  claim has_stepped(direction, old @history, @history)
+  claim has_stepped(direction, old @history, @history) and @keeps_other_spots(old self)
   claim if @history.at < old @history.at { @is_on_way_out() }
 
   var position = @history.at

@@ -70,6 +70,13 @@ spec fn App.is_on_way_out(self) -> Bool {
   if @history.way_out(@history.at) is some(name) { @browser.column.is_on_if_listed(name) }
 }
 
+// Every folder but the one where he ends up has the cursor and filter that it had.
+spec fn App.keeps_other_spots(self, was: App) -> Bool {
+  every folder: Location {
+    folder == @browser.location or @browser.spot_at(folder) == was.browser.spot_at(folder)
+  }
+}
+
 // The folder where he ends up is as he left it, apart from what the command is meant to change.
 spec fn App.keeps_spot(self, command: Command, was: App) -> Bool {
   column = @browser.column
