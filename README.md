@@ -60,7 +60,7 @@ These rules are proved of the browser's commands and of what it remembers. Which
 - **The reader's screen.** Each row starts at the byte where the row above ends, and the screen is full unless it has all of the file as it was last read. Tab and resizing keep the top row's first byte on screen, if the file still has it. Several in a row keep the byte that the first one kept. Two parts of this are checked on every read instead of proved: that one line's rows meet the next's, and that the byte to keep has a row. That a row shows the text of its bytes is only tested.
 - **Cancelling.** During a wait, Esc and Ctrl-Q cancel it, and only Ctrl-Q is kept to act afterwards. Beginning a wait changes nothing but a question or a message. While a command stands cancelled, nothing that it finds is kept. That it stays cancelled until it ends, and when a slow folder or file begins a wait, are only tested.
 - **Keys typed ahead.** The key that starts is the oldest one waiting, unless that has waited 3 seconds, and then only Ctrl-Q can start. Checking on a key that has waited that long begins a wait, which keeps no key but Ctrl-Q. Neither of those drops a Ctrl-Q. That the check is made on time is only tested.
-- **Huge folders.** A listing looks names up 500 at a time, and before each batch but the last it checks that its time isn't up. How long that, or anything else, takes is only tested.
+- **Huge folders.** A listing looks names up in batches of a fixed size, and before each but the last it checks that its time isn't up. How long that, or anything else, takes is only tested.
 - **Control characters.** No text that the browser draws has one. Nor has the path that's printed to a terminal.
 - **Quitting.** Quitting prints one path, and no other ending prints any. A pipe or a file gets it exactly, with a / after it just when it ends in a line feed, so `$(…)` strips nothing from it. That it's the folder which you last saw is only tested.
 

@@ -105,7 +105,10 @@ fn look_up_all(folder: Str, names: [Text]) -> List<Entry>? {
   claim if result is some(entries) { has_names(entries, names) } else { is_cut_short returned true }
 
   // The work that's done once time is up doesn't grow with the folder.
-  claim before look_up_batch { last is_cut_short returned false }
+  claim before look_up_batch {
+    last is_cut_short returned false and is_cut_short.calls.size > look_up_batch.calls.size
+  }
+
   claim before look_up_each(_, batch) { batch.size <= batch_size }
 
   var entries = List<Entry>()
