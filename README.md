@@ -26,10 +26,6 @@ A folder browser for the terminal. It shows the parent folder, the current folde
 
 Going back, whether by going up or by a step back in the history, puts the cursor on the entry that you came through. If that's a hidden one, dot files are shown again. Bookmarks last for one run, and the program writes no file.
 
-A dead mount doesn't trap you. A side column that isn't read within 2 seconds says that it's busy, and a name that isn't looked up by then is listed as one that can't be. Enter still opens such a name, as whatever it turns out to be. Opening a folder has no time limit, but after 2 seconds the status line says "Opening". Then Esc cancels, Ctrl-Q and Ctrl-C end the program, and other keys are dropped.
-
-Nor does a held key. Once a key has waited 3 seconds for its turn, the status line says what's under way, and the keys that are waiting are treated in the same way. So Ctrl-Q and Ctrl-C end the program within 5 seconds, whatever you typed before.
-
 ## Reading a file
 The reader replaces the columns, and opens in the form that the file's preview has. The status line gives the percentage of the file up to the end of the screen.
 
@@ -45,6 +41,16 @@ The reader replaces the columns, and opens in the form that the file's preview h
 | Ctrl-Q, Ctrl-C | Quit or give up, as in the columns |
 
 Each file keeps its place and search for the run. Every move and search reads the file as it is now, even a log that has been emptied. A move reads only the part around the screen, so 10 GiB is as quick as a small file. A search has no time limit. It covers about 1 GB of ASCII a second, but only some 30 MB of random bytes. A file that reports no size, as in /proc, is shown up to 16 MiB. One in /proc or /sys is only read again by End and Ctrl-R.
+
+## When the disk is slow
+A dead mount doesn't trap you. A side column that isn't read within 2 seconds says that it's busy. A name that doesn't answer within 2 seconds is listed with no size, as one that can't be looked up.
+
+What you ask for has no time limit, whether that's opening a folder or a file, reading or searching. After 2 seconds, the status line says what's under way. It does the same once a key that you typed ahead has waited 3 seconds for its turn, as a held key may. This is called a *wait*. During one, Esc cancels the command, Ctrl-Q and Ctrl-C end the program, and other keys are dropped. So those two end it within 5 seconds, whatever you typed before.
+
+## Limits
+- A search can't find words in a UTF-16 file, which is shown as hex.
+- If your folder has been removed, quitting still prints its path, so the shell's `cd` fails.
+- One dead name slows its neighbors. With a dead mount in your home folder, entering any other folder there takes 2 seconds, and the left column then only says that it's busy. Going back up takes 2 seconds too, and drops the keys that you typed ahead.
 
 ## What's proved
 These rules are proved of the browser's commands and of what it remembers. Which key gives which command is only tested, and so is how all that is drawn, apart from control characters. The first six hold after every command in the columns that isn't cancelled.
