@@ -74,6 +74,15 @@ test "leaving passes over a folder that can't be read" {
   expect driver.cursor_after(left) == "bin/" and driver.path() == "/top"
 }
 
+test "a reload of a folder that's gone says so, and keeps its entries" {
+  for name in ["a", "b"] { Fs.write_file("/work/{name}", "") }
+  var driver = Driver.open("/work", (80, 24))
+  io.remove_tree("/work")
+  expect status(driver.press(reload)) == "Can't open /work: no such file or folder"
+  expect driver.labels() == ["a", "b"]
+  expect driver.cursor_after(down) == "b" and status(driver.press("")) == "Type to filter 2/2"
+}
+
 test "typing narrows the middle column, and Backspace widens it again" {
   var driver = Driver.open("/top")
   expect driver.press("T").text().contains("Filter: T")

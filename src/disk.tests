@@ -138,18 +138,23 @@ test "a dead name spoils no other, in a small folder or a large one" with scenar
 }
 
 test "several dead names cost one wait" with scenarios {
+  dead_names = List.filled_by(5, index => "dead{index + 1}")
   scenarios.run(main.main, autostart: false, () => {
-    make_mounts()
+    write_file("/mnt/alive", "1")
+    write_file("/mnt/dead1", "12")
+
+    // The fake disk stalls one file at a time, but under all of its names.
     main_host().edit_disk(disk => with Fs, Disk, FileInfo, FileControl = edit disk {
-      for number in 1..=5 {
-        file_details.make_symlink("/mnt/nfs/f", "/mnt/z/link{number}") catch _ { panic("no link") }
+      for name in dead_names[1..] {
+        file_details.make_hard_link("/mnt/dead1", "/mnt/{name}") catch _ { panic("no link") }
       }
     })
 
-    stall("/mnt/nfs")
-    browser = start_in("/mnt/z")
-    press(browser, "", "link5", 4500ms)
-    expect column(browser, :preview) == ["inside z/g"]
+    stall("/mnt/dead1")
+    browser = start_in("/mnt")
+    press(browser, "", "1/6", 3s)
+    expect column(browser, :middle)[0].words().list() == ["alive", "1", "B"]
+    expect column(browser, :middle)[1..] == dead_names
   })
 }
 

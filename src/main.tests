@@ -1,9 +1,11 @@
 // These tests run the real main on a fake terminal. Time is simulated, so waiting takes no time.
 import file_details
+import io
 import sockets { FakeSignals }
 import system { FakeEnv, FakeLog, FakeStdin, FakeStdout }
+import tasks
 import unix { FakeTerminal }
-import ./helpers { disk_with, down, escape, jump, left, mark, right, toggle_dots }
+import ./helpers { disk_with, down, escape, jump, left, mark, reload, right, toggle_dots }
 
 with Env = FakeEnv.new(),
   Log = FakeLog.new(),
@@ -25,6 +27,20 @@ test "the folder that's printed is the one where he ended up" {
   Fs.write_file("/here/deep/er/file", "")
   Stdin.after(1s, right + right + left + "\x11")
   expect main() == 0 and Stdout.out.ends_with("/here/deep\n")
+}
+
+test "quitting in a folder that has been removed still prints its path" {
+  run_as_written()
+  for name in ["a", "b"] { Fs.write_file("/work/{name}", "") }
+  Env.arguments = ["/work"]
+  Stdin.after(2s, reload)
+  Stdin.after(3s, down + "\x11")
+  (exit_code, _) = tasks.all(main, () => {
+    _ = tasks.sleep(1s)
+    io.remove_tree("/work")
+  })
+
+  expect exit_code == 0 and Stdout.out.contains("Can't open") and Stdout.out.ends_with("/work\n")
 }
 
 test "a run starts with dot files shown, and Ctrl-D neither ends it nor changes what's printed" {

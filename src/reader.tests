@@ -77,6 +77,12 @@ test "a file opens in its preview's form, whatever its name or its end" {
   expect body(reading("\x00", "notes.txt").press("")) is [row] and row.starts_with("0000  00 ")
 }
 
+test "a lone CR isn't a line break, in the preview or the reader" {
+  var driver = beside("one\rtwo\rthree\r")
+  expect driver.rows(:preview) == ["one␍two␍three␍"]
+  expect body(driver.press(enter)) == ["one␍two␍three␍"]
+}
+
 test "each file keeps its own place" {
   Fs.write_file("/logs/b.log", log_text())
   var driver = reading(log_text())
@@ -355,6 +361,19 @@ test "Enter and Ctrl-P go from match to match, and don't wrap around" {
   expect_log(edit driver, previous, 90, "Search: Fail 3%")
   expect_log(edit driver, previous, 90, "No more matches 3%")
   expect_log(edit driver, end + previous, 2890, "Search: Fail 97%")
+}
+
+test "a pasted search waits for Enter, even if the paste ends in a line feed" {
+  var driver = reading("all well\nDisk full\n")
+  frame = driver.press("\x1b[200~disk FULL\n\x1b[201~")
+  expect status(frame) == "Search: disk FULL 100%" and ui.highlighted_text(frame) == ""
+  expect highlight_after(edit driver, enter) == "Disk full"
+}
+
+test "UTF-16 is shown as hex, and a search can't find its words" {
+  var driver = beside(concat([[0xff, 0xfe], "h\x00e\x00l\x00l\x00o\x00"]))
+  expect driver.rows(:preview)[0] == "0000  ff fe 68 00 65 00 6c 00 ..h.e.l."
+  expect status(driver.press("{enter}hello{enter}")) == "No more matches 100%"
 }
 
 test "with no match on screen, Enter starts at its top and Ctrl-P at its bottom" {

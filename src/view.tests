@@ -3,7 +3,8 @@ import io
 import system
 import extra/tui { Frame }
 import ./helpers {
-  Driver, disk_with, down, end, home, left, next_order, page_down, page_up, right, up,
+  Driver, back, disk_with, down, end, home, jump, left, mark, next_order, page_down, page_up, right,
+  up,
 }
 
 with Fs, Disk, FileInfo, FileControl = disk_with(["/top/docs/a.txt", "/top/notes"])
@@ -45,6 +46,17 @@ test "a screen of any size can be drawn" {
   _ = driver.press(right)
   _ = driver.press(left + page_down)
   expect driver.app.browser.column.cursor == 1
+}
+
+test "a resize wraps the preview again, with no key" {
+  Fs.write_file("/files/a", "word ".repeat(30))
+  var driver = Driver.open("/files", (80, 24))
+  before = driver.press("").text()
+  expect driver.rows(:preview).map(row => row.count("word")) == [7, 7, 7, 7, 2]
+  driver.session.resize((120, 24))
+  expect driver.rows(:preview).map(row => row.count("word")) == [11, 11, 8]
+  driver.session.resize((80, 24))
+  expect driver.press("").text() == before
 }
 
 test "the columns move left as a folder is entered, and right as it's left" {
@@ -157,4 +169,12 @@ test "the columns slide in from the right on entering, and from the left on leav
   expect line_positions(edit driver, right) == [28, 21, 17, 16]
   expect line_positions(edit driver, left) == [4, 11, 15, 16]
   expect line_positions(edit driver, down) == [16]
+}
+
+test "a jump to an unrelated folder doesn't slide, and nor does the step back" {
+  for folder in ["/a/x", "/b/y"] { Fs.write_file("{folder}/file", "") }
+  var driver = Driver.open("/a/x", (80, 24))
+  expect driver.path_after("{mark}x{left}{left}{down}{right}{right}{jump}") == "/b/y"
+  expect line_positions(edit driver, "x") == [16] and driver.path() == "/a/x"
+  expect line_positions(edit driver, back) == [16] and driver.path() == "/b/y"
 }
