@@ -8,6 +8,7 @@ import ./browser { Browser }
 import ./column { Column, Motion, Spot }
 import ./desk { Desk, Job }
 import ./disk
+import ./display { Display }
 import ./entry { Dots, Entry }
 import ./history { Direction, History }
 import ./location { Location }

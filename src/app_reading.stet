@@ -33,7 +33,7 @@ fn App.file_opened_by(self, command: Command) -> Location? {
 fn App.open_unless_folder(edit self, file: Location) -> Bool {
   Desk.set_job(Job { activity: :opening, location: file })
   @notice = none
-  @reader = Reader.open(file, @places.get(file) else Place {}, Desk.area()) catch e {
+  @reader = Reader.open(file, @places.get(file) else Place {}, Display.area()) catch e {
     if e.reason is :is_folder { return false }
     @notice = :cant_open(file, e.reason)
     none
@@ -51,7 +51,7 @@ fn App.read(edit self, command: Command) {
   })
 
   sought = reader.sought.typed
-  area = Desk.area()
+  area = Display.area()
   var notice: Notice? = none
   {
     match command {

@@ -1,22 +1,15 @@
 // What the screen shares with the task that carries out commands. They're apart so that keys are
 // read and the screen is drawn, however long the disk takes.
 import tasks
-import extra/tui { Frame }
 import ./app { App, Command }
 import ./disk
+import ./display { Display, changed }
 import ./location { Location }
-import ./page { Area }
 import ./slide { Slide }
 
 pub shared port Desk = DeskState {
   state,
   app,
-  slide,
-  advance_slide,
-  area,
-  set_area,
-  drawn,
-  set_drawn,
   press,
   waiting_count,
   give_up,
@@ -30,9 +23,6 @@ pub shared port Desk = DeskState {
   is_canceled,
   finish,
 }
-
-// This is woken whenever the desk changes.
-pub const changed = tasks.Notify.new()
 
 // Work that he's told of if it's slow, and may then cancel.
 pub data Job { activity: Activity, location: Location }
@@ -50,13 +40,9 @@ const max_key_wait = 3s
 type TypedKey { command: Command, time: MonotonicTime }
 
 // `shown` is the app as the last command left it, and `typed` has the commands that are yet to
-// start. `drawn` is the last frame, until something that it shows changes.
+// start.
 pub type DeskState {
   shown: Frozen<App>,
-  sliding: Slide = Slide.at_rest(),
-  room: Area = Area { width: 1, height: 1 },  // The view sets this before any key is read.
-  is_resized: Bool = false,
-  drawn: Frozen<Frame>? = none,
   typed: Deque<TypedKey> = Deque(),
   stage: Stage = :idle,
   job: Job? = none,
@@ -79,30 +65,6 @@ pub fn DeskState.new(take app: App) -> DeskState { DeskState { shown: Frozen.of(
 fn DeskState.state(self) -> DeskState { self }
 
 fn DeskState.app(self) -> Frozen<App> { @shown }
-
-fn DeskState.slide(self) -> Slide { @sliding }
-
-fn DeskState.advance_slide(edit self) {
-  @sliding.advance()
-  @redraw()
-}
-
-fn DeskState.area(self) -> Area { @room }
-
-fn DeskState.set_area(edit self, area: Area) {
-  if area == @room { return }
-  (@room, @is_resized) = (area, true)
-  changed.wake_all()
-}
-
-fn DeskState.drawn(self) -> Frozen<Frame>? { @drawn }
-
-fn DeskState.set_drawn(edit self, take frame: Frame) { @drawn = Frozen.of(frame) }
-
-fn DeskState.redraw(edit self) {
-  @drawn = none
-  changed.wake_all()
-}
 
 fn DeskState.awaited(self) -> Job? {
   if @stage is :waiting(job) { job } else { none }
@@ -128,7 +90,7 @@ fn DeskState.press(edit self, command: Command, now: MonotonicTime) {
 fn DeskState.interrupt(edit self, key: TypedKey) {
   if may_quit(key.command) {
     @stage = :canceled
-    @redraw()
+    Display.redraw()
   }
 
   if key.command is :quit { @typed.push_back(key) }
@@ -183,8 +145,7 @@ fn DeskState.start_next(edit self, now: MonotonicTime) -> Command? {
   if @is_over() { return none }
 
   // The reader's rows are fitted to the screen before any key acts on them, unless he's leaving.
-  needs_refit = @is_resized and @shown.reader is not none and not @may_still_quit()
-  if needs_refit { @is_resized = false }
+  needs_refit = @shown.reader is not none and not @may_still_quit() and Display.take_resize()
   command: Command = if needs_refit { :refit } else { (try @typed.pop_front()).command }
   @stage = :running(command)
   changed.wake_all()
@@ -194,7 +155,7 @@ fn DeskState.start_next(edit self, now: MonotonicTime) -> Command? {
 fn DeskState.set_job(edit self, job: Job?) {
   @job = job
   if @stage is :waiting(_) and job is some(further) { @stage = :waiting(further) }
-  @redraw()
+  Display.redraw()
 }
 
 fn DeskState.begin_wait_for_job(edit self) {
@@ -234,7 +195,7 @@ fn DeskState.begin_wait(edit self, job: Job) {
   @stage = if @typed.any(key => may_quit(key.command)) { :canceled } else { :waiting(job) }
   @shown.edit_value(app => app.abandon(none))
   @drop_keys()
-  @redraw()
+  Display.redraw()
 }
 
 fn DeskState.finish(edit self, take outcome: App) {
@@ -242,12 +203,12 @@ fn DeskState.finish(edit self, take outcome: App) {
 
   if @stage is not :canceled {
     (from, to) = (@shown.browser.location, outcome.browser.location)
-    if from != to { @sliding = Slide.between(from, to) }
+    if from != to { Display.start_slide(Slide.between(from, to)) }
     @shown = Frozen.of(outcome)
   }
 
   (@stage, @job) = (:idle, none)
-  @redraw()
+  Display.redraw()
 }
 
 // Carries out the commands in order as they come, until its task is canceled.

@@ -5,6 +5,7 @@ import extra/tui { Frame }
 import ./app { App }
 import ./desk { Desk, DeskState }
 import ./disk { Snapshot, Source }
+import ./display { Display, DisplayState }
 import ./location { Location }
 import ./view
 
@@ -70,11 +71,16 @@ pub fn status(frame: Frame) -> Text {
 pub fn source_of(bytes: [u8]) -> Source { :held(Snapshot { bytes: Frozen.of(copy bytes) }) }
 
 // The browser on a screen with no terminal.
-pub data Driver { app: App, desk: DeskState, session: ui.Session }
+pub data Driver { app: App, desk: DeskState, display: DisplayState, session: ui.Session }
 
 pub fn Driver.open(path: Str, size: (Int, Int) = (80, 12)) -> Driver {
   app = App.open(Location.parse(path))
-  Driver { app, desk: DeskState.new(app), session: ui.Session.new(size) }
+  Driver {
+    app,
+    desk: DeskState.new(app),
+    display: DisplayState.new(),
+    session: ui.Session.new(size),
+  }
 }
 
 pub fn Driver.path_after(edit self, keys: Str) -> Text {
@@ -86,11 +92,11 @@ pub fn Driver.path(self) -> Text { @app.browser.location.path() }
 
 // Carries out the keys that have been sent, and draws the screen.
 pub fn Driver.render(edit self) -> Frame {
-  with Desk = copy @desk {
+  with Display = copy @display, Desk = copy @desk {
     _ = @session.render((edit provider) => with ui.View = edit provider { view.show() })
     while Desk.start_next(Clock.monotonic()) is some(command) { desk.carry_out(command) }
     frame = @session.render((edit provider) => with ui.View = edit provider { view.show() })
-    (@app, @desk) = (Desk.app().value, Desk.state())
+    (@app, @desk, @display) = (Desk.app().value, Desk.state(), Display.state())
     frame
   }
 }

@@ -11,6 +11,7 @@ import extra/term_ui as ui
 import ./app { App }
 import ./desk { Desk, DeskState }
 import ./disk
+import ./display { Display, DisplayState }
 import ./location { Location }
 import ./printable
 import ./view
@@ -47,9 +48,9 @@ fn run_on_screen(edit app: App) -> ui.Ending {
 // Runs the view beside the task that carries out its commands, and leaves `app` as it was last
 // shown.
 fn browse(edit app: App) -> ui.Ending {
-  options = ui.Options { uses_mouse: false, redraw_on: desk.changed, frame_interval: 2ms }
-  with Desk = DeskState.new(app) {
-    var no_state = false  // The view's is all on the desk.
+  options = ui.Options { uses_mouse: false, redraw_on: display.changed, frame_interval: 2ms }
+  with Display = DisplayState.new(), Desk = DeskState.new(app) {
+    var no_state = false  // The view's is all in those two.
     ending = tasks.cancel_when(
       () => ui.run(edit no_state, options, (edit _, edit provider) => with ui.View = edit provider {
         view.show()

@@ -8,6 +8,7 @@ import ./app { App, Notice, Side, special_note }
 import ./column { Column }
 import ./desk { Desk, Job }
 import ./disk
+import ./display { Display }
 import ./entry { Entry }
 import ./keys
 import ./order { Order }
@@ -22,8 +23,8 @@ const accent = Style { color: :cyan, bold: true }
 const highlight = Style { reverse: true }
 const warning = Style { color: :yellow, bold: true }
 
-// This runs again after every key, timer or command, so it changes the desk only inside a handler,
-// apart from telling it the screen's size and what it drew.
+// This runs again after every key, timer or command, so it changes things only inside a handler,
+// apart from telling the display its size and what was drawn.
 pub fn show() {
   // Everything on the screen comes from `draw`, whose claims keep control characters off it.
   claim never uses ui.View except [
@@ -38,11 +39,11 @@ pub fn show() {
   claim never uses Stdout
   claim never uses Log
 
-  if Desk.slide().is_moving() and ui.every("slide", slide.frame_time) { Desk.advance_slide() }
+  if Display.slide().is_moving() and ui.every("slide", slide.frame_time) { Display.advance_slide() }
 
   ui.with_size((columns, rows) => {
     area = Area { width: max(columns, 1), height: max(body_rows(rows), 1) }
-    Desk.set_area(area)
+    Display.set_area(area)
     ui.intercept_keys(event => {
       if keys.gives_up(event) {
         Desk.give_up(Clock.monotonic())
@@ -63,11 +64,11 @@ pub fn show() {
 // A key that only joins the queue changes nothing on screen. Drawing for each would keep a Ctrl-Q
 // that's behind thousands of them from being read.
 fn draw_if_changed(edit frame: Frame) {
-  if Desk.drawn() is some(drawn) and (drawn.columns, drawn.rows) == (frame.columns, frame.rows) {
+  if Display.drawn() is some(drawn) and (drawn.columns, drawn.rows) == (frame.columns, frame.rows) {
     frame = drawn.value
   } else {
-    draw(edit frame, Desk.app().value, Desk.slide(), Desk.awaited(), Clock.now())
-    Desk.set_drawn(frame)
+    draw(edit frame, Desk.app().value, Display.slide(), Desk.awaited(), Clock.now())
+    Display.set_drawn(frame)
   }
 }
 
