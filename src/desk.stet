@@ -1,26 +1,27 @@
-// What the screen shares with the task that carries out commands. They're apart so that keys are
-// read and the screen is drawn, however long the disk takes.
-import tasks
+// What the view shares with the worker: the app, the waiting keys and the command that's under way.
+// Those two tasks are apart so that keys are read and the screen is drawn, however long the disk
+// takes.
 import ./app { App, Command }
-import ./disk
 import ./display { Display, changed }
+import ./key_queue { KeyQueue }
 import ./location { Location }
 import ./slide { Slide }
 
 pub shared port Desk = DeskState {
   state,
   app,
-  press,
-  waiting_count,
-  give_up,
-  is_over,
-  start_next,
-  set_job,
-  begin_wait_for_job,
-  deadline,
-  begin_wait_for_key,
   awaited,
   is_canceled,
+  is_over,
+  press,
+  give_up,
+  waiting_count,
+  start_refit,
+  start_key,
+  set_job,
+  begin_wait_for_job,
+  next_key_check,
+  begin_wait_for_key,
   finish,
 }
 
@@ -34,20 +35,16 @@ pub table Activity | title: Str {
   working          | "Working in"
 }
 
-// How long a key may wait for its turn.
-const max_key_wait = 3s
-
-type TypedKey { command: Command, time: MonotonicTime }
-
-// `shown` is the app as the last command left it, and `typed` has the commands that are yet to
-// start.
+// `shown` is the app as the last command left it.
 pub type DeskState {
   shown: Frozen<App>,
-  typed: Deque<TypedKey> = Deque(),
+  keys: KeyQueue = KeyQueue.new(),
   stage: Stage = :idle,
   job: Job? = none,
-  gave_up_at: MonotonicTime? = none,
 }
+  // A wait deals with each key as it comes.
+  claim if @stage is :waiting(_) { @keys.typed.size == 0 }
+
   // Once he has cancelled, nothing that's shown changes until that command has been dropped.
   claim every method {
     if old @stage is :canceled {
@@ -72,84 +69,87 @@ fn DeskState.awaited(self) -> Job? {
 
 fn DeskState.is_canceled(self) -> Bool { @stage is :canceled }
 
+// Ctrl-C doesn't wait for the keys that were typed before it, unless one of those may quit first.
+fn DeskState.is_over(self) -> Bool {
+  @shown.wants_to_quit or (@keys.gave_up_at is not none and not @may_still_quit())
+}
+
+fn DeskState.may_still_quit(self) -> Bool {
+  @keys.typed.any(key => may_quit(key.command))
+    or (@stage is :running(command) and may_quit(command))
+}
+
+// Esc quits if it has nothing to clear or close.
+fn may_quit(command: Command) -> Bool { command is :escape | :quit }
+
 fn DeskState.press(edit self, command: Command, now: MonotonicTime) {
   claim identical(@shown, old @shown)
 
   // During a wait Esc only cancels, Ctrl-Q cancels and then quits, and other keys are dropped.
-  claim if old @stage is :waiting(_) and @gave_up_at is none {
+  claim if old @stage is :waiting(_) and @keys.gave_up_at is none {
     (@stage is :canceled) == (command is :escape | :quit)
-      and @typed.size == old @typed.size + if command is :quit { 1 } else { 0 }
+      and @keys.typed.size == old @keys.typed.size + if command is :quit { 1 } else { 0 }
   }
 
-  if @gave_up_at is not none { return }
-  key = TypedKey { command, time: now }
-  if @stage is :waiting(_) { @interrupt(key) } else { @typed.push_back(key) }
-  changed.wake_all()
-}
-
-fn DeskState.interrupt(edit self, key: TypedKey) {
-  if may_quit(key.command) {
+  @keys.push(command, now)
+  if @stage is :waiting(_) and @keys.spend_on_wait() {
     @stage = :canceled
     Display.redraw()
   }
 
-  if key.command is :quit { @typed.push_back(key) }
-}
-
-fn DeskState.drop_keys(edit self) { @typed.retain(key => key.command is :quit) }
-
-fn DeskState.waiting_count(self) -> Size { @typed.size }
-
-fn DeskState.give_up(edit self, now: MonotonicTime) {
-  if @gave_up_at is none { @gave_up_at = now }
   changed.wake_all()
 }
 
-// Ctrl-C doesn't wait for the keys that were typed before it, unless one of those may quit first.
-fn DeskState.is_over(self) -> Bool {
-  @shown.wants_to_quit or (@gave_up_at is not none and not @may_still_quit())
+fn DeskState.give_up(edit self, now: MonotonicTime) {
+  @keys.give_up(now)
+  changed.wake_all()
 }
 
-fn DeskState.may_still_quit(self) -> Bool {
-  @typed.any(key => may_quit(key.command)) or (@stage is :running(command) and may_quit(command))
+fn DeskState.waiting_count(self) -> Size { @keys.typed.size }
+
+// Starts fitting the reader to a screen that has changed size, unless he's leaving.
+fn DeskState.start_refit(edit self, now: MonotonicTime) -> Bool {
+  claim if (old self).keys.has_quit() { @keys.has_quit() }
+
+  @drop_overdue_keys(now)
+  is_due =
+    @can_start() and @shown.reader is not none and not @may_still_quit() and Display.take_resize()
+  if is_due { @start(:refit) }
+  is_due
 }
 
-spec fn DeskState.has_quit_waiting(self) -> Bool { @typed.any(key => key.command is :quit) }
-
-fn may_quit(command: Command) -> Bool { command is :escape | :quit }
-
-// Returns when the oldest of the waiting keys, which may be Ctrl-C, will have waited too long.
-fn DeskState.key_deadline(self) -> MonotonicTime? {
-  oldest = @typed.first()?.time else @gave_up_at
-  (try oldest) + max_key_wait
-}
-
-fn DeskState.start_next(edit self, now: MonotonicTime) -> Command? {
+fn DeskState.start_key(edit self, now: MonotonicTime) -> Command? {
   // The next key starts if its turn has come within 3 seconds. After that only Ctrl-Q does.
-  claim if result is some(command) and command is not :refit {
-    (old @typed).first() is some(key)
+  claim if result is some(command) {
+    (old @keys.typed).first() is some(key)
       and command == if now < key.time + 3s { key.command } else { :quit }
   }
 
   // However long it has waited, a Ctrl-Q isn't dropped.
-  claim if (old self).has_quit_waiting() { @has_quit_waiting() or result is some(:quit) }
+  claim if (old self).keys.has_quit() { @keys.has_quit() or result is some(:quit) }
 
-  if @stage is not :idle { return none }
+  @drop_overdue_keys(now)
+  if not @can_start() { return none }
+  command = try @keys.pop()
+  @start(command)
+  command
+}
 
-  // With no command to wait for, the wait is over as soon as it begins.
-  if @key_deadline() is some(deadline) and deadline <= now {
-    @drop_keys()
+// With no command to wait for, the wait is over as soon as it begins.
+fn DeskState.drop_overdue_keys(edit self, now: MonotonicTime) {
+  if @stage is :idle and @keys.is_overdue(now) {
+    _ = @keys.spend_on_wait()
     changed.wake_all()
   }
+}
 
-  if @is_over() { return none }
+fn DeskState.can_start(self) -> Bool { @stage is :idle and not @is_over() }
 
-  // The reader's rows are fitted to the screen before any key acts on them, unless he's leaving.
-  needs_refit = @shown.reader is not none and not @may_still_quit() and Display.take_resize()
-  command: Command = if needs_refit { :refit } else { (try @typed.pop_front()).command }
+fn DeskState.start(edit self, command: Command) {
+  require @stage is :idle
+
   @stage = :running(command)
   changed.wake_all()
-  command
 }
 
 fn DeskState.set_job(edit self, job: Job?) {
@@ -162,20 +162,25 @@ fn DeskState.begin_wait_for_job(edit self) {
   if @job is some(job) { @begin_wait(job) }
 }
 
-// Returns when a wait is due to begin for a key's sake. Ctrl-Q is never held up by one.
-fn DeskState.deadline(self) -> MonotonicTime? {
-  if @stage is :running(command) and command is not :quit { @key_deadline() } else { none }
+// Ctrl-Q is never held up by a wait.
+fn DeskState.can_key_begin_wait(self) -> Bool {
+  @stage is :running(command) and command is not :quit
+}
+
+// Returns when to call `begin_wait_for_key`, if it may then have something to do.
+fn DeskState.next_key_check(self) -> MonotonicTime? {
+  if @can_key_begin_wait() { @keys.deadline() } else { none }
 }
 
 fn DeskState.begin_wait_for_key(edit self, now: MonotonicTime) {
   // A key that has waited 3 seconds begins a wait, and one that hasn't changes nothing.
   claim if old @stage is :running(command)
       and command is not :quit
-      and (old @typed).first() is some(key) {
+      and (old @keys.typed).first() is some(key) {
     if now < key.time + 3s { identical(self, old self) } else { @stage is :waiting(_) | :canceled }
   }
 
-  if @deadline() is some(deadline) and deadline <= now {
+  if @can_key_begin_wait() and @keys.is_overdue(now) {
     @begin_wait(@job else Job { activity: :working, location: @shown.browser.location })
   }
 }
@@ -187,14 +192,13 @@ fn DeskState.begin_wait(edit self, job: Job) {
   // Of the keys typed ahead, Ctrl-Q is kept and cancels the wait, and no other is kept.
   claim if old @stage is :running(_) {
     @stage is :waiting(_) | :canceled
-      and @typed.all(key => key.command is :quit)
-      and if (old self).has_quit_waiting() { @has_quit_waiting() and @stage is :canceled }
+      and @keys.typed.all(key => key.command is :quit)
+      and if (old self).keys.has_quit() { @keys.has_quit() and @stage is :canceled }
   }
 
   if @stage is not :running(_) { return }
-  @stage = if @typed.any(key => may_quit(key.command)) { :canceled } else { :waiting(job) }
+  @stage = if @keys.spend_on_wait() { :canceled } else { :waiting(job) }
   @shown.edit_value(app => app.abandon(none))
-  @drop_keys()
   Display.redraw()
 }
 
@@ -209,56 +213,4 @@ fn DeskState.finish(edit self, take outcome: App) {
 
   (@stage, @job) = (:idle, none)
   Display.redraw()
-}
-
-// Carries out the commands in order as they come, until its task is canceled.
-pub fn serve() { tasks.cancel_when(carry_out_all, watch_waiting_keys) }
-
-fn carry_out_all() {
-  while changed.wait_for_item(() => Desk.start_next(Clock.monotonic())) is :ok(command) {
-    carry_out(command)
-    let_keys_be_read()
-  }
-}
-
-// A key's wait is only timed once it has been read, so a flood of them mustn't be read at the pace
-// of their commands.
-fn let_keys_be_read() {
-  loop {
-    count = Desk.waiting_count()
-    if tasks.sleep(0s) is not :woke or Desk.waiting_count() == count { return }
-  }
-}
-
-// A later key has a later deadline, so none is missed during the sleep.
-fn watch_waiting_keys() {
-  while changed.wait_for_item(() => Desk.deadline()) is :ok(deadline) {
-    if tasks.sleep(deadline - Clock.monotonic()) is :woke {
-      Desk.begin_wait_for_key(Clock.monotonic())
-    }
-  }
-}
-
-// The command works on a copy, so the screen shows nothing of it until it has finished, and a
-// cancel or a panic leaves no trace of it.
-pub fn carry_out(command: Command) {
-  // This is taken before any pause, since a wait closes the question that the command may answer.
-  start = Desk.app()
-  outcome = tasks.isolated(() => {
-    var draft = start.value
-    tasks.cancel_when(() => draft.handle(command), wait_for_cancel)
-    draft
-  }) catch tasks.StopReport(_) {
-    var before = Desk.app().value
-    before.abandon(:bug)
-    before
-  }
-
-  Desk.finish(outcome)
-}
-
-// A command does its job first and reads any sides after, so one look is enough.
-fn wait_for_cancel() {
-  if tasks.sleep(disk.patience) is :woke { Desk.begin_wait_for_job() }
-  _ = changed.wait_until(() => Desk.is_canceled())
 }

@@ -8,6 +8,7 @@ import ./disk { Snapshot, Source }
 import ./display { Display, DisplayState }
 import ./location { Location }
 import ./view
+import ./worker
 
 pub const up = "\x1b[A"
 pub const down = "\x1b[B"
@@ -94,7 +95,7 @@ pub fn Driver.path(self) -> Text { @app.browser.location.path() }
 pub fn Driver.render(edit self) -> Frame {
   with Display = copy @display, Desk = copy @desk {
     _ = @session.render((edit provider) => with ui.View = edit provider { view.show() })
-    while Desk.start_next(Clock.monotonic()) is some(command) { desk.carry_out(command) }
+    while worker.start_next() is some(command) { worker.carry_out(command) }
     frame = @session.render((edit provider) => with ui.View = edit provider { view.show() })
     (@app, @desk, @display) = (Desk.app().value, Desk.state(), Display.state())
     frame

@@ -15,6 +15,7 @@ import ./display { Display, DisplayState }
 import ./location { Location }
 import ./printable
 import ./view
+import ./worker
 
 // Looking around changes no file.
 claim never uses files except [files.read]
@@ -55,7 +56,7 @@ fn browse(edit app: App) -> ui.Ending {
       () => ui.run(edit no_state, options, (edit _, edit provider) => with ui.View = edit provider {
         view.show()
       }),
-      desk.serve,
+      worker.serve,
     )
     app = Desk.app().value
     if app.wants_to_quit { ending } else { :interrupted }
