@@ -9,7 +9,7 @@ import ./column { Column, Motion, Spot }
 import ./desk { Desk, Job }
 import ./disk
 import ./display { Display }
-import ./entry { Dots, Entry }
+import ./entry { Dots, Entry, Typing }
 import ./history { Direction, History }
 import ./location { Location }
 import ./order { Order }
@@ -30,9 +30,7 @@ pub type Command =
   | next_order
   | reverse_order
   | toggle_dots
-  | typed(Text)
-  | erase
-  | clear_filter
+  | typing(Typing)
   | escape
   | quit
   | refit  // The screen has changed size.
@@ -185,7 +183,6 @@ fn App.run(edit self, command: Command) {
 pub fn App.abandon(edit self, notice: Notice?) { (@prompt, @notice) = (none, notice) }
 
 fn App.carry_out(edit self, command: Command) {
-  filter = @browser.column.filter.typed
   match command {
     :move_cursor(motion) => @browser.move_cursor(motion)
     :enter | :enter_or_find => @enter()
@@ -196,10 +193,8 @@ fn App.carry_out(edit self, command: Command) {
     :next_order => @browser.sort(@browser.order.next())
     :reverse_order => @browser.sort(@browser.order.reversed())
     :toggle_dots => @browser.toggle_dots()
-    :typed(text) => @browser.set_filter(filter + text)
-    :erase => @browser.set_filter(without_last_grapheme(filter))
-    :clear_filter => @browser.set_filter("")
-    :escape if not filter.is_empty() => @browser.set_filter("")
+    :typing(typing) => @browser.edit_filter(typing)
+    :escape if not @browser.column.filter.typed.is_empty() => @browser.edit_filter(:clear)
     :escape | :quit => @wants_to_quit = true
     :find_previous | :refit => {}
   }
@@ -208,10 +203,12 @@ fn App.carry_out(edit self, command: Command) {
 fn letter_of(command: Command) -> Char? {
   claim every char: Char {
     (result == char)
-      == (command is :typed(text) and text.chars.remaining() == [char] and unicode.is_letter(char))
+      == (command is :typing(:add(text))
+        and text.chars.remaining() == [char]
+        and unicode.is_letter(char))
   }
 
-  :typed(text) = command else return none
+  :typing(:add(text)) = command else return none
   if text.char_list() is [char] and unicode.is_letter(char) { char } else { none }
 }
 
@@ -240,10 +237,6 @@ fn App.jump(edit self, letter: Char) {
   } else {
     @notice = :no_bookmark(letter)
   }
-}
-
-fn without_last_grapheme(text: Str) -> Text {
-  unicode.first_graphemes(text, max(unicode.grapheme_count(text) - 1, 0))
 }
 
 // Returns the folder's entries, or else tells the user why it can't.

@@ -50,7 +50,7 @@ fn App.read(edit self, command: Command) {
     location: reader.file,
   })
 
-  sought = reader.sought.typed
+  has_search = not reader.sought.typed.is_empty()
   area = Display.area()
   var notice: Notice? = none
   {
@@ -60,14 +60,12 @@ fn App.read(edit self, command: Command) {
       :next_order => reader.switch_form(area)
       :refit => return reader.refit(area)
       :enter_or_find | :find_previous => {
-        if sought.is_empty() { return }
+        if not has_search { return }
         direction: Direction = if command is :find_previous { :back } else { :forward }
         if not reader.find(direction, area) { notice = :no_more_matches }
       }
-      :typed(text) => reader.set_search(sought + text)
-      :erase => reader.set_search(without_last_grapheme(sought))
-      :clear_filter => reader.set_search("")
-      :escape if not sought.is_empty() => reader.set_search("")
+      :typing(typing) => reader.edit_search(typing)
+      :escape if has_search => reader.edit_search(:clear)
       :leave | :escape => {
         @places[reader.file] = reader.place()
         @reader = none

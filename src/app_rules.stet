@@ -83,8 +83,7 @@ spec fn App.keeps_spot(self, command: Command, was: App) -> Bool {
   spot = was.browser.spot_at(@browser.location)
   match (was.prompt, command) {
     (none, :move_cursor(_)) => column.filter == spot.filter
-    (none, :typed(_) | :erase | :clear_filter | :escape) =>
-      column.has_restored(Spot { ..spot, filter: column.filter })
+    (none, :typing(_) | :escape) => column.has_restored(Spot { ..spot, filter: column.filter })
     (none, :leave) if @browser.location != was.browser.location => column.has_kept(spot.filter)
     (none, :step(_))
       if @history.at < was.history.at and @history.way_out(@history.at) is not none =>

@@ -1,7 +1,7 @@
 // Where the user is, and what's remembered of the places where he has been. This module is given
 // each folder's entries, and doesn't read the disk.
 import ./column { Column, Motion, Spot }
-import ./entry { Entry, Filter }
+import ./entry { Entry, Filter, Typing }
 import ./location { Location }
 import ./order { Order }
 
@@ -44,7 +44,9 @@ pub fn Browser.is_in_hidden_folder(self) -> Bool {
 
 pub fn Browser.move_cursor(edit self, motion: Motion) { @column.move_cursor(motion) }
 
-pub fn Browser.set_filter(edit self, typed: Str) { @column.set_filter(Filter.new(typed)) }
+pub fn Browser.edit_filter(edit self, typing: Typing) {
+  @column.set_filter(@column.filter.after(typing))
+}
 
 pub fn Browser.toggle_dots(edit self) { @column.toggle_dots() }
 

@@ -41,6 +41,18 @@ pub type Filter { pub readonly typed: Text, pub readonly key: Text }
 
 pub fn Filter.new(typed: Str) -> Filter { Filter { typed, key: search_key(typed) } }
 
+pub type Typing = add(Text) | erase | clear
+
+// Erasing takes off a whole character, with its accents.
+pub fn Filter.after(self, typing: Typing) -> Filter {
+  match typing {
+    :add(text) => Filter.new(@typed + text)
+    :erase =>
+      Filter.new(unicode.first_graphemes(@typed, max(unicode.grapheme_count(@typed) - 1, 0)))
+    :clear => Filter.new("")
+  }
+}
+
 pub fn Filter.accepts(self, entry: Entry) -> Bool { @typed.is_empty() or entry.key.contains(@key) }
 
 expect Filter.new("adm").accepts(Entry.new("README", :file))

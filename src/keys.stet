@@ -33,10 +33,10 @@ pub fn command_for(event: Event, page: Size) -> Command? {
     :key(:tab, :plain) => :next_order
     :key(:tab, :shift) => :reverse_order
     :key(:char('d'), :ctrl) => :toggle_dots
-    :key(:char(char), :plain) => :typed("{char}")
-    :paste(text) => :typed(text.trim_chars(line_breaks))
-    :key(:backspace, _) | :key(:char('h'), :ctrl) => :erase
-    :key(:char('u'), :ctrl) => :clear_filter
+    :key(:char(char), :plain) => :typing(:add("{char}"))
+    :paste(text) => :typing(:add(text.trim_chars(line_breaks)))
+    :key(:backspace, _) | :key(:char('h'), :ctrl) => :typing(:erase)
+    :key(:char('u'), :ctrl) => :typing(:clear)
     :key(:escape, _) => :escape
     :key(:char('q'), :ctrl | :ctrl_alt) => :quit
     else => none

@@ -2,7 +2,7 @@
 import io
 import ./column { Motion }
 import ./disk { Snapshot, Source }
-import ./entry { Filter }
+import ./entry { Filter, Typing }
 import ./history { Direction }
 import ./layout { Span }
 import ./location { Location }
@@ -84,7 +84,9 @@ fn Reader.lay_out_again(edit self, change: Change, form: Form, area: Area) fails
   @anchor = Anchor { change, byte }
 }
 
-pub fn Reader.set_search(edit self, typed: Str) { (@sought, @found) = (Filter.new(typed), none) }
+pub fn Reader.edit_search(edit self, typing: Typing) {
+  (@sought, @found) = (@sought.after(typing), none)
+}
 
 // Goes to the nearest match in that direction, or returns false if there's none.
 pub fn Reader.find(edit self, direction: Direction, area: Area) -> Bool fails io.Error {
