@@ -6,40 +6,16 @@ import tasks
 import unicode
 import ./browser { Browser }
 import ./column { Column, Motion, Spot }
-import ./desk { Desk, Job }
+import ./commands { ColumnCommand, Input, Prompt, ReaderCommand }
+import ./desk { Activity, Desk, Job }
 import ./disk
 import ./display { Display }
-import ./entry { Dots, Entry, Typing }
+import ./entry { Dots, Entry }
 import ./history { Direction, History }
 import ./location { Location }
 import ./order { Order }
 import ./preview { Preview, sample_size }
 import ./reader { Place, Reader }
-
-// A key may be typed before it's known whether the columns or the reader will get it, so they share
-// these. Most are named for what they do in the columns.
-pub type Command =
-  | move_cursor(Motion)
-  | enter
-  | enter_or_find
-  | find_previous
-  | leave
-  | step(Direction)
-  | ask(Prompt)
-  | reload
-  | next_order
-  | reverse_order
-  | toggle_dots
-  | typing(Typing)
-  | escape
-  | quit
-  | refit  // The screen has changed size.
-
-// A question that the next key answers with a bookmark's letter.
-pub table Prompt | question: Str {
-  mark           | "Bookmark this folder as which letter?"
-  jump           | "Go to which bookmark?"
-}
 
 // What a column beside the current folder shows. A note says why there's nothing more to show.
 pub type Side = nothing | folder(Column) | file(Frozen<Preview>) | note(Text)
@@ -83,8 +59,32 @@ pub fn App.open(start: Location) -> App {
   App { browser, history: History.new(start), parent, preview }
 }
 
-// Carries out a command in the columns.
-fn App.run(edit self, command: Command) {
+// Sends the input to the reader if a file is open, and otherwise to the columns.
+pub fn App.route(edit self, input: Input) {
+  // The columns get each command that's meant for them, so the claims of `run_in_columns` apply.
+  // Opening or reading a file leaves them alone.
+  claim App.run_in_columns.calls.size == if (old self).gives_columns(input) { 1 } else { 0 }
+  claim before App.run_in_columns(_, passed) { passed == input.in_columns() }
+  claim (old self).gives_columns(input) or @has_columns_of(old self)
+  claim if @reader is not none { @has_columns_of(old self) }
+
+  // A read that fails, or a search that finds nothing, moves nothing. A resize keeps an old notice.
+  claim if old @reader is not none and @notice is not none {
+    identical(@reader, old @reader) or (input is :resize and @notice == old @notice)
+  }
+
+  // In the reader, Ctrl-Q quits and nothing else does.
+  claim if old @reader is not none { @wants_to_quit == (old @wants_to_quit or input is :quit) }
+
+  if @reader is not none {
+    if input.in_reader() is some(command) { @run_in_reader(command) }
+  } else if input.in_columns() is some(command) {
+    if @file_opened_by(command) is some(file) and @try_open(file) is not :is_folder { return }
+    @run_in_columns(command)
+  }
+}
+
+fn App.run_in_columns(edit self, command: ColumnCommand) {
   // Marking sets that letter's bookmark. Nothing else adds, moves or loses one.
   claim every letter: Char {
     @bookmarks.get(letter)
@@ -182,10 +182,10 @@ fn App.run(edit self, command: Command) {
 // Stands in for a command that may never finish. Even that has answered any question.
 pub fn App.abandon(edit self, notice: Notice?) { (@prompt, @notice) = (none, notice) }
 
-fn App.carry_out(edit self, command: Command) {
+fn App.carry_out(edit self, command: ColumnCommand) {
   match command {
     :move_cursor(motion) => @browser.move_cursor(motion)
-    :enter | :enter_or_find => @enter()
+    :enter => @enter()
     :leave => @leave()
     :step(direction) => @step(direction)
     :ask(prompt) => @prompt = prompt
@@ -193,22 +193,21 @@ fn App.carry_out(edit self, command: Command) {
     :next_order => @browser.sort(@browser.order.next())
     :reverse_order => @browser.sort(@browser.order.reversed())
     :toggle_dots => @browser.toggle_dots()
-    :typing(typing) => @browser.edit_filter(typing)
-    :escape if not @browser.column.filter.typed.is_empty() => @browser.edit_filter(:clear)
-    :escape | :quit => @wants_to_quit = true
-    :find_previous | :refit => {}
+    :edit_filter(typing) => @browser.edit_filter(typing)
+    :clear_or_quit if not @browser.column.filter.typed.is_empty() => @browser.edit_filter(:clear)
+    :clear_or_quit | :quit => @wants_to_quit = true
   }
 }
 
-fn letter_of(command: Command) -> Char? {
+fn letter_of(command: ColumnCommand) -> Char? {
   claim every char: Char {
     (result == char)
-      == (command is :typing(:add(text))
+      == (command is :edit_filter(:add(text))
         and text.chars.remaining() == [char]
         and unicode.is_letter(char))
   }
 
-  :typing(:add(text)) = command else return none
+  :edit_filter(:add(text)) = command else return none
   if text.char_list() is [char] and unicode.is_letter(char) { char } else { none }
 }
 

@@ -2,24 +2,24 @@
 part of app
 
 // The letter that the command marks, if it answers the question that Ctrl-K asks.
-spec fn App.letter_marked_by(self, command: Command) -> Char? {
+spec fn App.letter_marked_by(self, command: ColumnCommand) -> Char? {
   if @prompt is some(:mark) { letter_of(command) } else { none }
 }
 
 // The folder that the command asks for: the one under the cursor, or a bookmark.
-spec fn App.goal_of(self, command: Command) -> Location? {
+spec fn App.goal_of(self, command: ColumnCommand) -> Location? {
   match (@prompt, command) {
-    (none, :enter | :enter_or_find) => @browser.selection()
+    (none, :enter) => @browser.selection()
     (some(:jump), _) if letter_of(command) is some(letter) => @bookmarks.get(letter)
     else => none
   }
 }
 
-// The command is for the columns, unless it opened a file or failed to. A name that turned out to
+// The input is for the columns, unless it opened a file or failed to. A name that turned out to
 // be a folder is theirs.
-spec fn App.gives_columns(self, command: Command) -> Bool {
+spec fn App.gives_columns(self, input: Input) -> Bool {
   @reader is none
-    and command is not :find_previous
+    and input.in_columns() is some(command)
     and (@file_opened_by(command) is none or any Reader.open failed e { e.reason is :is_folder })
 }
 
@@ -78,12 +78,13 @@ spec fn App.keeps_other_spots(self, was: App) -> Bool {
 }
 
 // The folder where he ends up is as he left it, apart from what the command is meant to change.
-spec fn App.keeps_spot(self, command: Command, was: App) -> Bool {
+spec fn App.keeps_spot(self, command: ColumnCommand, was: App) -> Bool {
   column = @browser.column
   spot = was.browser.spot_at(@browser.location)
   match (was.prompt, command) {
     (none, :move_cursor(_)) => column.filter == spot.filter
-    (none, :typing(_) | :escape) => column.has_restored(Spot { ..spot, filter: column.filter })
+    (none, :edit_filter(_) | :clear_or_quit) =>
+      column.has_restored(Spot { ..spot, filter: column.filter })
     (none, :leave) if @browser.location != was.browser.location => column.has_kept(spot.filter)
     (none, :step(_))
       if @history.at < was.history.at and @history.way_out(@history.at) is not none =>

@@ -1,7 +1,8 @@
 // What the view shares with the worker: the app, the waiting keys and the command that's under way.
 // Those two tasks are apart so that keys are read and the screen is drawn, however long the disk
 // takes.
-import ./app { App, Command }
+import ./app { App }
+import ./commands { Input }
 import ./display { Display, changed }
 import ./key_queue { KeyQueue }
 import ./location { Location }
@@ -54,7 +55,7 @@ pub type DeskState {
 
 // A command is `waiting` once it has taken too long over a job, or a key has waited too long for
 // its turn. He may then cancel it.
-type Stage = idle | running(Command) | waiting(Job) | canceled
+type Stage = idle | running(Input) | waiting(Job) | canceled
 
 pub fn DeskState.new(take app: App) -> DeskState { DeskState { shown: Frozen.of(app) } }
 
@@ -75,23 +76,22 @@ fn DeskState.is_over(self) -> Bool {
 }
 
 fn DeskState.may_still_quit(self) -> Bool {
-  @keys.typed.any(key => may_quit(key.command))
-    or (@stage is :running(command) and may_quit(command))
+  @keys.typed.any(key => may_quit(key.input)) or (@stage is :running(input) and may_quit(input))
 }
 
 // Esc quits if it has nothing to clear or close.
-fn may_quit(command: Command) -> Bool { command is :escape | :quit }
+fn may_quit(input: Input) -> Bool { input is :escape | :quit }
 
-fn DeskState.press(edit self, command: Command, now: MonotonicTime) {
+fn DeskState.press(edit self, input: Input, now: MonotonicTime) {
   claim identical(@shown, old @shown)
 
   // During a wait Esc only cancels, Ctrl-Q cancels and then quits, and other keys are dropped.
   claim if old @stage is :waiting(_) and @keys.gave_up_at is none {
-    (@stage is :canceled) == (command is :escape | :quit)
-      and @keys.typed.size == old @keys.typed.size + if command is :quit { 1 } else { 0 }
+    (@stage is :canceled) == (input is :escape | :quit)
+      and @keys.typed.size == old @keys.typed.size + if input is :quit { 1 } else { 0 }
   }
 
-  @keys.push(command, now)
+  @keys.push(input, now)
   if @stage is :waiting(_) and @keys.spend_on_wait() {
     @stage = :canceled
     Display.redraw()
@@ -114,15 +114,15 @@ fn DeskState.start_refit(edit self, now: MonotonicTime) -> Bool {
   @drop_overdue_keys(now)
   is_due =
     @can_start() and @shown.reader is not none and not @may_still_quit() and Display.take_resize()
-  if is_due { @start(:refit) }
+  if is_due { @start(:resize) }
   is_due
 }
 
-fn DeskState.start_key(edit self, now: MonotonicTime) -> Command? {
+fn DeskState.start_key(edit self, now: MonotonicTime) -> Input? {
   // The next key starts if its turn has come within 3 seconds. After that only Ctrl-Q does.
-  claim if result is some(command) {
+  claim if result is some(input) {
     (old @keys.typed).first() is some(key)
-      and command == if now < key.time + 3s { key.command } else { :quit }
+      and input == if now < key.time + 3s { key.input } else { :quit }
   }
 
   // However long it has waited, a Ctrl-Q isn't dropped.
@@ -130,9 +130,9 @@ fn DeskState.start_key(edit self, now: MonotonicTime) -> Command? {
 
   @drop_overdue_keys(now)
   if not @can_start() { return none }
-  command = try @keys.pop()
-  @start(command)
-  command
+  input = try @keys.pop()
+  @start(input)
+  input
 }
 
 // With no command to wait for, the wait is over as soon as it begins.
@@ -145,10 +145,10 @@ fn DeskState.drop_overdue_keys(edit self, now: MonotonicTime) {
 
 fn DeskState.can_start(self) -> Bool { @stage is :idle and not @is_over() }
 
-fn DeskState.start(edit self, command: Command) {
+fn DeskState.start(edit self, input: Input) {
   require @stage is :idle
 
-  @stage = :running(command)
+  @stage = :running(input)
   changed.wake_all()
 }
 
@@ -163,9 +163,7 @@ fn DeskState.begin_wait_for_job(edit self) {
 }
 
 // Ctrl-Q is never held up by a wait.
-fn DeskState.can_key_begin_wait(self) -> Bool {
-  @stage is :running(command) and command is not :quit
-}
+fn DeskState.can_key_begin_wait(self) -> Bool { @stage is :running(input) and input is not :quit }
 
 // Returns when to call `begin_wait_for_key`, if it may then have something to do.
 fn DeskState.next_key_check(self) -> MonotonicTime? {
@@ -174,8 +172,8 @@ fn DeskState.next_key_check(self) -> MonotonicTime? {
 
 fn DeskState.begin_wait_for_key(edit self, now: MonotonicTime) {
   // A key that has waited 3 seconds begins a wait, and one that hasn't changes nothing.
-  claim if old @stage is :running(command)
-      and command is not :quit
+  claim if old @stage is :running(input)
+      and input is not :quit
       and (old @keys.typed).first() is some(key) {
     if now < key.time + 3s { identical(self, old self) } else { @stage is :waiting(_) | :canceled }
   }
@@ -192,7 +190,7 @@ fn DeskState.begin_wait(edit self, job: Job) {
   // Of the keys typed ahead, Ctrl-Q is kept and cancels the wait, and no other is kept.
   claim if old @stage is :running(_) {
     @stage is :waiting(_) | :canceled
-      and @keys.typed.all(key => key.command is :quit)
+      and @keys.typed.all(key => key.input is :quit)
       and if (old self).keys.has_quit() { @keys.has_quit() and @stage is :canceled }
   }
 

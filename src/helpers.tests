@@ -95,7 +95,7 @@ pub fn Driver.path(self) -> Text { @app.browser.location.path() }
 pub fn Driver.render(edit self) -> Frame {
   with Display = copy @display, Desk = copy @desk {
     _ = @session.render((edit provider) => with ui.View = edit provider { view.show() })
-    while worker.start_next() is some(command) { worker.carry_out(command) }
+    while worker.start_next() is some(input) { worker.run_on_copy(input) }
     frame = @session.render((edit provider) => with ui.View = edit provider { view.show() })
     (@app, @desk, @display) = (Desk.app().value, Desk.state(), Display.state())
     frame

@@ -1,6 +1,6 @@
-// What each key does.
+// Which input each key gives, and the hints that name the keys.
 import extra/tui { Event }
-import ./app { Command }
+import ./commands { Input }
 
 pub const hints = "←↓↑→ move  Tab sort  ^O back  ^F forward  ^K mark  ^G go to  ^D dots  Esc quit"
 
@@ -13,24 +13,24 @@ const line_breaks = ascii_set("\r\n")
 pub fn gives_up(event: Event) -> Bool { event is :key(:char('c'), :ctrl | :ctrl_alt) }
 
 // `page` is how many entries fit on the screen.
-pub fn command_for(event: Event, page: Size) -> Command? {
+pub fn input_for(event: Event, page: Size) -> Input? {
   match event {
-    :key(:up, :plain) => :move_cursor(:up(1))
-    :key(:down, :plain) => :move_cursor(:down(1))
-    :key(:page_up, :plain) => :move_cursor(:up(page))
-    :key(:page_down, :plain) => :move_cursor(:down(page))
-    :key(:home, :plain) => :move_cursor(:first)
-    :key(:end, :plain) => :move_cursor(:last)
-    :key(:right, :plain) => :enter
-    :key(:enter, :plain) => :enter_or_find
+    :key(:up, :plain) => :motion(:up(1))
+    :key(:down, :plain) => :motion(:down(1))
+    :key(:page_up, :plain) => :motion(:up(page))
+    :key(:page_down, :plain) => :motion(:down(page))
+    :key(:home, :plain) => :motion(:first)
+    :key(:end, :plain) => :motion(:last)
+    :key(:right, :plain) => :right
+    :key(:enter, :plain) => :enter
     :key(:char('p'), :ctrl) => :find_previous
-    :key(:left, :plain) => :leave
+    :key(:left, :plain) => :left
     :key(:left, :alt) | :key(:char('o'), :ctrl) => :step(:back)
     :key(:right, :alt) | :key(:char('f'), :ctrl) => :step(:forward)
     :key(:char('k'), :ctrl) => :ask(:mark)
     :key(:char('g'), :ctrl) => :ask(:jump)
     :key(:char('r'), :ctrl) => :reload
-    :key(:tab, :plain) => :next_order
+    :key(:tab, :plain) => :tab
     :key(:tab, :shift) => :reverse_order
     :key(:char('d'), :ctrl) => :toggle_dots
     :key(:char(char), :plain) => :typing(:add("{char}"))

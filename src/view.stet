@@ -48,7 +48,7 @@ pub fn show() {
       if keys.gives_up(event) {
         Desk.give_up(Clock.monotonic())
       } else {
-        Desk.press(keys.command_for(event, area.height) else return false, Clock.monotonic())
+        Desk.press(keys.input_for(event, area.height) else return false, Clock.monotonic())
       }
 
       true

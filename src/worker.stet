@@ -1,24 +1,24 @@
 // The task that carries out the desk's commands, and times how long they and the keys have waited.
 import tasks
-import ./app { Command }
+import ./commands { Input }
 import ./desk { Desk }
 import ./disk
 import ./display { changed }
 
 // Carries out the commands in order as they come, until its task is canceled.
-pub fn serve() { tasks.cancel_when(carry_out_all, watch_waiting_keys) }
+pub fn serve() { tasks.cancel_when(run_each_in_turn, watch_waiting_keys) }
 
-fn carry_out_all() {
-  while changed.wait_for_item(start_next) is :ok(command) {
-    carry_out(command)
+fn run_each_in_turn() {
+  while changed.wait_for_item(start_next) is :ok(input) {
+    run_on_copy(input)
     let_keys_be_read()
   }
 }
 
 // The reader's rows are fitted to the screen before any key acts on them.
-pub fn start_next() -> Command? {
+pub fn start_next() -> Input? {
   now = Clock.monotonic()
-  if Desk.start_refit(now) { :refit } else { Desk.start_key(now) }
+  if Desk.start_refit(now) { :resize } else { Desk.start_key(now) }
 }
 
 // A key's wait is only timed once it has been read, so a flood of them mustn't be read at the pace
@@ -41,12 +41,12 @@ fn watch_waiting_keys() {
 
 // The command works on a copy, so the screen shows nothing of it until it has finished, and a
 // cancel or a panic leaves no trace of it.
-pub fn carry_out(command: Command) {
+pub fn run_on_copy(input: Input) {
   // This is taken before any pause, since a wait closes the question that the command may answer.
   start = Desk.app()
   outcome = tasks.isolated(() => {
     var draft = start.value
-    tasks.cancel_when(() => draft.handle(command), wait_for_cancel)
+    tasks.cancel_when(() => draft.route(input), wait_for_cancel)
     draft
   }) catch tasks.StopReport(_) {
     var before = Desk.app().value
