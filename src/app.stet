@@ -4,7 +4,7 @@ part app_reading, app_rules
 import system { FsError }
 import tasks
 import unicode
-import ./browser { Browser }
+import ./browser { Browser, Focus }
 import ./column { Column, Motion, Spot }
 import ./commands { ColumnCommand, Input, Prompt, ReaderCommand }
 import ./desk { Activity, Desk, Job }
@@ -159,45 +159,43 @@ fn App.run_in_columns(edit self, command: ColumnCommand) {
       and @browser.selection() == was.selection()
       and @preview == old @preview)
 
-  location = @browser.location
-  selection = @browser.selection()
-  may_reopen = command is :reload | :step(_) or @prompt is some(:jump)  // They can end where he is.
+  (prompt, focus) = (@prompt.take(), @browser.focus())
   @notice = none
-  if @prompt.take() is some(prompt) and command is not :quit {
-    if letter_of(command) is some(letter) { @answer(prompt, letter) }
-  } else {
-    @carry_out(command)
+  match command {
+    _ if prompt is some(asked) and command is not :quit => @answer(asked, command)
+    :move_cursor(motion) => @browser.move_cursor(motion)
+    :edit_filter(typing) => @browser.edit_filter(typing)
+    :enter => @enter()
+    :leave => @leave()
+    :step(direction) => @step(direction)
+    :ask(asked) => @prompt = asked
+    :next_order => @browser.sort(@browser.order.next())
+    :reverse_order => @browser.sort(@browser.order.reversed())
+    :toggle_dots => @browser.toggle_dots()
+    :reload => @go_to(@browser.location)
+    :clear_or_quit if not @browser.column.filter.typed.is_empty() => @browser.edit_filter(:clear)
+    :clear_or_quit | :quit => @wants_to_quit = true
   }
 
-  is_stale = may_reopen
-    or @browser.location != location
-    or command is :next_order | :reverse_order | :toggle_dots
-  if is_stale {
-    (@parent, @preview) = read_sides(@browser)
-  } else if @browser.selection() != selection {
-    @preview = read_preview(@browser)
+  match stale_sides(prompt, command, focus, @browser.focus()) {
+    :both => (@parent, @preview) = read_sides(@browser)
+    :preview => @preview = read_preview(@browser)
+    :neither => {}
   }
+}
+
+type StaleSides = both | preview | neither
+
+// Returns the sides to read again after a command, which was given while `prompt` was open.
+fn stale_sides(prompt: Prompt?, command: ColumnCommand, from: Focus, to: Focus) -> StaleSides {
+  may_have_reopened = command is :reload | :step(_) or prompt is some(:jump)
+  is_setting = command is :next_order | :reverse_order | :toggle_dots
+  if to.folder != from.folder or may_have_reopened or is_setting { return :both }
+  if to.selection != from.selection { :preview } else { :neither }
 }
 
 // Stands in for a command that may never finish. Even that has answered any question.
 pub fn App.abandon(edit self, notice: Notice?) { (@prompt, @notice) = (none, notice) }
-
-fn App.carry_out(edit self, command: ColumnCommand) {
-  match command {
-    :move_cursor(motion) => @browser.move_cursor(motion)
-    :enter => @enter()
-    :leave => @leave()
-    :step(direction) => @step(direction)
-    :ask(prompt) => @prompt = prompt
-    :reload => @go_to(@browser.location)
-    :next_order => @browser.sort(@browser.order.next())
-    :reverse_order => @browser.sort(@browser.order.reversed())
-    :toggle_dots => @browser.toggle_dots()
-    :edit_filter(typing) => @browser.edit_filter(typing)
-    :clear_or_quit if not @browser.column.filter.typed.is_empty() => @browser.edit_filter(:clear)
-    :clear_or_quit | :quit => @wants_to_quit = true
-  }
-}
 
 fn letter_of(command: ColumnCommand) -> Char? {
   claim every char: Char {
@@ -211,7 +209,9 @@ fn letter_of(command: ColumnCommand) -> Char? {
   if text.char_list() is [char] and unicode.is_letter(char) { char } else { none }
 }
 
-fn App.answer(edit self, prompt: Prompt, letter: Char) {
+// Anything but a letter only closes the question.
+fn App.answer(edit self, prompt: Prompt, command: ColumnCommand) {
+  letter = letter_of(command) else return
   match prompt {
     :mark => @mark(letter)
     :jump => @jump(letter)

@@ -38,6 +38,11 @@ pub fn Browser.spot_at(self, folder: Location) -> Spot {
 // Returns where the entry under the cursor is.
 pub fn Browser.selection(self) -> Location? { @location.child((try @column.selected()).name) }
 
+// What the side columns are beside: the current folder, and the entry under the cursor.
+pub data Focus { folder: Location, selection: Location? }
+
+pub fn Browser.focus(self) -> Focus { Focus { folder: @location, selection: @selection() } }
+
 pub fn Browser.is_in_hidden_folder(self) -> Bool {
   @location.names.last() is some(name) and @column.dots.hides(name)
 }
