@@ -263,7 +263,7 @@ test "a jump to the folder that he's in reads all three columns again" {
   expect driver.rows(:parent) == ["art/", "bin/", "›cat/"]
 }
 
-test "so does a step that passes over a folder, and ends where it began" {
+test "a step that passes over a folder, and ends where it began, reads all three columns again" {
   var driver = Driver.open("/top/cat", (90, 12))
   _ = driver.press("{mark}a{left}{jump}a")
   file_details.chmod("/top", 0o100)

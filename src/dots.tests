@@ -59,7 +59,7 @@ test "a column whose entries are all hidden says so" {
   expect driver.rows(:preview) == ["inside keys/.key"]
 }
 
-test "it says so whatever the filter, but an empty folder is still called that" {
+test "a column of hidden entries says so under any filter, and an empty one says it's empty" {
   (lead, note) = each((down + down, "only dot files"), ("", "empty folder"))
   filter = each("key", "zzz")
   var driver = at_home()
@@ -86,7 +86,7 @@ test "hiding and sorting leave each other alone, and Ctrl-D isn't a step in the 
   expect status(driver.press(back)) == "The history goes no further back"
 }
 
-test "they stay hidden in another folder, after a reload and after reading" {
+test "dot files stay hidden in another folder, after a reload and after reading" {
   var driver = at_home()
   expect driver.cursor_after(toggle_dots + right) == "plan.txt"
   for name in [".new", "new"] { Fs.write_file("/users/me/docs/{name}", "") }
@@ -117,7 +117,7 @@ test "going back out of a hidden folder shows dot files, to put the cursor on it
   expect row(edit driver, 0) == "/users/me A to Z" and driver.rows(:parent) == [".snap/", "›me/"]
 }
 
-test "they stay hidden if the folder that he came through is gone" {
+test "dot files stay hidden if the folder that he came through is gone" {
   var driver = at_home()
   _ = driver.press(right + toggle_dots)
   io.remove("/users/me/.cache")
@@ -153,7 +153,7 @@ test "the preview marks where the cursor will be, once Ctrl-D changes what a fil
   expect driver.cursor_after(right) == marked
 }
 
-test "the longer heading is drawn on a screen of any width" {
+test "the heading that says dots are hidden is drawn on a screen of any width" {
   Fs.write_file("/users/me/.key", "")
   width = each(1..40)
   var driver = Driver.open("/users/me", (width, 6))

@@ -128,14 +128,14 @@ test "the terminal is put back after SIGTERM" {
   expect Terminal.mode is :normal and Signals.exit_signal == :term
 }
 
-test "it says so if the folder is missing" {
+test "a starting folder that's missing is reported" {
   run_as_written()
   Env.arguments = ["/gone\x1b[2J"]
   expect main() == 1
   expect Log.lines is [line] and line.contains("no such file") and not line.contains("\x1b")
 }
 
-test "it says so if there's no terminal" {
+test "the lack of a terminal is reported" {
   run_as_written()
   Terminal.attached = false
   expect main() == 1 and Log.lines.any(line => line.contains("can't use the terminal"))
@@ -165,7 +165,7 @@ test "links in the starting path are resolved, but one that's entered is printed
   expect main() == 0 and Stdout.out.ends_with("/here/link\n")
 }
 
-test "it says so if the folder can't be listed, or is a file" {
+test "a starting folder that can't be listed, or is a file, is reported" {
   run_as_written()
   file_details.chmod("/here", 0o100)
   Env.arguments = [each("/here", "/here/notes")]

@@ -63,7 +63,7 @@ test "a line of 64 KiB has no extra breaks, wherever it lies" {
   expect scroll_through(text, :text, tall, each(700, -700)) == Preview.of(text).rows(80, 1_000_000)
 }
 
-test "a longer line is only broken between characters" {
+test "a line over 64 KiB is only broken between characters" {
   character = each("é", "😀", "e\u{301}", "👩\u{200d}🚀")
   lead = "x".repeat(each(0..3))
   text = lead + character.repeat(140_000 / character.size)
@@ -72,7 +72,7 @@ test "a longer line is only broken between characters" {
   expect scroll_through(text, :text, tall, -700) == rows
 }
 
-test "a longer line that ends near a block's edge gains no empty row" {
+test "a line over 64 KiB that ends near a block's edge gains no empty row" {
   line = "x".repeat(2 * block_size + each(-3..=1))
   rows = scroll_through("{line}\r\nend", :text, tall, 700)
   expect rows.join("") == line + "end" and not rows.has("")

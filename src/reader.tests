@@ -90,7 +90,7 @@ test "each file keeps its own place" {
   expect_log(edit driver, left + up + enter, 22, "1%")
 }
 
-test "the keys of the history and the bookmarks do nothing" {
+test "the keys of the history and the bookmarks do nothing in the reader" {
   Fs.write_file("/logs/app.log", log_text())
   var driver = Driver.open("/", (80, 24))
   before = driver.press("logs{enter}{enter}{page_down}").text()
@@ -99,7 +99,7 @@ test "the keys of the history and the bookmarks do nothing" {
   expect driver.cursor_after(escape) == "app.log" and driver.path_after(back) == "/"
 }
 
-test "Ctrl-D does nothing, even to a message" {
+test "Ctrl-D does nothing in the reader, even to a message" {
   Fs.write_file("/logs/.hidden", "")
   var driver = beside(log_text())
   before = driver.press("{down}{enter}zzz{enter}").text()

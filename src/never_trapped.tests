@@ -1,0 +1,125 @@
+// Whatever stalls and whatever he has typed, he can get out, and knows where that leaves him.
+import extra/tui
+import server/scenarios { HostProcess, wait }
+import ./helpers { back, down, enter, escape, forward, left, mark, next_order, reload, right, up }
+import ./machine { frame, heading, make_mounts, press, screen, stall, start_in }
+import ./main
+
+table Dead | path: Str {
+  mount    | "/mnt/nfs"
+  file     | "/mnt/nfs/f"
+  holder   | "/mnt"
+  all      | "/"
+}
+
+table Key  | bytes: Str {
+  up       | up
+  down     | down
+  enter    | right
+  leave    | left
+  back     | back
+  forward  | forward
+  reload   | reload
+  sort     | next_order
+  filter   | "z"
+  bookmark | "\x07n"
+}
+
+fn is_reading(browser: HostProcess) -> Bool { screen(browser).contains("text/hex") }
+
+type Keys = List<Key> where it.size <= 8
+
+test "whatever stalls, the screen answers within 5 seconds of any key" (dead: Dead, keys: Keys)
+    with scenarios {
+  set_time_limit(120s)
+  scenarios.run(main.main, autostart: false, () => {
+    make_mounts()
+    browser = start_in("/mnt/nfs")
+    press(browser, "", "inside nfs/f")
+    press(browser, "{mark}n{left}", "›f")
+    stall(dead.path)
+    for key in keys {
+      before = screen(browser)
+      browser.type_text(key.bytes)
+      wait(5s)
+      if screen(browser).contains("Opening") {
+        press(browser, escape, "")
+        expect screen(browser) == before
+      }
+
+      if is_reading(browser) {
+        press(browser, "!", "!")
+        press(browser, "\x7f", "")
+      } else {
+        press(browser, mark, "as which letter?")
+        press(browser, "1", "")
+      }
+    }
+
+    path = heading(browser)
+    folder = if is_reading(browser) { path.cut_last('/').0 } else { path[..] }
+    browser.type_text("\x11")
+    expect browser.wait_for_exit(1s) == 0 and browser.stdout() == "{folder}\n"
+  })
+}
+
+// Each key is pressed that many times.
+type Holds = List<(Key, Presses)> where it.size <= 4
+type Presses = Int where 1 <= it <= 12
+
+// The z gives Esc something to clear. An Esc that runs into the next key is read as Alt.
+table Exit         | keys: Str       | code: Int {
+  quit             | "\x11"          | 0
+  quit_held        | "\x11\x11\x11"  | 0
+  give_up          | "\x03"          | 130
+  escape_quit      | "z\x1b[27u\x11" | 0
+  escape_give_up   | "z\x1b[27u\x03" | 130
+  run_into_quit    | "z\x1b\x11"     | 0
+  run_into_give_up | "z\x1b\x03"     | 130
+}
+
+// Returns the folder in the heading, as it was just before the program left the screen.
+fn last_folder_seen(browser: HostProcess) -> Text {
+  var pane = tui.Pane.new(80, 24, 0)
+  _ = pane.push(browser.terminal_output().cut_text("\x1b[?1049l").0.bytes)
+  text = pane.frame(0).text()
+  path = text.words().first() else ""
+  if text.contains("text/hex") { path.cut_last('/').0 } else { path }
+}
+
+test "a folder that keys typed ahead take him to is drawn before Ctrl-Q prints it" with scenarios {
+  scenarios.run(main.main, autostart: false, () => {
+    make_mounts()
+    browser = start_in("/mnt/nfs")
+    press(browser, "", "inside nfs/f")
+    stall("/mnt/nfs/f")
+    browser.type_text("{left}{left}\x11")
+    expect browser.wait_for_exit(5s) == 0 and browser.stdout() == "/\n"
+    expect last_folder_seen(browser) == "/"
+  })
+}
+
+test "whatever stalls and whatever he has typed, he can leave within 5 seconds" (
+  dead: Dead,
+  holds: Holds,
+  is_typed_at_once: Bool,
+  exit: Exit,
+) with scenarios {
+  set_time_limit(120s)
+  scenarios.run(main.main, autostart: false, () => {
+    make_mounts()
+    browser = start_in("/mnt/nfs")
+    press(browser, "{mark}n", "inside nfs/f")
+    stall(dead.path)
+    for (key, presses) in holds {
+      for _ in 0..presses {
+        browser.type_text(key.bytes)
+        if not is_typed_at_once { wait(33ms) }
+      }
+    }
+
+    browser.type_text(exit.keys)
+    expect browser.wait_for_exit(5s) == exit.code
+    expect browser.stdout() == if exit.code == 0 { "{last_folder_seen(browser)}\n" } else { "" }
+  })
+}
