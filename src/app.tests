@@ -1,10 +1,9 @@
 import file_details
 import io
 import system
-import unix
 import ./helpers {
-  Driver, back, forward, disk_with, down, end, enter, escape, jump, left, mark, next_order, reload,
-  reverse_order, right, status,
+  Driver, back, disk_with, down, end, enter, escape, forward, heading, jump, left, mark, name_part,
+  next_order, no_storage, reload, reverse_order, right, status,
 }
 
 with Fs, Disk, FileInfo, FileControl = disk_with([
@@ -173,7 +172,7 @@ test "a file's contents decide its preview, whatever its name says" {
 
 // Generated text favors the strings in the code, so this meets any suffix that's made special.
 test "no ending of a name decides a preview" (suffix: Text) {
-  expect_contents_decide("a" + suffix.replace("/", "").replace("\x00", "").first_bytes(200))
+  expect_contents_decide("a" + name_part(suffix))
 }
 
 fn expect_contents_decide(name: Str) {
@@ -299,9 +298,6 @@ test "a jump to a letter that isn't marked, or a folder that's gone, stays put" 
   expect driver.press("{jump}a").text().contains("Can't open /top/art") and driver.path() == "/top"
 }
 
-// What Linux says of the disk under /proc and /sys, where the streams have no size either.
-const no_storage = unix.DiskSpace { total: 0, free: 0, available: 0, files: 0, files_free: 0 }
-
 const streams: List<Text> = [
   "/proc/kmsg",
   "/sys/kernel/tracing/trace_pipe",
@@ -381,6 +377,6 @@ test "a name that wasn't listed as a folder opens as what it is now, or he's tol
   }
 
   frame = driver.press(each(enter, right))
-  (heading, status_line) = opening(actual)
-  expect frame.text().words().first() == heading and status(frame) == status_line
+  (path, status_line) = opening(actual)
+  expect heading(frame) == path and status(frame) == status_line
 }

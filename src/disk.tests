@@ -3,9 +3,9 @@ import file_details
 import system { Disk, Fs }
 import unix { FileControl, FileInfo }
 import server/scenarios { becomes_true, main_host, start_command, wait, write_file }
-import ./helpers { body, clear_filter, down, enter, escape, left, reload, right, up }
+import ./helpers { body, clear_filter, column, down, enter, escape, left, reload, right, up }
 import ./machine {
-  column, frame, is_on, make_mounts, press, screen, stall, start_beside_dead_mount, start_in,
+  frame, is_on, make_mounts, press, screen, stall, start_beside_dead_mount, start_in,
 }
 import ./main
 
@@ -18,7 +18,7 @@ test "the cursor passes a folder that doesn't answer, which is tried again later
     press(browser, down, "›g")
     stall(none)
     press(browser, up, "›f")
-    expect column(browser, :preview) == ["›f", "h"]
+    expect column(frame(browser), :preview) == ["›f", "h"]
   })
 }
 
@@ -52,15 +52,15 @@ test "a name that doesn't answer keeps him out of no other folder" with scenario
     stall("/mnt/nfs")
     browser = start_in("/mnt/z")
     wait(2300ms)
-    expect is_on(browser, "/mnt/z", "g") and column(browser, :preview) == ["inside z/g"]
-    expect column(browser, :parent) is [note] and note.contains("busy")
+    expect is_on(browser, "/mnt/z", "g") and column(frame(browser), :preview) == ["inside z/g"]
+    expect column(frame(browser), :parent) is [note] and note.contains("busy")
 
     press(browser, left, "nfs", 2400ms)
-    expect is_on(browser, "/mnt", "z/") and column(browser, :middle) == ["a/", "z/", "nfs"]
+    expect is_on(browser, "/mnt", "z/") and column(frame(browser), :middle) == ["a/", "z/", "nfs"]
     press(browser, down, "can't be looked up")
     stall(none)
     press(browser, reload, "nfs/")
-    expect column(browser, :middle) == ["a/", "nfs/", "z/"]
+    expect column(frame(browser), :middle) == ["a/", "nfs/", "z/"]
   })
 }
 
@@ -75,7 +75,8 @@ test "a dead name spoils no other, in a small folder or a large one" with scenar
     stall("/mnt/nfs/f")
     browser = start_in("/mnt/nfs")
     press(browser, "", "can't be looked up", 4500ms)
-    expect column(browser, :middle)[0] == "f" and column(browser, :middle)[2].ends_with(" 5 B")
+    expect column(frame(browser), :middle)[0] == "f"
+      and column(frame(browser), :middle)[2].ends_with(" 5 B")
     browser.type_text("\x11")
     expect browser.wait_for_exit(1s) == 0 and browser.stdout() == "/mnt/nfs\n"
   })
@@ -97,8 +98,8 @@ test "several dead names in a folder are given up together, within 3 seconds" wi
     stall("/mnt/dead1")
     browser = start_in("/mnt")
     press(browser, "", "1/6", 3s)
-    expect column(browser, :middle)[0].words().list() == ["alive", "1", "B"]
-    expect column(browser, :middle)[1..] == dead_names
+    expect column(frame(browser), :middle)[0].words().list() == ["alive", "1", "B"]
+    expect column(frame(browser), :middle)[1..] == dead_names
   })
 }
 
@@ -109,7 +110,7 @@ test "names that were slow to look up open as what they are, with no reload" wit
     stall("/mnt/{slow}")
     browser = start_in("/mnt")
     press(browser, "", "a.txt", 2300ms)
-    expect column(browser, :middle).has(slow)  // It has no size or slash.
+    expect column(frame(browser), :middle).has(slow)  // It has no size or slash.
     stall(none)
     press(browser, "txt{enter}", "text/hex")
     expect body(frame(browser)) == ["inside a.txt"]

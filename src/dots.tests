@@ -3,7 +3,7 @@ import io
 import system { FakeDisk }
 import ./helpers {
   Driver, back, clear_filter, down, end, enter, forward, jump, left, mark, next_order, reload,
-  right, status, toggle_dots, up,
+  right, row_words, status, toggle_dots, up,
 }
 
 with Fs, Disk, FileInfo, FileControl = FakeDisk.new()
@@ -23,11 +23,6 @@ fn at_home() -> Driver {
 
 const all_six: List<Text> = [".cache/", "docs/", "keys/", ".bashrc", "a.txt", "b.log"]
 
-// Returns a row of the screen, with one space between its words.
-fn row(edit driver: Driver, y: Size) -> Text {
-  driver.press("").text().lines()[y].words().list().join(" ")
-}
-
 // Types the keys, and checks the label under the cursor and the status line.
 fn expect_on(edit driver: Driver, keys: Str, label: Str, status_line: Str) {
   expect driver.cursor_after(keys) == label
@@ -40,9 +35,9 @@ test "Ctrl-D hides dot files in all three columns, and then shows them again" {
   expect_on(edit driver, toggle_dots, "docs/", "1/4")
   expect driver.labels() == ["docs/", "keys/", "a.txt", "b.log"]
   expect driver.rows(:parent) == ["›me/"] and driver.rows(:preview) == ["›plan.txt"]
-  expect row(edit driver, 0) == "/users/me dots hidden A to Z"
+  expect row_words(driver.press(""), 0) == "/users/me dots hidden A to Z"
   expect_on(edit driver, toggle_dots, "docs/", "2/6")
-  expect driver.labels() == all_six and row(edit driver, 0) == "/users/me A to Z"
+  expect driver.labels() == all_six and row_words(driver.press(""), 0) == "/users/me A to Z"
   expect driver.rows(:parent) == [".snap/", "›me/"]
   expect driver.rows(:preview) == ["›.draft", "plan.txt"]
 }
@@ -82,7 +77,7 @@ test "hiding and sorting leave each other alone, and Ctrl-D isn't a step in the 
   expect driver.labels() == ["docs/", "keys/", "b.log", "a.txt"]
   _ = driver.press(toggle_dots)
   expect driver.labels() == [".cache/", "docs/", "keys/", ".bashrc", "b.log", "a.txt"]
-  expect row(edit driver, 0) == "/users/me largest first"
+  expect row_words(driver.press(""), 0) == "/users/me largest first"
   expect status(driver.press(back)) == "The history goes no further back"
 }
 
@@ -94,7 +89,7 @@ test "dot files stay hidden in another folder, after a reload and after reading"
   before = driver.press(enter).text()
   expect before.contains("text/hex") and driver.press(toggle_dots).text() == before
   _ = driver.press(left)
-  expect row(edit driver, 0) == "/users/me/docs dots hidden A to Z"
+  expect row_words(driver.press(""), 0) == "/users/me/docs dots hidden A to Z"
   expect driver.path_after("\x11") == "/users/me/docs" and driver.session.has_quit()
 }
 
@@ -106,7 +101,7 @@ test "Ctrl-D only cancels a question" {
 
 test "the hints name every key in 80 columns" {
   var driver = at_home()
-  expect row(edit driver, 23)
+  expect row_words(driver.press(""), 23)
     == "←↓↑→ move Tab sort ^O back ^F forward ^K mark ^G go to ^D dots Esc quit"
 }
 
@@ -114,7 +109,8 @@ test "going back out of a hidden folder shows dot files, to put the cursor on it
   var driver = at_home()
   expect driver.path_after(right + toggle_dots) == "/users/me/.cache"
   expect_on(edit driver, each(left, back), ".cache/", "1/6")
-  expect row(edit driver, 0) == "/users/me A to Z" and driver.rows(:parent) == [".snap/", "›me/"]
+  expect row_words(driver.press(""), 0) == "/users/me A to Z"
+    and driver.rows(:parent) == [".snap/", "›me/"]
 }
 
 test "dot files stay hidden if the folder that he came through is gone" {
@@ -127,7 +123,7 @@ test "dot files stay hidden if the folder that he came through is gone" {
 test "a bookmark or the history still leads into a hidden folder" {
   var driver = at_home()
   _ = driver.press("{right}{mark}c{back}{toggle_dots}" + each("{jump}c", forward))
-  expect row(edit driver, 0) == "/users/me/.cache dots hidden A to Z"
+  expect row_words(driver.press(""), 0) == "/users/me/.cache dots hidden A to Z"
 }
 
 test "a folder keeps its cursor on a dot file that was hidden while he was elsewhere" {
@@ -159,6 +155,6 @@ test "the heading that says dots are hidden is drawn on a screen of any width" {
   var driver = Driver.open("/users/me", (width, 6))
   _ = driver.press(toggle_dots + next_order)
   if width >= 28 {
-    expect row(edit driver, 0).ends_with("dots hidden largest first")
+    expect row_words(driver.press(""), 0).ends_with("dots hidden largest first")
   }
 }

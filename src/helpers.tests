@@ -1,5 +1,6 @@
 // What the tests of the whole screen share.
 import system { FakeDisk }
+import unix
 import extra/term_ui as ui
 import extra/tui { Frame }
 import ./app { App }
@@ -39,6 +40,12 @@ pub fn disk_with(paths: [Str]) -> FakeDisk {
   disk
 }
 
+// What Linux says of the disk under /proc and /sys, but also of ramfs and some FUSE mounts.
+pub const no_storage = unix.DiskSpace { total: 0, free: 0, available: 0, files: 0, files_free: 0 }
+
+// Returns as much of a generated text as can be part of a file's name.
+pub fn name_part(text: Str) -> Text { text.replace("/", "").replace("\x00", "").first_bytes(200) }
+
 // Lines of 10 bytes each, with their line feeds. Two of them aren't like the rest.
 pub fn log_lines(first: Int, last: Int) -> List<Text> {
   var lines = List<Text>()
@@ -57,16 +64,40 @@ pub fn log_lines(first: Int, last: Int) -> List<Text> {
 
 pub fn log_text(line_count: Int = 3000) -> Text { log_lines(1, line_count).join("\n") + "\n" }
 
-// Returns the reader's rows, without the blank ones at the end.
+// Returns a row of the screen, with one space between its words.
+pub fn row_words(frame: Frame, y: Int) -> Text { frame.text().lines()[y].words().list().join(" ") }
+
+pub fn status(frame: Frame) -> Text { row_words(frame, frame.rows - 2) }
+
+// Returns the path in the heading, which is a file's in the reader.
+pub fn heading(frame: Frame) -> Text { frame.text().words().first() else "" }
+
+pub fn is_reading(frame: Frame) -> Bool { frame.text().contains("text/hex") }
+
+// Returns the label that the cursor is drawn on.
+pub fn cursor_label(frame: Frame) -> Text { ui.highlighted_text(frame).words().first() else "" }
+
+// Returns the rows between the heading and the status line, without the blank ones at the end.
 pub fn body(frame: Frame) -> List<Text> {
-  var rows = frame.text().lines()[1..frame.rows - 2].map(row => Text(row.trim_end()))
-  while rows.last() == "" { _ = rows.pop() }
-  rows
+  without_last_blanks(frame.text().lines()[1..frame.rows - 2].map(row => Text(row.trim_end())))
 }
 
-// Returns the status line, with one space between its words.
-pub fn status(frame: Frame) -> Text {
-  frame.text().lines()[frame.rows - 2].words().list().join(" ")
+pub type Third = parent | middle | preview
+
+// Returns one column's part of the body, without the spaces around each row.
+pub fn column(frame: Frame, third: Third) -> List<Text> {
+  without_last_blanks(body(frame).map(row => {
+    // A name in the middle column may have a │ of its own.
+    parts = row.split_text("│").map(part => Text(part))
+    last = parts.size - 1
+    thirds = [parts[0], parts[1..last].join("│"), parts[last]]
+    Text(thirds[Int(third)].trim())
+  }))
+}
+
+fn without_last_blanks(take rows: List<Text>) -> List<Text> {
+  while rows.last() == "" { _ = rows.pop() }
+  rows
 }
 
 pub fn source_of(bytes: [u8]) -> Source { :held(Snapshot { bytes: Frozen.of(copy bytes) }) }
@@ -111,28 +142,9 @@ pub fn Driver.press(edit self, keys: Str) -> Frame {
   }
 }
 
-// Types the keys, and returns the label that the cursor is then drawn on.
-pub fn Driver.cursor_after(edit self, keys: Str) -> Text {
-  ui.highlighted_text(@press(keys)).words().first() else ""
-}
+pub fn Driver.cursor_after(edit self, keys: Str) -> Text { cursor_label(@press(keys)) }
+
+pub fn Driver.rows(edit self, third: Third) -> List<Text> { column(@press(""), third) }
 
 // Returns the labels in the middle column, without what follows them.
 pub fn Driver.labels(edit self) -> List<Text> { @rows(:middle).map(row => Text(row.cut(' ').0)) }
-
-pub type Third = parent | middle | preview
-
-// Returns one column's rows, without the spaces around them or the blank ones at the end.
-pub fn Driver.rows(edit self, third: Third) -> List<Text> {
-  frame = @press("")
-  var rows = List<Text>()
-  for row in frame.text().lines()[1..frame.rows - 2] {
-    // A name in the middle column may have a │ of its own.
-    parts = row.split_text("│").map(part => Text(part))
-    last = parts.size - 1
-    thirds = [parts[0], parts[1..last].join("│"), parts[last]]
-    rows.push(thirds[Int(third)].trim())
-  }
-
-  while rows.last() == "" { _ = rows.pop() }
-  rows
-}

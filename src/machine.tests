@@ -1,12 +1,18 @@
 // Helpers for the tests that run the real main on a simulated machine, whose disk can stall.
-import extra/term_ui as ui
 import extra/tui
 import server/scenarios { HostProcess, main_host, start_command, wait, write_file }
-import ./helpers { Third }
+import ./helpers { cursor_label, heading }
 
-pub fn frame(browser: HostProcess) -> tui.Frame {
+pub fn frame(browser: HostProcess) -> tui.Frame { played(browser.terminal_output()) }
+
+// Returns the screen as it was just before the program left it.
+pub fn last_frame(browser: HostProcess) -> tui.Frame {
+  played(browser.terminal_output().cut_text("\x1b[?1049l").0)
+}
+
+fn played(output: Str) -> tui.Frame {
   var pane = tui.Pane.new(80, 24, 0)
-  _ = pane.push(browser.terminal_output().bytes)
+  _ = pane.push(output.bytes)
   pane.frame(0)
 }
 
@@ -41,21 +47,8 @@ pub fn press(browser: HostProcess, keys: Str, expected: Str, time: Duration = 30
   expect screen(browser).contains(expected)
 }
 
-pub fn heading(browser: HostProcess) -> Text { screen(browser).words().first() else "" }
-
-pub fn column(browser: HostProcess, third: Third) -> List<Text> {
-  screen(browser).lines().filter_map(line => {
-    cell = line.split_text("│").list()
-    if cell.size == 3 and not cell[Int(third)].is_blank() {
-      Text(cell[Int(third)].trim())
-    } else {
-      none
-    }
-  })
-}
-
 pub fn is_on(browser: HostProcess, folder: Str, label: Str) -> Bool {
-  heading(browser) == folder and ui.highlighted_text(frame(browser)).words().first() == label
+  heading(frame(browser)) == folder and cursor_label(frame(browser)) == label
 }
 
 // Filters down to nfs, and presses Enter and then these keys.

@@ -5,7 +5,9 @@ import sockets { FakeSignals }
 import system { FakeEnv, FakeLog, FakeStdin, FakeStdout }
 import tasks
 import unix { FakeTerminal }
-import ./helpers { disk_with, down, escape, jump, left, mark, reload, right, toggle_dots }
+import ./helpers {
+  disk_with, down, escape, jump, left, mark, name_part, reload, right, toggle_dots,
+}
 
 with Env = FakeEnv.new(),
   Log = FakeLog.new(),
@@ -92,7 +94,7 @@ test "a terminal gets no slash after a final line feed" {
 
 test "a shell gets to the folder where he ended up, whatever the names in its path" (text: Text) {
   run_as_written()
-  middle = text.replace("/", "").replace("\x00", "").first_bytes(200)
+  middle = name_part(text)
   name = each(". ", " a") + middle + each("", "\n", "\n\n", "\r")
   Fs.write_file("/{name}/{name}/file", "")
   Env.arguments = ["/{name}"]

@@ -4,8 +4,8 @@ import file_details
 import random
 import system { FakeDisk }
 import ./helpers {
-  Driver, back, body, clear_filter, down, end, escape, forward, home, jump, left, mark, next_order,
-  reload, reverse_order, right, status, toggle_dots, up,
+  Driver, back, body, clear_filter, down, end, escape, forward, heading, home, jump, left, mark,
+  next_order, reload, reverse_order, right, status, toggle_dots, up,
 }
 
 // /t holds four folders and three files, and so does each of those folders. The next level has only
@@ -240,7 +240,7 @@ fn Model.apply(edit self, step: Step) {
 
 fn compare_reader(edit driver: Driver, model: Model, file: Str) {
   frame = driver.press("")
-  expect frame.text().words().first() == file
+  expect heading(frame) == file
   typed = model.searches.get(file) else ""
   room = frame.columns - " Search:  100% ".size
   search = if typed.size > room { "…" + typed.last_bytes(room - 1) } else { typed }

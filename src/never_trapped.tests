@@ -1,8 +1,11 @@
 // Whatever stalls and whatever he has typed, he can get out, and knows where that leaves him.
-import extra/tui
+import extra/tui { Frame }
 import server/scenarios { HostProcess, wait }
-import ./helpers { back, down, enter, escape, forward, left, mark, next_order, reload, right, up }
-import ./machine { frame, heading, make_mounts, press, screen, stall, start_in }
+import ./helpers {
+  back, down, enter, escape, forward, heading, is_reading, left, mark, next_order, reload, right,
+  up,
+}
+import ./machine { frame, last_frame, make_mounts, press, screen, stall, start_in }
 import ./main
 
 table Dead | path: Str {
@@ -25,7 +28,11 @@ table Key  | bytes: Str {
   bookmark | "\x07n"
 }
 
-fn is_reading(browser: HostProcess) -> Bool { screen(browser).contains("text/hex") }
+// Returns the folder that the heading puts him in.
+fn folder_shown(shown: Frame) -> Text {
+  path = heading(shown)
+  if is_reading(shown) { path.cut_last('/').0 } else { path }
+}
 
 type Keys = List<Key> where it.size <= 8
 
@@ -47,7 +54,7 @@ test "whatever stalls, the screen answers within 5 seconds of any key" (dead: De
         expect screen(browser) == before
       }
 
-      if is_reading(browser) {
+      if is_reading(frame(browser)) {
         press(browser, "!", "!")
         press(browser, "\x7f", "")
       } else {
@@ -56,8 +63,7 @@ test "whatever stalls, the screen answers within 5 seconds of any key" (dead: De
       }
     }
 
-    path = heading(browser)
-    folder = if is_reading(browser) { path.cut_last('/').0 } else { path[..] }
+    folder = folder_shown(frame(browser))
     browser.type_text("\x11")
     expect browser.wait_for_exit(1s) == 0 and browser.stdout() == "{folder}\n"
   })
@@ -78,15 +84,6 @@ table Exit         | keys: Str       | code: Int {
   run_into_give_up | "z\x1b\x03"     | 130
 }
 
-// Returns the folder in the heading, as it was just before the program left the screen.
-fn last_folder_seen(browser: HostProcess) -> Text {
-  var pane = tui.Pane.new(80, 24, 0)
-  _ = pane.push(browser.terminal_output().cut_text("\x1b[?1049l").0.bytes)
-  text = pane.frame(0).text()
-  path = text.words().first() else ""
-  if text.contains("text/hex") { path.cut_last('/').0 } else { path }
-}
-
 test "a folder that keys typed ahead take him to is drawn before Ctrl-Q prints it" with scenarios {
   scenarios.run(main.main, autostart: false, () => {
     make_mounts()
@@ -95,7 +92,7 @@ test "a folder that keys typed ahead take him to is drawn before Ctrl-Q prints i
     stall("/mnt/nfs/f")
     browser.type_text("{left}{left}\x11")
     expect browser.wait_for_exit(5s) == 0 and browser.stdout() == "/\n"
-    expect last_folder_seen(browser) == "/"
+    expect folder_shown(last_frame(browser)) == "/"
   })
 }
 
@@ -120,6 +117,7 @@ test "whatever stalls and whatever he has typed, he can leave within 5 seconds" 
 
     browser.type_text(exit.keys)
     expect browser.wait_for_exit(5s) == exit.code
-    expect browser.stdout() == if exit.code == 0 { "{last_folder_seen(browser)}\n" } else { "" }
+    expect browser.stdout()
+      == if exit.code == 0 { "{folder_shown(last_frame(browser))}\n" } else { "" }
   })
 }

@@ -5,8 +5,8 @@ import unix
 import extra/term_ui as ui
 import ./helpers {
   Driver, back, body, clear_filter, down, end, enter, escape, forward, home, jump, left, log_lines,
-  log_text, mark, page_down, page_up, previous, reload, reverse_order, right, status, tab,
-  toggle_dots, up,
+  log_text, mark, no_storage, page_down, page_up, previous, reload, reverse_order, right, status,
+  tab, toggle_dots, up,
 }
 import ./layout { Span }
 
@@ -169,9 +169,6 @@ test "a move shows what's written to a log that was opened empty" {
   frame = driver.press(down)
   expect body(frame) == ["hello"] and status(frame).ends_with("100%")
 }
-
-// What Linux says of the disk under /proc and /sys, but also of ramfs and some FUSE mounts.
-const no_storage = unix.DiskSpace { total: 0, free: 0, available: 0, files: 0, files_free: 0 }
 
 // A log's lines are all one size, and those that are true have an error.
 type Lines = List<Bool> where it.size <= 12

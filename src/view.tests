@@ -1,10 +1,9 @@
 import file_details
 import io
 import system
-import extra/tui { Frame }
 import ./helpers {
-  Driver, back, disk_with, down, end, home, jump, left, mark, next_order, page_down, page_up, right,
-  up,
+  Driver, back, disk_with, down, end, home, jump, left, mark, name_part, next_order, page_down,
+  page_up, right, status, up,
 }
 
 with Fs, Disk, FileInfo, FileControl = disk_with(["/top/docs/a.txt", "/top/notes"])
@@ -106,29 +105,27 @@ test "the status line says why a folder isn't entered, even if its path is long"
 type Width = Int where 50 <= it <= 200
 type Depth = Int where 0 <= it <= 15
 
-fn status_line(frame: Frame) -> Text { frame.text().lines()[frame.rows - 2].trim() }
-
 test "a filter's status line has the cursor's place, the matches and the total" {
   for name in ["ab", "b", "ca", "da"] { Fs.write_file("/files/{name}", "") }
   var driver = Driver.open("/files")
-  expect status_line(driver.press("a" + down)).ends_with(" 2/3 of 4")
+  expect status(driver.press("a" + down)).ends_with(" 2/3 of 4")
 }
 
 test "any path is cut to fit, and the reason isn't" (text: Text, depth: Depth, width: Width) {
-  folder = "/a{text.replace("/", "").replace("\x00", "").first_bytes(200)}".repeat(depth) + "/in"
+  folder = "/a{name_part(text)}".repeat(depth) + "/in"
   Fs.write_file("{folder}/shut/file", "")
   file_details.chmod(system.any_path("{folder}/shut"), 0)
   var driver = Driver.open(folder, (width, 6))
-  status = status_line(driver.press(right))
-  expect status.starts_with("Can't open ") and status.ends_with("/in/shut: access is denied")
+  line = status(driver.press(right))
+  expect line.starts_with("Can't open ") and line.ends_with("/in/shut: access is denied")
 }
 
 test "the end of any filter stays in view as it's typed" (text: Text, depth: Depth, width: Width) {
   pasted = text.replace("\x1b", "").repeat(depth)  // An Escape could end the paste.
   var driver = Driver.open("/top", (width, 6))
-  status = status_line(driver.press("\x1b[200~{pasted}\x1b[201~ last"))
-  expect status.starts_with("Filter: ") and status.contains(" last ")
-  expect status.ends_with(" 0/0 of 2")
+  line = status(driver.press("\x1b[200~{pasted}\x1b[201~ last"))
+  expect line.starts_with("Filter: ") and line.contains(" last ")
+  expect line.ends_with(" 0/0 of 2")
 }
 
 test "a file's size is shown, or its age when the folder is sorted by that" {
