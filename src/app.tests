@@ -2,8 +2,9 @@ import file_details
 import io
 import system
 import ./helpers {
-  Driver, back, disk_with, down, end, enter, escape, forward, heading, jump, left, mark, name_part,
-  next_order, no_storage, reload, reverse_order, right, status,
+  Driver, alt_left, alt_right, back, backspace, disk_with, down, end, enter, escape, forward,
+  heading, home, jump, left, mark, name_part, no_storage, paste, quit, reload, right, shift_tab,
+  status, tab,
 }
 
 with Fs, Disk, FileInfo, FileControl = disk_with([
@@ -26,8 +27,8 @@ test "going up from deep down stops at every folder on the way" {
 test "each folder remembers its own cursor" {
   var driver = Driver.open("/top")
   expect driver.cursor_after(right + down) == "y"
-  expect driver.cursor_after(left + down + "\r") == "q/"
-  expect driver.cursor_after(left + "\x1b[H" + right) == "y"
+  expect driver.cursor_after(left + down + enter) == "q/"
+  expect driver.cursor_after(left + home + right) == "y"
 }
 
 test "the cursor follows its entry when others come and go" {
@@ -89,33 +90,33 @@ test "typing narrows the middle column, and Backspace widens it again" {
   expect driver.cursor_after("e") == "notes" and driver.labels() == ["notes"]
   _ = driver.press("é" + right)
   expect driver.rows(:middle) == ["nothing matches"] and driver.rows(:preview) == []
-  expect driver.cursor_after("\x7f\x7f") == "notes" and driver.labels().size == 3
-  expect driver.cursor_after("\x7f\x7f") == "notes" and driver.labels().size == 4
+  expect driver.cursor_after(backspace + backspace) == "notes" and driver.labels().size == 3
+  expect driver.cursor_after(backspace + backspace) == "notes" and driver.labels().size == 4
 }
 
 test "Backspace and Ctrl-H erase a whole character, with its accents" {
   var driver = Driver.open("/top")
   expect driver.press("ca" + each("é", "e\u{301}", "🇳🇴")).text().contains(" 0/0 of 4")
-  expect driver.cursor_after(each("\x7f", "\x08")) == "cat/"
+  expect driver.cursor_after(each(backspace, "\x08")) == "cat/"
   expect driver.app.browser.column.filter.typed == "ca"
 }
 
 test "spaces in a filter count, whether they're typed or pasted" {
   for name in ["a b", "ab", "b a"] { Fs.write_file("/files/{name}", "") }
   var driver = Driver.open("/files")
-  _ = driver.press(each("a ", "\x1b[200~a \x1b[201~"))
+  _ = driver.press(each("a ", paste("a ")))
   expect driver.app.browser.column.shown.map(entry => entry.name) == ["a b"]
 }
 
 test "Ctrl-Q quits even if there's a filter" {
   var driver = Driver.open("/top")
-  _ = driver.press("cat\x11")
+  _ = driver.press("cat{quit}")
   expect driver.session.has_quit()
 }
 
 test "a paste is typed, without its line break" {
   var driver = Driver.open("/top")
-  expect driver.cursor_after("\x1b[200~cat\r\x1b[201~") == "cat/" and driver.path() == "/top"
+  expect driver.cursor_after(paste("cat\r")) == "cat/" and driver.path() == "/top"
 }
 
 test "Esc clears the filter before it quits" {
@@ -138,7 +139,7 @@ test "each folder remembers its own filter" {
 
 test "leaving finds the entry that he came through after the order has changed" {
   var driver = Driver.open("/top")
-  _ = driver.press(right + reverse_order)
+  _ = driver.press(right + shift_tab)
   expect driver.rows(:parent) == ["cat/", "bin/", "›art/", "notes"]
   expect driver.cursor_after(left) == "art/" and driver.app.browser.column.cursor == 2
 }
@@ -146,7 +147,7 @@ test "leaving finds the entry that he came through after the order has changed" 
 test "sorting keeps the cursor on its entry" {
   Fs.write_file("/top/art/y", "much larger than the other")
   var driver = Driver.open("/top/art")
-  expect driver.cursor_after(next_order) == "x" and driver.labels() == ["y", "x"]
+  expect driver.cursor_after(tab) == "x" and driver.labels() == ["y", "x"]
 }
 
 test "a file's contents decide its preview, whatever its name says" {
@@ -224,12 +225,12 @@ test "the history steps backward and forward, and says when it ends" {
   expect driver.press(back).text().contains("no further back")
   for path in ["/top/art", "/top", "/top/bin"] { expect driver.path_after(forward) == path }
   expect driver.press(forward).text().contains("no further forward")
-  expect driver.path_after("\x1b[1;3D") == "/top" and driver.path_after("\x1b[1;3C") == "/top/bin"
+  expect driver.path_after(alt_left) == "/top" and driver.path_after(alt_right) == "/top/bin"
 }
 
 test "a step back finds the entry that he came through, though he has sorted and filtered since" {
   var driver = Driver.open("/top")
-  _ = driver.press(right + left + "cat" + right + reverse_order)
+  _ = driver.press(right + left + "cat" + right + shift_tab)
   expect driver.cursor_after(back) == "cat/" and driver.labels() == ["cat/"]
   expect driver.cursor_after(back + back) == "art/" and driver.labels().size == 4
 }

@@ -3,7 +3,7 @@ import file_details
 import system { Disk, Fs }
 import unix { FileControl, FileInfo }
 import server/scenarios { becomes_true, main_host, start_command, wait, write_file }
-import ./helpers { body, clear_filter, column, down, enter, escape, left, reload, right, up }
+import ./helpers { body, clear_filter, column, down, enter, escape, left, quit, reload, right, up }
 import ./machine {
   frame, is_on, make_mounts, press, screen, stall, start_beside_dead_mount, start_in,
 }
@@ -77,7 +77,7 @@ test "a dead name spoils no other, in a small folder or a large one" with scenar
     press(browser, "", "can't be looked up", 4500ms)
     expect column(frame(browser), :middle)[0] == "f"
       and column(frame(browser), :middle)[2].ends_with(" 5 B")
-    browser.type_text("\x11")
+    browser.type_text(quit)
     expect browser.wait_for_exit(1s) == 0 and browser.stdout() == "/mnt/nfs\n"
   })
 }
@@ -115,7 +115,7 @@ test "names that were slow to look up open as what they are, with no reload" wit
     press(browser, "txt{enter}", "text/hex")
     expect body(frame(browser)) == ["inside a.txt"]
     press(browser, "{left}{clear_filter}nas{each(enter, right)}", "inside nas/x")
-    browser.type_text("\x11")
+    browser.type_text(quit)
     expect browser.wait_for_exit(1s) == 0 and browser.stdout() == "/mnt/nas\n"
   })
 }

@@ -2,8 +2,8 @@
 import io
 import system { FakeDisk }
 import ./helpers {
-  Driver, back, clear_filter, down, end, enter, forward, jump, left, mark, next_order, reload,
-  right, row_words, status, toggle_dots, up,
+  Driver, back, clear_filter, down, end, enter, forward, jump, left, mark, quit, reload, right,
+  row_words, status, tab, toggle_dots, up,
 }
 
 with Fs, Disk, FileInfo, FileControl = FakeDisk.new()
@@ -73,7 +73,7 @@ test "a filter and the counts leave the hidden entries out" {
 
 test "hiding and sorting leave each other alone, and Ctrl-D isn't a step in the history" {
   var driver = at_home()
-  _ = driver.press(toggle_dots + next_order)
+  _ = driver.press(toggle_dots + tab)
   expect driver.labels() == ["docs/", "keys/", "b.log", "a.txt"]
   _ = driver.press(toggle_dots)
   expect driver.labels() == [".cache/", "docs/", "keys/", ".bashrc", "b.log", "a.txt"]
@@ -90,7 +90,7 @@ test "dot files stay hidden in another folder, after a reload and after reading"
   expect before.contains("text/hex") and driver.press(toggle_dots).text() == before
   _ = driver.press(left)
   expect row_words(driver.press(""), 0) == "/users/me/docs dots hidden A to Z"
-  expect driver.path_after("\x11") == "/users/me/docs" and driver.session.has_quit()
+  expect driver.path_after(quit) == "/users/me/docs" and driver.session.has_quit()
 }
 
 test "Ctrl-D only cancels a question" {
@@ -153,7 +153,7 @@ test "the heading that says dots are hidden is drawn on a screen of any width" {
   Fs.write_file("/users/me/.key", "")
   width = each(1..40)
   var driver = Driver.open("/users/me", (width, 6))
-  _ = driver.press(toggle_dots + next_order)
+  _ = driver.press(toggle_dots + tab)
   if width >= 28 {
     expect row_words(driver.press(""), 0).ends_with("dots hidden largest first")
   }

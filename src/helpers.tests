@@ -19,8 +19,18 @@ pub const page_up = "\x1b[5~"
 pub const page_down = "\x1b[6~"
 pub const home = "\x1b[H"
 pub const end = "\x1b[F"
-pub const next_order = "\t"
-pub const reverse_order = "\x1b[Z"
+pub const alt_left = "\x1b[1;3D"
+pub const alt_right = "\x1b[1;3C"
+pub const tab = "\t"
+pub const shift_tab = "\x1b[Z"
+pub const enter = "\r"
+pub const backspace = "\x7f"
+
+// If another key comes with this one, the two are read as Alt and that key.
+pub const escape = "\x1b"
+pub const distinct_escape = "\x1b[27u"  // This one never runs into the next key.
+
+// The keys that are pressed with Ctrl.
 pub const toggle_dots = "\x04"
 pub const back = "\x0f"
 pub const forward = "\x06"
@@ -28,10 +38,11 @@ pub const mark = "\x0b"
 pub const jump = "\x07"
 pub const reload = "\x12"
 pub const clear_filter = "\x15"
-pub const enter = "\r"
-pub const tab = "\t"
 pub const previous = "\x10"
-pub const escape = "\x1b"
+pub const quit = "\x11"
+pub const give_up = "\x03"
+
+pub fn paste(text: Str) -> Text { "\x1b[200~{text}\x1b[201~" }
 
 // A disk with these files. Each holds its own path.
 pub fn disk_with(paths: [Str]) -> FakeDisk {

@@ -1,7 +1,7 @@
 // Helpers for the tests that run the real main on a simulated machine, whose disk can stall.
 import extra/tui
 import server/scenarios { HostProcess, main_host, start_command, wait, write_file }
-import ./helpers { cursor_label, heading }
+import ./helpers { cursor_label, enter, heading }
 
 pub fn frame(browser: HostProcess) -> tui.Frame { played(browser.terminal_output()) }
 
@@ -55,7 +55,7 @@ pub fn is_on(browser: HostProcess, folder: Str, label: Str) -> Bool {
 pub fn open_dead_mount(keys: Str = "") -> HostProcess {
   browser = start_beside_dead_mount()
   press(browser, "nf", "busy", 2300ms)
-  browser.type_text("\r{keys}")
+  browser.type_text(enter + keys)
   wait(1900ms)
   expect not screen(browser).contains("Opening") and browser.exit_code() is none
   wait(300ms)

@@ -6,7 +6,8 @@ import system { FakeEnv, FakeLog, FakeStdin, FakeStdout }
 import tasks
 import unix { FakeTerminal }
 import ./helpers {
-  disk_with, down, escape, jump, left, mark, name_part, reload, right, toggle_dots,
+  disk_with, distinct_escape, down, escape, give_up, jump, left, mark, name_part, quit, reload,
+  right, toggle_dots,
 }
 
 with Env = FakeEnv.new(),
@@ -27,7 +28,7 @@ test "Esc quits, puts the terminal back and prints the folder" {
 test "the folder that's printed is the one where he ended up" {
   run_as_written()
   Fs.write_file("/here/deep/er/file", "")
-  Stdin.after(1s, right + right + left + "\x11")
+  Stdin.after(1s, right + right + left + quit)
   expect main() == 0 and Stdout.out.ends_with("/here/deep\n")
 }
 
@@ -36,7 +37,7 @@ test "quitting in a folder that has been removed still prints its path" {
   for name in ["a", "b"] { Fs.write_file("/work/{name}", "") }
   Env.arguments = ["/work"]
   Stdin.after(2s, reload)
-  Stdin.after(3s, down + "\x11")
+  Stdin.after(3s, down + quit)
   (exit_code, _) = tasks.all(main, () => {
     _ = tasks.sleep(1s)
     io.remove_tree("/work")
@@ -50,7 +51,7 @@ test "a run starts with dot files shown, and Ctrl-D neither ends it nor changes 
   for folder in [".cache", "docs"] { Fs.write_file("/users/me/{folder}/file", "") }
   (keys, printed) = each(("", "/users/me/.cache\n"), (toggle_dots, "/users/me/docs\n"))
   Env.arguments = ["/users/me"]
-  Stdin.after(1s, keys + right + "\x11")
+  Stdin.after(1s, keys + right + quit)
   expect main() == 0 and Stdout.out.ends_with(printed)
 }
 
@@ -80,7 +81,7 @@ test "a pipe gets a slash after a final line feed, and after nothing else" {
   )
   Env.arguments = ["/top"]
   Terminal.has_piped_output = true
-  Stdin.after(1s, keys + "\x11")
+  Stdin.after(1s, keys + quit)
   expect main() == 0 and Stdout.out.ends_with(printed)
 }
 
@@ -99,7 +100,7 @@ test "a shell gets to the folder where he ended up, whatever the names in its pa
   Fs.write_file("/{name}/{name}/file", "")
   Env.arguments = ["/{name}"]
   Terminal.has_piped_output = true
-  Stdin.after(1s, right + "\x11")
+  Stdin.after(1s, right + quit)
   expect main() == 0
 
   // `$(browse)` drops every line feed at the end, and `cd` ignores a final slash.
@@ -111,14 +112,18 @@ test "a shell gets to the folder where he ended up, whatever the names in its pa
 
 test "Ctrl-C isn't a success, and prints no folder" {
   run_as_written()
-  Stdin.after(1s, "\x03")
+  Stdin.after(1s, give_up)
   expect main() == 130 and not Stdout.out.ends_with("/here\n")
 }
 
 test "of Ctrl-C and a key that quits, the one that's typed first wins" {
   run_as_written()
-  (keys, exit_code) =
-    each(("\x11\x03", 0), ("\x03\x11", 130), ("n\x1b[27u\x03", 130), ("\x1b[27u\x03", 0))
+  (keys, exit_code) = each(
+    (quit + give_up, 0),
+    (give_up + quit, 130),
+    ("n{distinct_escape}{give_up}", 130),
+    (distinct_escape + give_up, 0),
+  )
   Stdin.after(1s, keys)
   expect main() == exit_code and Stdout.out.ends_with("/here\n") == (exit_code == 0)
 }
@@ -152,7 +157,7 @@ test "a wrong command line is refused without its control characters" {
 
 test "a question about a bookmark doesn't stop Ctrl-Q or Ctrl-C" {
   run_as_written()
-  (key, exit_code) = each(("\x11", 0), ("\x03", 130))
+  (key, exit_code) = each((quit, 0), (give_up, 130))
   Stdin.after(1s, each(mark, jump) + key)
   expect main() == exit_code and Stdout.out.ends_with("/here\n") == (exit_code == 0)
 }
@@ -163,7 +168,7 @@ test "links in the starting path are resolved, but one that's entered is printed
   file_details.make_symlink("/tmp", "/here/link")
   Env.arguments = ["/way/../way/."]
   Terminal.has_piped_output = true
-  Stdin.after(1s, right + "\x11")
+  Stdin.after(1s, right + quit)
   expect main() == 0 and Stdout.out.ends_with("/here/link\n")
 }
 
@@ -176,7 +181,7 @@ test "a starting folder that can't be listed, or is a file, is reported" {
 
 test "Ctrl-Q in the reader prints the folder, and Ctrl-C prints nothing" {
   run_as_written()
-  (key, exit_code) = each(("\x11", 0), ("\x03", 130))
+  (key, exit_code) = each((quit, 0), (give_up, 130))
   Stdin.after(1s, right + "fail")
   Stdin.after(2s, key)
   expect main() == exit_code and Stdout.out.ends_with("/here\n") == (exit_code == 0)

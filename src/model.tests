@@ -4,8 +4,8 @@ import file_details
 import random
 import system { FakeDisk }
 import ./helpers {
-  Driver, back, body, clear_filter, down, end, escape, forward, heading, home, jump, left, mark,
-  next_order, reload, reverse_order, right, status, toggle_dots, up,
+  Driver, back, backspace, body, clear_filter, down, end, escape, forward, heading, home, jump,
+  left, mark, reload, right, shift_tab, status, tab, toggle_dots, up,
 }
 
 // /t holds four folders and three files, and so does each of those folders. The next level has only
@@ -78,11 +78,11 @@ fn keys_for(step: Step) -> Text {
     :enter => right
     :leave => left
     :typed(letter) => letter.name
-    :erase => "\x7f"
+    :erase => backspace
     :clear_filter => clear_filter
     :escape => escape
-    :sort => next_order
-    :reverse => reverse_order
+    :sort => tab
+    :reverse => shift_tab
     :dots => toggle_dots
     :back => back
     :forward => forward

@@ -2,8 +2,8 @@
 import extra/tui { Frame }
 import server/scenarios { HostProcess, wait }
 import ./helpers {
-  back, down, enter, escape, forward, heading, is_reading, left, mark, next_order, reload, right,
-  up,
+  back, backspace, distinct_escape, down, enter, escape, forward, give_up, heading, is_reading,
+  jump, left, mark, quit, reload, right, tab, up,
 }
 import ./machine { frame, last_frame, make_mounts, press, screen, stall, start_in }
 import ./main
@@ -23,9 +23,9 @@ table Key  | bytes: Str {
   back     | back
   forward  | forward
   reload   | reload
-  sort     | next_order
+  sort     | tab
   filter   | "z"
-  bookmark | "\x07n"
+  bookmark | jump + "n"
 }
 
 // Returns the folder that the heading puts him in.
@@ -56,7 +56,7 @@ test "whatever stalls, the screen answers within 5 seconds of any key" (dead: De
 
       if is_reading(frame(browser)) {
         press(browser, "!", "!")
-        press(browser, "\x7f", "")
+        press(browser, backspace, "")
       } else {
         press(browser, mark, "as which letter?")
         press(browser, "1", "")
@@ -64,7 +64,7 @@ test "whatever stalls, the screen answers within 5 seconds of any key" (dead: De
     }
 
     folder = folder_shown(frame(browser))
-    browser.type_text("\x11")
+    browser.type_text(quit)
     expect browser.wait_for_exit(1s) == 0 and browser.stdout() == "{folder}\n"
   })
 }
@@ -74,14 +74,14 @@ type Holds = List<(Key, Presses)> where it.size <= 4
 type Presses = Int where 1 <= it <= 12
 
 // The z gives Esc something to clear. An Esc that runs into the next key is read as Alt.
-table Exit         | keys: Str       | code: Int {
-  quit             | "\x11"          | 0
-  quit_held        | "\x11\x11\x11"  | 0
-  give_up          | "\x03"          | 130
-  escape_quit      | "z\x1b[27u\x11" | 0
-  escape_give_up   | "z\x1b[27u\x03" | 130
-  run_into_quit    | "z\x1b\x11"     | 0
-  run_into_give_up | "z\x1b\x03"     | 130
+table Exit         | keys: Str                     | code: Int {
+  quit             | quit                          | 0
+  quit_held        | quit + quit + quit            | 0
+  give_up          | give_up                       | 130
+  escape_quit      | "z{distinct_escape}{quit}"    | 0
+  escape_give_up   | "z{distinct_escape}{give_up}" | 130
+  run_into_quit    | "z{escape}{quit}"             | 0
+  run_into_give_up | "z{escape}{give_up}"          | 130
 }
 
 test "a folder that keys typed ahead take him to is drawn before Ctrl-Q prints it" with scenarios {
@@ -90,7 +90,7 @@ test "a folder that keys typed ahead take him to is drawn before Ctrl-Q prints i
     browser = start_in("/mnt/nfs")
     press(browser, "", "inside nfs/f")
     stall("/mnt/nfs/f")
-    browser.type_text("{left}{left}\x11")
+    browser.type_text("{left}{left}{quit}")
     expect browser.wait_for_exit(5s) == 0 and browser.stdout() == "/\n"
     expect folder_shown(last_frame(browser)) == "/"
   })

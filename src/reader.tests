@@ -4,9 +4,9 @@ import system { FakeDisk }
 import unix
 import extra/term_ui as ui
 import ./helpers {
-  Driver, back, body, clear_filter, down, end, enter, escape, forward, home, jump, left, log_lines,
-  log_text, mark, no_storage, page_down, page_up, previous, reload, reverse_order, right, status,
-  tab, toggle_dots, up,
+  Driver, alt_left, back, backspace, body, clear_filter, down, end, enter, escape, forward, home,
+  jump, left, log_lines, log_text, mark, no_storage, page_down, page_up, paste, previous, reload,
+  right, shift_tab, status, tab, toggle_dots, up,
 }
 import ./layout { Span }
 
@@ -94,7 +94,7 @@ test "the keys of the history and the bookmarks do nothing in the reader" {
   Fs.write_file("/logs/app.log", log_text())
   var driver = Driver.open("/", (80, 24))
   before = driver.press("logs{enter}{enter}{page_down}").text()
-  key = each(back, forward, "\x1b[1;3D", mark, jump, right, reverse_order)
+  key = each(back, forward, alt_left, mark, jump, right, shift_tab)
   expect driver.press(key).text() == before
   expect driver.cursor_after(escape) == "app.log" and driver.path_after(back) == "/"
 }
@@ -362,7 +362,7 @@ test "Enter and Ctrl-P go from match to match, and don't wrap around" {
 
 test "a pasted search waits for Enter, even if the paste ends in a line feed" {
   var driver = reading("all well\nDisk full\n")
-  frame = driver.press("\x1b[200~disk FULL\n\x1b[201~")
+  frame = driver.press(paste("disk FULL\n"))
   expect status(frame) == "Search: disk FULL 100%" and ui.highlighted_text(frame) == ""
   expect highlight_after(edit driver, enter) == "Disk full"
 }
@@ -383,7 +383,8 @@ test "with no match on screen, Enter starts at its top and Ctrl-P at its bottom"
 test "a match is highlighted until he edits the search or leaves" {
   var driver = reading(log_text())
   expect highlight_after(edit driver, "fail{enter}{page_down}{page_up}{reload}{tab}{tab}") == "FAIL"
-  expect highlight_after(edit driver, each(" ", "\x7f", clear_filter, escape, left + enter)) == ""
+  expect highlight_after(edit driver, each(" ", backspace, clear_filter, escape, left + enter))
+    == ""
   expect body(driver.press("")) == log_lines(90, 110)
 }
 
@@ -399,7 +400,7 @@ test "a match is highlighted across rows, in either form" {
   rows = body(driver.press(""))
   expect highlight_after(edit driver, "needle{enter}") == "Nee\ndle"
     and body(driver.press("")) == rows
-  expect highlight_after(edit driver, "{tab}\x7fe{enter}") == "4e 65Ne\n65 64 6c 65edle"
+  expect highlight_after(edit driver, "{tab}{backspace}e{enter}") == "4e 65Ne\n65 64 6c 65edle"
 }
 
 test "a byte-order mark, a tab or a wide character doesn't shift the highlight" {

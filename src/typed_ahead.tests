@@ -1,6 +1,6 @@
 // Keys that are typed before the last one has finished: which of them act, and which are dropped.
 import server/scenarios { HostProcess, wait, write_file }
-import ./helpers { down, end, escape, left, right, status }
+import ./helpers { distinct_escape, down, end, enter, escape, give_up, left, quit, right, status }
 import ./machine {
   frame, is_on, make_mounts, open_dead_mount, press, screen, stall, start_beside_dead_mount,
   start_in,
@@ -11,7 +11,7 @@ test "keys that arrive together on a healthy disk all act" with scenarios {
   scenarios.run(main.main, autostart: false, () => {
     make_mounts()
     browser = start_in("/mnt")
-    browser.type_text("{end}{right}g\x11")
+    browser.type_text("{end}{right}g{quit}")
     expect browser.wait_for_exit(1s) == 0 and browser.stdout() == "/mnt/z\n"
   })
 }
@@ -20,7 +20,7 @@ test "keys typed ahead act in order if the folder answers within 2 seconds" with
   scenarios.run(main.main, autostart: false, () => {
     browser = start_beside_dead_mount()
     press(browser, "nf", "busy", 2300ms)
-    press(browser, "\rh", "Filter: nf", 1800ms)
+    press(browser, "{enter}h", "Filter: nf", 1800ms)
     stall(none)
     press(browser, "", "Filter: h")
     expect is_on(browser, "/mnt/nfs", "h")
@@ -32,14 +32,14 @@ test "a slow side column isn't a wait, so it drops no keys" with scenarios {
     browser = start_beside_dead_mount()
     browser.type_text("{down}{down}{right}")
     wait(1500ms)  // Both ↓ and → meet the dead mount, and no key may wait 3 seconds.
-    browser.type_text("g\x11")
+    browser.type_text("g{quit}")
     expect browser.wait_for_exit(10s) == 0 and browser.stdout() == "/mnt/z\n"
   })
 }
 
 test "an Esc that's typed ahead cancels a wait, and the keys around it are dropped" with scenarios {
   scenarios.run(main.main, autostart: false, () => {
-    browser = open_dead_mount(left + "\x1b[27u".repeat(each(1..=3)) + "x" + left)
+    browser = open_dead_mount(left + distinct_escape.repeat(each(1..=3)) + "x" + left)
     expect screen(browser).contains("Filter: nf ") and is_on(browser, "/mnt", "nfs/")
     expect browser.wait_for_exit(5s) is none
   })
@@ -47,7 +47,7 @@ test "an Esc that's typed ahead cancels a wait, and the keys around it are dropp
 
 test "a Ctrl-Q that's typed ahead ends the program once a wait begins" with scenarios {
   scenarios.run(main.main, autostart: false, () => {
-    browser = open_dead_mount(each("", left, "\x1b[27u") + "\x11")
+    browser = open_dead_mount(each("", left, distinct_escape) + quit)
     expect browser.wait_for_exit(300ms) == 0 and browser.stdout() == "/mnt\n"
   })
 }
@@ -100,7 +100,7 @@ test "Esc cancels the wait that a held key began, and later keys act again" with
 }
 
 test "Ctrl-Q, or Esc and Ctrl-C, get him out from behind 30 slow keys" with scenarios {
-  (keys, exit_code, printed) = each(("\x11", 0, "/files\n"), ("\x1b[27u\x03", 130, ""))
+  (keys, exit_code, printed) = each((quit, 0, "/files\n"), (distinct_escape + give_up, 130, ""))
   scenarios.run(main.main, autostart: false, () => {
     browser = start_among_files()
     stall("/files")

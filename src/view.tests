@@ -2,8 +2,8 @@ import file_details
 import io
 import system
 import ./helpers {
-  Driver, back, disk_with, down, end, home, jump, left, mark, name_part, next_order, page_down,
-  page_up, right, status, up,
+  Driver, back, disk_with, down, end, home, jump, left, mark, name_part, page_down, page_up, paste,
+  right, status, tab, up,
 }
 
 with Fs, Disk, FileInfo, FileControl = disk_with(["/top/docs/a.txt", "/top/notes"])
@@ -123,7 +123,7 @@ test "any path is cut to fit, and the reason isn't" (text: Text, depth: Depth, w
 test "the end of any filter stays in view as it's typed" (text: Text, depth: Depth, width: Width) {
   pasted = text.replace("\x1b", "").repeat(depth)  // An Escape could end the paste.
   var driver = Driver.open("/top", (width, 6))
-  line = status(driver.press("\x1b[200~{pasted}\x1b[201~ last"))
+  line = status(driver.press(paste(pasted) + " last"))
   expect line.starts_with("Filter: ") and line.contains(" last ")
   expect line.ends_with(" 0/0 of 2")
 }
@@ -133,7 +133,7 @@ test "a file's size is shown, or its age when the folder is sorted by that" {
   file_details.set_times("/top/docs/a.txt", then, then)
   var driver = Driver.open("/top/docs")
   expect driver.rows(:middle)[0].ends_with(" 15 B")
-  expect driver.press(next_order + next_order).text().contains("newest first")
+  expect driver.press(tab + tab).text().contains("newest first")
   expect driver.rows(:middle)[0].ends_with(" 2 d")
 }
 
@@ -144,7 +144,7 @@ test "a link has the size and age of the file that it leads to" {
   var driver = Driver.open("/top/docs")
   _ = driver.press("link")
   expect driver.rows(:middle)[0].ends_with(" 10 B") and driver.rows(:preview) == ["/top/notes"]
-  _ = driver.press(next_order + next_order)
+  _ = driver.press(tab + tab)
   expect driver.rows(:middle)[0].ends_with(" 2 d")
 }
 

@@ -1,8 +1,8 @@
 // Waiting for a folder or a file that he has asked for, and cancelling that.
 import server/scenarios { HostProcess, wait, write_file }
 import ./helpers {
-  back, body, down, end, enter, escape, forward, jump, left, log_lines, log_text, mark, page_down,
-  reload, right, status,
+  back, body, down, end, enter, escape, forward, give_up, jump, left, log_lines, log_text, mark,
+  page_down, quit, reload, right, status,
 }
 import ./machine {
   frame, is_on, make_mounts, open_dead_mount, press, screen, stall, start_beside_dead_mount,
@@ -17,7 +17,7 @@ fn is_opening(browser: HostProcess, folder: Str) -> Bool {
 test "a folder that he opens is waited for, however long it takes" with scenarios {
   scenarios.run(main.main, autostart: false, () => {
     browser = start_beside_dead_mount()
-    press(browser, "nf\r", "", 10m)
+    press(browser, "nf{enter}", "", 10m)
     stall(none)
     press(browser, "", "inside nfs/f")
   })
@@ -85,7 +85,7 @@ test "cancelling a jump closes its question, and keeps the steps forward" with s
 }
 
 test "Ctrl-Q and Ctrl-C end the program during a wait for a folder" with scenarios {
-  (key, exit_code, printed) = each(("\x11", 0, "/mnt\n"), ("\x03", 130, ""))
+  (key, exit_code, printed) = each((quit, 0, "/mnt\n"), (give_up, 130, ""))
   scenarios.run(main.main, autostart: false, () => {
     browser = open_dead_mount()
     browser.type_text(key)
@@ -96,7 +96,7 @@ test "Ctrl-Q and Ctrl-C end the program during a wait for a folder" with scenari
 test "Ctrl-C ends a wait for a folder, even if it's pressed at once" with scenarios {
   scenarios.run(main.main, autostart: false, () => {
     browser = start_beside_dead_mount()
-    browser.type_text(each(down + down, "nf\r") + "\x03")
+    browser.type_text(each(down + down, "nf{enter}") + give_up)
     expect browser.wait_for_exit(5s) == 130 and browser.stdout() == ""
   })
 }
@@ -201,7 +201,7 @@ test "cancelling a wait for a file changes nothing, even once it answers" with s
 
 test "Ctrl-Q and Ctrl-C end the program during a wait for a file" with scenarios {
   (lead, key, title) = each(waits)
-  (ending, exit_code, printed) = each(("\x11", 0, "/logs\n"), ("\x03", 130, ""))
+  (ending, exit_code, printed) = each((quit, 0, "/logs\n"), (give_up, 130, ""))
   scenarios.run(main.main, autostart: false, () => {
     browser = start_beside_log()
     press(browser, lead, "line 0001")
