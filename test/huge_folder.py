@@ -1,5 +1,5 @@
 #!/usr/bin/env python3
-"""Runs the built program beside and inside a folder of 1,000,000 files."""
+"""Runs the built program beside and inside folders of 100,000 and 1,000,000 files."""
 import os
 import random
 import time
@@ -7,7 +7,26 @@ import time
 from terminal import *
 
 
-def make_folders():
+def browsing_a_hundred_thousand():
+    write(b"huge/a", b"")
+    write(b"huge/files/zebra", b"stripes")
+    write(b"huge/files/.first/secret", b"")
+    write(b"huge/files/inner/kernel", b"seed")
+    for number in range(100_000):
+        os.close(os.open(f"huge/files/file-{number}", os.O_CREAT))
+    browser = Browser("huge")
+    browser.press(RIGHT, b"secret")
+    browser.press(DOTS, b"kernel")
+    browser.press(END, b"stripes")
+    browser.press(TAB, b"larg")
+    browser.press(b"inn", b"kernel")
+    browser.press(RIGHT, b"seed")
+    browser.press(DOTS, b".first")
+    browser.press(LEFT, b"Filter")
+    assert browser.quit() == TOP + b"/huge/files\n"
+
+
+def make_a_million():
     """Most of the names are hard links, which are much quicker to make than files."""
     write(b"top/a/apple", b"")
     write(b"top/z/zebra", b"")
@@ -52,6 +71,7 @@ def every_command_inside():
     assert browser.end(GIVE_UP, within=1) == (130, b"")
 
 
-make_folders()
+browsing_a_hundred_thousand()
+make_a_million()
 passing_and_cancelling()
 every_command_inside()

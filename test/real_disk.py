@@ -15,10 +15,10 @@ def hostile_names_and_contents():
     browser = Browser("hostile")
     browser.press(RIGHT, b"harmless")
     browser.press(DOWN, b"0000")
-    browser.press(RIGHT + b"\t", "␀".encode())
+    browser.press(RIGHT + TAB, "␀".encode())
     browser.press(b"777" + ENTER * 3, b"matches")
     browser.press(LEFT, b"filter")
-    browser.press(b"\x0bx\x07", b"Go")
+    browser.press(MARK + b"x" + JUMP, b"Go")
     assert browser.quit() == TOP + b"/" + folder + b"\n"
 
     # Apart from the program's own sequences, only printable UTF-8 and line breaks were sent.
@@ -124,27 +124,8 @@ def lines_that_are_slow_to_lay_out():
 def files_with_no_size():
     browser = Browser("/proc")
     browser.press(b"meminfo" + ENTER, b"%")
-    browser.press(b"\t", b"0000")
+    browser.press(TAB, b"0000")
     assert browser.quit() == b"/proc\n"
-
-
-def huge_folder():
-    write(b"huge/a", b"")
-    write(b"huge/files/zebra", b"stripes")
-    write(b"huge/files/.first/secret", b"")
-    write(b"huge/files/inner/kernel", b"seed")
-    for number in range(100_000):
-        os.close(os.open(f"huge/files/file-{number}", os.O_CREAT))
-    browser = Browser("huge")
-    browser.press(RIGHT, b"secret")
-    browser.press(DOTS, b"kernel")
-    browser.press(END, b"stripes")
-    browser.press(b"\t", b"larg")
-    browser.press(b"inn", b"kernel")
-    browser.press(RIGHT, b"seed")
-    browser.press(DOTS, b".first")
-    browser.press(LEFT, b"Filter")
-    assert browser.quit() == TOP + b"/huge/files\n"
 
 
 hostile_names_and_contents()
@@ -156,4 +137,3 @@ held_key()
 flood_of_keys()
 lines_that_are_slow_to_lay_out()
 files_with_no_size()
-huge_folder()

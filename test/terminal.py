@@ -13,7 +13,7 @@ import time
 RIGHT, LEFT, DOWN, END, QUIT = b"\x1b[C", b"\x1b[D", b"\x1b[B", b"\x1b[F", b"\x11"
 UP, PAGE_UP, PAGE_DOWN, HOME, ESCAPE = b"\x1b[A", b"\x1b[5~", b"\x1b[6~", b"\x1b[H", b"\x1b[27u"
 ENTER, PREVIOUS, CLEAR, DOTS, GIVE_UP = b"\r", b"\x10", b"\x15", b"\x04", b"\x03"
-TAB, REPAINT = b"\t", b"\x0c"
+TAB, MARK, JUMP, REPAINT = b"\t", b"\x0b", b"\x07", b"\x0c"
 TOP = os.path.realpath(b".")
 
 
