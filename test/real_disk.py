@@ -96,7 +96,7 @@ def held_key():
     os.truncate("held/app.log", 1500 << 20)
     for keys, outcome in [(QUIT, (0, TOP + b"/held\n")), (ESCAPE + GIVE_UP, (130, b""))]:
         browser = Browser("held")
-        browser.press(ENTER + b"error", b"error")
+        browser.watch(ENTER + b"error", b"Search: error")  # Its letters may be drawn apart.
         browser.hold(ENTER, 100)
         assert browser.end(keys, within=5) == outcome
 
