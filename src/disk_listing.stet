@@ -1,0 +1,67 @@
+// Listing a folder: getting its names, and then an entry for each.
+part of disk
+
+// This waits for the folder for as long as its task may, but gives up on a name that doesn't
+// answer.
+pub fn list(folder: Location) -> List<Entry> fails io.Error {
+  // No name is left out, and a folder is only refused if the system refuses it or the wait is cut
+  // short.
+  claim if succeeds {
+    any read_names(_) returned names { has_names(result, names) }
+  } else {
+    read_names failed _ or is_cut_short returned true
+  }
+
+  path = path_of(folder)
+  entries = look_up_all(folder.path().trim_suffix("/"), read_names(path))
+  entries else fail io.error(path, :busy)
+}
+
+// If so, lookups were given up before they'd had their time.
+fn is_cut_short() -> Bool { tasks.is_canceled() }
+
+fn read_names(path: Path) -> List<Text> fails io.Error {
+  claim if succeeds {
+    any list_names(_) returned names { result == names }
+  }
+
+  interruptibly(path, () => list_names(path))
+}
+
+fn list_names(path: Path) -> List<Text> fails io.Error {
+  // The names are the system's, and are only refused if the system refuses them.
+  claim if succeeds {
+    any io.list_names(_) returned names { result == names }
+      or any list_names_in_batches(_) returned names { result == names }
+  } else {
+    io.list_names failed _
+  }
+
+  list_names_in_batches(path) catch _ { io.list_names(path) }
+}
+
+// `io.list_names` gives up after 30 seconds, and freezes the screen while it sorts a huge folder.
+// This does neither, but it can't open every folder that the other can list, such as one that may
+// not be searched.
+fn list_names_in_batches(path: Path) -> List<Text> fails io.Error {
+  // It reads to the folder's end, and leaves out no name.
+  claim if succeeds {
+    last FileInfo.read_names returned :ok([])
+      and every FileInfo.read_names returned answer {
+        answer is :ok(batch) and every entry in batch { result.has(entry.text()) }
+      }
+  }
+
+  folder = io.Folder.open_to_read(path)
+  var names = List<Text>()
+  loop {
+    match FileInfo.read_names(folder.handle, false) {
+      :ok([]) => break
+      :ok(batch) => names.append(batch.map(entry => entry.text()))
+      :failed(reason) => fail io.error(path, reason)
+    }
+  }
+
+  // In this order they're quicker to look up, and then to sort as entries.
+  cores.compute(() => names.sorted()) else fail io.error(path, :busy)
+}
