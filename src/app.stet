@@ -348,7 +348,7 @@ fn read_preview(browser: Browser) -> Side {
 }
 
 fn read_folder(folder: Location, order: Order, dots: Dots, spot: Spot) -> Side {
-  entries = tasks.limit_waits(disk.patience, () => disk.list(folder)) catch e {
+  entries = tasks.limit_waits(disk.side_time_limit, () => disk.list(folder)) catch e {
     return :note("{e.reason}")
   }
 

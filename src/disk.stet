@@ -15,9 +15,9 @@ fn path_of(location: Location) -> Path { system.any_path(location.path()) }
 
 pub fn locate(path: Path) -> Location fails io.Error { Location.parse(io.real_path(path)) }
 
-// How long anything but opening a folder is waited for. A network disk, or a file in /proc or /sys,
-// may never answer.
-pub const patience = 2s
+// How long a side column's folder or file is waited for. A network disk, or a file in /proc or
+// /sys, may never answer.
+pub const side_time_limit = 2s
 
 // Calls on files ignore time limits and cancels, and hold up every task, unless another thread
 // makes them. This has it do so, and fails with `busy` if the wait is cut short.

@@ -9,7 +9,10 @@ pub fn read_start(location: Location, max_bytes: Size) -> List<u8> fails io.Erro
   }
 
   path = path_of(location)
-  tasks.limit_waits(patience, () => interruptibly(path, () => read_regular_file(path, max_bytes)))
+  tasks.limit_waits(
+    side_time_limit,
+    () => interruptibly(path, () => read_regular_file(path, max_bytes)),
+  )
 }
 
 fn read_regular_file(path: Path, max_bytes: Size) -> List<u8> fails io.Error {

@@ -7,48 +7,49 @@ pub fn list(folder: Location) -> List<Entry> fails io.Error {
   // No name is left out, and a folder is only refused if the system refuses it or the wait is cut
   // short.
   claim if succeeds {
-    any read_names(_) returned names { has_names(result, names) }
+    any wait_for_names(_) returned names { has_names(result, names) }
   } else {
-    read_names failed _ or is_cut_short returned true
+    wait_for_names failed _ or is_cut_short returned true
   }
 
   path = path_of(folder)
-  entries = look_up_all(folder.path().trim_suffix("/"), read_names(path))
+  entries = entries_for(folder.path().trim_suffix("/"), wait_for_names(path))
   entries else fail io.error(path, :busy)
 }
 
-// If so, lookups were given up before they'd had their time.
+// Whether the task has been canceled or has run out of time. A lookup that's given up then hasn't
+// had its own time, so the listing mustn't be used.
 fn is_cut_short() -> Bool { tasks.is_canceled() }
 
-fn read_names(path: Path) -> List<Text> fails io.Error {
+fn wait_for_names(path: Path) -> List<Text> fails io.Error {
   claim if succeeds {
-    any list_names(_) returned names { result == names }
+    any names_by_either_route(_) returned names { result == names }
   }
 
-  interruptibly(path, () => list_names(path))
+  interruptibly(path, () => names_by_either_route(path))
 }
 
-fn list_names(path: Path) -> List<Text> fails io.Error {
+fn names_by_either_route(path: Path) -> List<Text> fails io.Error {
   // The names are the system's, and are only refused if the system refuses them.
   claim if succeeds {
     any io.list_names(_) returned names { result == names }
-      or any list_names_in_batches(_) returned names { result == names }
+      or any names_from_open_folder(_) returned names { result == names }
   } else {
     io.list_names failed _
   }
 
-  list_names_in_batches(path) catch _ { io.list_names(path) }
+  names_from_open_folder(path) catch _ { io.list_names(path) }
 }
 
 // `io.list_names` gives up after 30 seconds, and freezes the screen while it sorts a huge folder.
 // This does neither, but it can't open every folder that the other can list, such as one that may
 // not be searched.
-fn list_names_in_batches(path: Path) -> List<Text> fails io.Error {
+fn names_from_open_folder(path: Path) -> List<Text> fails io.Error {
   // It reads to the folder's end, and leaves out no name.
   claim if succeeds {
     last FileInfo.read_names returned :ok([])
       and every FileInfo.read_names returned answer {
-        answer is :ok(batch) and every entry in batch { result.has(entry.text()) }
+        answer is :ok(portion) and every entry in portion { result.has(entry.text()) }
       }
   }
 
@@ -57,7 +58,7 @@ fn list_names_in_batches(path: Path) -> List<Text> fails io.Error {
   loop {
     match FileInfo.read_names(folder.handle, false) {
       :ok([]) => break
-      :ok(batch) => names.append(batch.map(entry => entry.text()))
+      :ok(portion) => names.append(portion.map(entry => entry.text()))
       :failed(reason) => fail io.error(path, reason)
     }
   }

@@ -5,63 +5,67 @@ spec fn has_names(entries: [Entry], names: [Text]) -> Bool {
   entries.size == names.size and every i in 0..names.size { entries[i].name == names[i] }
 }
 
+// How long one name is waited for.
+const name_time_limit = 2s
+
 // A timer for each name would slow a large folder down, so a batch is first tried under one short
 // limit, which a healthy disk meets.
 const batch_size = 500
-const batch_time = 100ms
-
-// Returns none if the wait is cut short.
-fn look_up_all(folder: Str, names: [Text]) -> List<Entry>? {
-  claim if result is some(entries) { has_names(entries, names) } else { is_cut_short returned true }
-
-  // The work that's done once time is up doesn't grow with the folder.
-  claim before look_up_batch {
-    last is_cut_short returned false and is_cut_short.calls.size > look_up_batch.calls.size
-  }
-
-  claim before look_up_each(_, batch) { batch.size <= batch_size }
-
-  var entries = List<Entry>()
-  while names.size - entries.size > batch_size {
-    if is_cut_short() { return none }
-    entries.append(look_up_batch(folder, names[entries.size..entries.size + batch_size]))
-  }
-
-  entries.append(look_up_each(folder, names[entries.size..]))
-  if is_cut_short() { none } else { entries }
-}
-
-fn look_up_batch(folder: Str, names: [Text]) -> List<Entry> {
-  claim has_names(result, names)
-
-  tasks.limit_waits(batch_time, () => {
-    cores.without_blocking(() => names.map(name => look_up(folder, name)))
-  }) catch cores.Interrupted(_) {
-    look_up_each(folder, names)
-  }
-}
+const batch_time_limit = 100ms
 
 // A few dead names are waited for together. Many more at once could queue up on a slow disk, until
 // healthy ones ran out of time.
 const max_lookups = 8
 
-fn look_up_each(folder: Str, names: [Text]) -> List<Entry> {
-  claim has_names(result, names)
+// Returns none if the wait is cut short. Here and below, `folder` is a path with no final slash.
+fn entries_for(folder: Str, names: [Text]) -> List<Entry>? {
+  claim if result is some(entries) { has_names(entries, names) } else { is_cut_short returned true }
 
-  tasks.map(names, max_tasks: max_lookups, name => look_up_in_time(folder, name))
+  // The work that's done once time is up doesn't grow with the folder.
+  claim before entries_timed_together {
+    last is_cut_short returned false and is_cut_short.calls.size > entries_timed_together.calls.size
+  }
+
+  claim before entries_timed_apart(_, batch) { batch.size <= batch_size }
+
+  var entries = List<Entry>()
+  while names.size - entries.size > batch_size {
+    if is_cut_short() { return none }
+    entries.append(entries_timed_together(folder, names[entries.size..entries.size + batch_size]))
+  }
+
+  entries.append(entries_timed_apart(folder, names[entries.size..]))
+  if is_cut_short() { none } else { entries }
 }
 
-fn look_up_in_time(folder: Str, name: Str) -> Entry {
+// If the batch is too slow, each of its names gets a time limit of its own.
+fn entries_timed_together(folder: Str, batch: [Text]) -> List<Entry> {
+  claim has_names(result, batch)
+
+  tasks.limit_waits(batch_time_limit, () => {
+    cores.without_blocking(() => batch.map(name => look_up(folder, name)))
+  }) catch cores.Interrupted(_) {
+    entries_timed_apart(folder, batch)
+  }
+}
+
+fn entries_timed_apart(folder: Str, batch: [Text]) -> List<Entry> {
+  claim has_names(result, batch)
+
+  tasks.map(batch, max_tasks: max_lookups, name => entry_unless_slow(folder, name))
+}
+
+// A name that doesn't answer in time is of an unknown kind.
+fn entry_unless_slow(folder: Str, name: Str) -> Entry {
   claim result.name == name
 
-  tasks.limit_waits(patience, () => {
+  tasks.limit_waits(name_time_limit, () => {
     cores.without_blocking(() => look_up(folder, name))
   }) catch cores.Interrupted(_) {
     Entry.new(name, :unknown)
   }
 }
 
-// `folder` is a path with no slash at its end.
 fn look_up(folder: Str, name: Str) -> Entry {
   // It's a file if the system says so, whatever it's called.
   claim result.name == name and io.stat_no_follow called

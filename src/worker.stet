@@ -2,8 +2,10 @@
 import tasks
 import ./commands { Input }
 import ./desk { Desk }
-import ./disk
 import ./display { changed }
+
+// How long a job may take before it's announced, and can be cancelled.
+const time_before_wait = 2s
 
 // Carries out the commands in order as they come, until its task is canceled.
 pub fn serve() { tasks.cancel_when(run_each_in_turn, watch_waiting_keys) }
@@ -59,6 +61,6 @@ pub fn run_on_copy(input: Input) {
 
 // A command does its job first and reads any sides after, so one look is enough.
 fn wait_for_cancel() {
-  if tasks.sleep(disk.patience) is :woke { Desk.begin_wait_for_job() }
+  if tasks.sleep(time_before_wait) is :woke { Desk.begin_wait_for_job() }
   _ = changed.wait_until(() => Desk.is_canceled())
 }
