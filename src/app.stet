@@ -300,14 +300,14 @@ fn App.step(edit self, direction: Direction) {
 
   var position = @history.at
   while @history.step_from(position, direction) is some(next) {
-    invariant @history == old @history and position < @history.places.size
+    invariant @history == old @history and position < @history.folders.size
     invariant if direction is :back { position <= @history.at } else { position >= @history.at }
     invariant every passed in min(position, @history.at)..=max(position, @history.at) {
-      passed == @history.at or is_unlistable(@history.places[passed].names)
+      passed == @history.at or is_unlistable(@history.folders[passed].names)
     }
 
     position = next
-    folder = @history.places[position]
+    folder = @history.folders[position]
     entries = @try_list(folder) else continue
     @history.move_to(position)
     through = if direction is :back { @history.way_out(position) } else { none }

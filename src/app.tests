@@ -279,7 +279,7 @@ test "a letter of any alphabet will do for a bookmark" {
   expect driver.path_after("{mark}{letter}{left}{jump}{letter}") == "/top/art"
 }
 
-test "leaving drops a filter that hides the entry he came through" {
+test "leaving drops a filter that leaves out the entry he came through" {
   var driver = Driver.open("/top/art")
   _ = driver.press("{mark}a{left}cat{jump}a")
   expect driver.cursor_after(left) == "art/" and driver.labels().size == 4

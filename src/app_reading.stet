@@ -27,7 +27,7 @@ fn App.run_in_reader(edit self, command: ReaderCommand) {
   activity: Activity = if command is :find(_) { :searching } else { :reading }
   Desk.set_job(Job { activity, location: reader.file })
 
-  has_search = not reader.sought.typed.is_empty()
+  has_search = not reader.query.typed.is_empty()
   area = Display.area()
   var notice: Notice? = none
   {

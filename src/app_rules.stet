@@ -52,15 +52,15 @@ spec fn has_gone_up(browser: Browser, start: Location) -> Bool {
   }
 }
 
-// He's at the nearest place in that direction that can be listed. He only stays if there's none.
+// He's at the nearest folder in that direction that can be listed. He only stays if there's none.
 spec fn has_stepped(direction: Direction, was: History, now: History) -> Bool {
   has_stayed = now.at == was.at
-  now.places == was.places and match direction {
+  now.folders == was.folders and match direction {
     :back => now.at <= was.at and every passed in 0..was.at {
-      if has_stayed or now.at < passed { is_unlistable(was.places[passed].names) }
+      if has_stayed or now.at < passed { is_unlistable(was.folders[passed].names) }
     }
-    :forward => now.at >= was.at and every passed in was.at + 1..was.places.size {
-      if has_stayed or passed < now.at { is_unlistable(was.places[passed].names) }
+    :forward => now.at >= was.at and every passed in was.at + 1..was.folders.size {
+      if has_stayed or passed < now.at { is_unlistable(was.folders[passed].names) }
     }
   }
 }

@@ -1,4 +1,4 @@
-// Where the user is, and what's remembered of the places where he has been. This module is given
+// Where the user is, and what's remembered of the folders where he has been. This module is given
 // each folder's entries, and doesn't read the disk.
 import ./column { Column, Motion, Spot }
 import ./entry { Entry, Filter, Typing }
@@ -83,7 +83,7 @@ pub fn Browser.arrive(edit self, folder: Location, entries: List<Entry>, through
   // Otherwise the folder is as he left it.
   claim if through is none { @column.has_restored((old self).spot_at(folder)) }
 
-  // No other place forgets anything.
+  // No other folder forgets anything.
   claim every other: Location {
     other == folder or @spot_at(other) == (old self).spot_at(other)
   }
@@ -92,9 +92,9 @@ pub fn Browser.arrive(edit self, folder: Location, entries: List<Entry>, through
   if through is some(name) {
     spot.cursor = name
 
-    // A jump can take him into a folder that its parent's filter hides.
-    is_hidden = entries.any(entry => entry.name == name and not spot.filter.accepts(entry))
-    if is_hidden { spot.filter = Filter.new("") }
+    // A jump can take him into a folder that its parent's filter leaves out.
+    is_filtered_out = entries.any(entry => entry.name == name and not spot.filter.accepts(entry))
+    if is_filtered_out { spot.filter = Filter.new("") }
 
     // Hiding dot files gives way in the same manner, since the cursor has to be on that entry.
     if dots.hides(name) and entries.any(entry => entry.name == name) { dots = :shown }

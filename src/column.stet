@@ -1,8 +1,8 @@
 // A folder's entries, narrowed by a filter and by hiding dot files, with a cursor on one of them.
 import ./entry { Dots, Entry, Filter }
 
-// The lists are Frozen because the event loop copies the whole state at each key. `sought` is where
-// the cursor was meant to be, so that it can return there from a filter that matches nothing.
+// The lists are Frozen because the event loop copies the whole state at each key. `intended` is
+// where the cursor was meant to be, so that it can return there from a filter that matches nothing.
 // `total` is how many entries would be shown with no filter.
 pub type Column {
   pub readonly entries: Frozen<List<Entry>>,
@@ -11,7 +11,7 @@ pub type Column {
   pub readonly shown: Frozen<List<Entry>>,
   pub readonly total: Size,
   pub readonly cursor: Size,
-  sought: Text?,
+  intended: Text?,
 }
   claim @shown.value
     == @entries.filter(entry => not @dots.hides(entry.name) and @filter.accepts(entry))
@@ -44,7 +44,7 @@ pub spec fn Column.is_on_if_listed(self, name: Str) -> Bool {
   if @entries.any(entry => entry.name == name) { @is_on(name) }
 }
 
-// The column has the spot's filter, and its cursor too unless that entry is gone or hidden.
+// The column has the spot's filter, and its cursor too unless that entry isn't shown.
 pub spec fn Column.has_restored(self, spot: Spot) -> Bool {
   @filter == spot.filter and every entry in @entries.value {
     if spot.cursor == entry.name and spot.filter.accepts(entry) and not @dots.hides(entry.name) {
@@ -66,12 +66,12 @@ pub spec fn Column.previews(self, spot: Spot) -> Bool {
     }
 }
 
-// The column has this filter, unless that would hide the entry under the cursor.
+// The column has this filter, unless that would leave out the entry under the cursor.
 pub spec fn Column.has_kept(self, filter: Filter) -> Bool {
   @filter == filter or @entries.any(entry => @is_on(entry.name) and not filter.accepts(entry))
 }
 
-// If the spot's entry is gone or hidden, the cursor starts at the top.
+// If the spot's entry is gone, filtered out or hidden, the cursor starts at the top.
 pub fn Column.new(take entries: Frozen<List<Entry>>, spot: Spot, dots: Dots) -> Column {
   claim result.entries == old entries and result.dots == dots and result.has_restored(spot)
 
@@ -85,7 +85,7 @@ pub fn Column.new(take entries: Frozen<List<Entry>>, spot: Spot, dots: Dots) -> 
     shown: Frozen.of(shown),
     total,
     cursor,
-    sought: spot.cursor,
+    intended: spot.cursor,
   }
 }
 
@@ -99,7 +99,7 @@ pub fn Column.unfiltered(take entries: Frozen<List<Entry>>, spot: Spot, dots: Do
 }
 
 pub fn Column.spot(self) -> Spot {
-  Spot { cursor: @selected()?.name else @sought, filter: @filter }
+  Spot { cursor: @selected()?.name else @intended, filter: @filter }
 }
 
 // The cursor stays on its entry if the new filter accepts that.

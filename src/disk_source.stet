@@ -34,13 +34,14 @@ fn Snapshot.stands_for(self, path: Path) -> Bool {
   stat is none or stat?.size == nominal
 }
 
-const chunk_size = 64 * 1024
+// How much is read at a time, to test a file's size or to take its snapshot.
+const read_size = 64 * 1024
 
 // A file in /proc reports no size, and one in /sys reports more than it holds.
 fn open_source(path: Path) -> Source fails io.Error {
   file = open_regular_file(path)
   size = file.size()
-  is_size_true = size > 0 and read_up_to(file, 0, chunk_size).size >= min(size, chunk_size)
+  is_size_true = size > 0 and read_up_to(file, 0, read_size).size >= min(size, read_size)
   if is_size_true { return :open(file, size) }
   :held(read_snapshot(file, if has_storage(path) { none } else { size }))
 }
@@ -49,9 +50,9 @@ fn read_snapshot(file: io.File, nominal_size: Size?) -> Snapshot fails io.Error 
   max_size = snapshot_mib << 20
   var bytes = List<u8>()
   while bytes.size <= max_size {
-    chunk = read_up_to(file, bytes.size, chunk_size)
-    bytes.extend(chunk)
-    if chunk.size < chunk_size { break }
+    piece = read_up_to(file, bytes.size, read_size)
+    bytes.extend(piece)
+    if piece.size < read_size { break }
   }
 
   is_cut = bytes.size > max_size

@@ -14,7 +14,7 @@ import ./search
 pub type Reader {
   pub readonly file: Location,
   pub readonly page: Frozen<Page>,
-  pub readonly sought: Filter,
+  pub readonly query: Filter,
   pub readonly found: Span? = none,
   snapshot: Snapshot?,
   anchor: Anchor? = none,
@@ -26,17 +26,17 @@ type Anchor { change: Change, byte: Size }
 type Change = form | size
 
 // What's remembered of a file.
-pub data Place { byte: Size = 0, sought: Filter = Filter.new("") }
+pub data Place { byte: Size = 0, query: Filter = Filter.new("") }
 
 pub fn Reader.open(file: Location, place: Place, area: Area) -> Reader fails io.Error {
   disk.with_source(file, none, source => {
     form: Form = if Preview.of(source.read(0, sample_size)) is :hex(_) { :hex } else { :text }
     page = Frozen.of(Page.read(source, form, area, place.byte))
-    Reader { file, page, sought: place.sought, snapshot: source.snapshot() }
+    Reader { file, page, query: place.query, snapshot: source.snapshot() }
   })
 }
 
-pub fn Reader.place(self) -> Place { Place { byte: @anchor?.byte else @top(), sought: @sought } }
+pub fn Reader.place(self) -> Place { Place { byte: @anchor?.byte else @top(), query: @query } }
 
 pub fn Reader.is_cut(self) -> Bool { @snapshot is some(snapshot) and snapshot.is_cut }
 
@@ -85,7 +85,7 @@ fn Reader.lay_out_again(edit self, change: Change, form: Form, area: Area) fails
 }
 
 pub fn Reader.edit_search(edit self, typing: Typing) {
-  (@sought, @found) = (@sought.after(typing), none)
+  (@query, @found) = (@query.after(typing), none)
 }
 
 // Goes to the nearest match in that direction, or returns false if there's none.
@@ -101,8 +101,8 @@ pub fn Reader.find(edit self, direction: Direction, area: Area) -> Bool fails io
     }
 
     next = try match direction {
-      :forward => search.first_from(source, @sought, from)
-      :back => search.last_before(source, @sought, limit)
+      :forward => search.first_from(source, @query, from)
+      :back => search.last_before(source, @query, limit)
     }
 
     page = Page.read(source, @page.form, area, next.start, -(area.height / 2), next)
@@ -120,7 +120,7 @@ fn Reader.shown_in(self, source: Source) -> Span fails io.Error {
 
 // Returns the highlighted match, if the file still has it.
 fn Reader.found_in(self, source: Source) -> Span? fails io.Error {
-  if @found is some(found) and search.is_match(source, @sought, found) { found } else { none }
+  if @found is some(found) and search.is_match(source, @query, found) { found } else { none }
 }
 
 // With `is_fresh`, even a file that's held as a snapshot is read again.
@@ -135,5 +135,5 @@ fn Reader.show(edit self, form: Form, area: Area, at: Size, shift: Int = 0, is_f
 }
 
 fn Reader.showing(self, source: Source, take page: Page, found: Span?) -> Reader {
-  Reader { file: @file, page: Frozen.of(page), sought: @sought, found, snapshot: source.snapshot() }
+  Reader { file: @file, page: Frozen.of(page), query: @query, found, snapshot: source.snapshot() }
 }

@@ -37,13 +37,13 @@ test "a search matches a file's text just as a filter matches a name" (
   second: Piece?,
 ) {
   bytes = chosen.flat_map(piece => pieces[piece])
-  sought =
+  query =
     Filter.new((pieces[first] + (second.map(piece => copy pieces[piece]) else [])).utf8_lossy())
   source = source_of(bytes)
-  for found in [first_from(source, sought, 0), last_before(source, sought, bytes.size)] {
-    expect (found is not none) == sought.accepts(Entry.new(bytes.utf8_lossy(), :file))
+  for found in [first_from(source, query, 0), last_before(source, query, bytes.size)] {
+    expect (found is not none) == query.accepts(Entry.new(bytes.utf8_lossy(), :file))
     if found is some(span) {
-      expect sought.accepts(Entry.new(bytes[span.start..span.end].utf8_lossy(), :file))
+      expect query.accepts(Entry.new(bytes[span.start..span.end].utf8_lossy(), :file))
     }
   }
 }

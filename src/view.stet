@@ -141,12 +141,12 @@ fn draw_status(edit frame: Frame, y: Int, app: App, awaited: Job?) {
     return put_ends(edit frame, y, " {text}", progress, warning)
   }
 
-  if app.reader?.sought.typed is some(sought) {
-    if sought.is_empty() {
+  if app.reader?.query.typed is some(query) {
+    if query.is_empty() {
       return put_ends(edit frame, y, " Type to search", progress, muted)
     }
 
-    return put_titled(edit frame, y, " Search: ", sought, progress)
+    return put_titled(edit frame, y, " Search: ", query, progress)
   }
 
   column = app.browser.column
