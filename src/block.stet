@@ -3,7 +3,7 @@
 import io
 import ./characters
 import ./disk { Source }
-import ./layout { Row, Span }
+import ./layout { Line, Row, Span }
 
 // A line of up to this size is never split between blocks.
 pub const block_size = 64 * 1024
@@ -37,6 +37,8 @@ fn edge_before(source: Source, mark: Size) -> Size fails io.Error {
   from + characters.start_of(bytes, mark - from - "\r\n".size)
 }
 
+const byte_order_mark = "\u{feff}"
+
 // Returns the rows of the line that has the file's byte `at`, as far as that line is in this block.
 pub fn Block.line_rows(self, at: Size, width: Size, found: Span?) -> List<Row> {
   require @has(at)
@@ -44,9 +46,17 @@ pub fn Block.line_rows(self, at: Size, width: Size, found: Span?) -> List<Row> {
   index = at - @start
   from = if @bytes[..index].find_last('\n') is some(before) { before + 1 } else { 0 }
   to = if @bytes[index..].find('\n') is some(after) { index + after + 1 } else { @bytes.size }
-  span = Span { start: @start + from, end: @start + to }
 
   whole = @bytes[from..to]
-  line = whole.strip_suffix("\r\n") else whole.strip_suffix("\n") else whole
-  layout.line_rows(line, width, span, found)
+  unbroken = whole.strip_suffix("\r\n") else whole.strip_suffix("\n") else whole
+  has_mark = @start + from == 0 and unbroken.starts_with(byte_order_mark)
+  mark_size = if has_mark { byte_order_mark.size } else { 0 }
+  line = Line {
+    text: unbroken[mark_size..],
+    start: @start + from + mark_size,
+    mark_size,
+    break_size: whole.size - unbroken.size,
+  }
+
+  layout.line_rows(line, width, found)
 }

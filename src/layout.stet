@@ -21,17 +21,24 @@ pub spec fn are_consecutive(rows: [Row]) -> Bool {
     and every i in 1..rows.size { rows[i - 1].bytes.end == rows[i].bytes.start }
 }
 
-// `bytes` is where the line is in the file, with its line break, which `line` leaves out.
-pub fn line_rows(line: [u8], width: Size, bytes: Span, found: Span? = none) -> List<Row> {
+// Returns the text of each of a line's rows.
+pub fn wrap(line: Str, width: Size) -> List<Text> {
+  line_rows(Line { text: line }, width).map(row => row.text)
+}
+
+// A line whose `text` begins at the byte `start`. Its rows also stand for bytes that aren't drawn:
+// any byte-order mark before the text, and the line break after it.
+pub data Line { text: [u8], start: Size = 0, mark_size: Size = 0, break_size: Size = "\n".size }
+
+pub fn line_rows(line: Line, width: Size, found: Span? = none) -> List<Row> {
   claim are_consecutive(result)
 
-  skipped = if bytes.start == 0 and line.starts_with(byte_order_mark) {
-    byte_order_mark.size
-  } else {
-    0
+  bytes = Span {
+    start: line.start - line.mark_size,
+    end: line.start + line.text.size + line.break_size,
   }
 
-  (shown, origins) = printable_line(line[skipped..], bytes.start + skipped)
+  (shown, origins) = printable_line(line.text, line.start)
   var rows = List<Row>(), start = bytes.start, from = 0
   for to in row_ends(shown, width) {
     invariant are_consecutive(rows) and if rows.last() is some(last) { last.bytes.end == start }
@@ -51,8 +58,6 @@ pub fn line_rows(line: [u8], width: Size, bytes: Span, found: Span? = none) -> L
 
   rows
 }
-
-const byte_order_mark = "\u{feff}"
 
 fn marked_in(origins: [Size], found: Span?) -> List<Span> {
   wanted = found else return []

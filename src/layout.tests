@@ -1,7 +1,7 @@
 import unicode
 
 fn rows_of(line: [u8], width: Size) -> List<Row> {
-  line_rows(line, width, Span { start: 100, end: 100 + line.size + 1 })
+  line_rows(Line { text: line, start: 100 }, width)
 }
 
 test "a row knows its bytes, whatever is drawn for them" {

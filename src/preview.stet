@@ -1,5 +1,5 @@
 // Chooses how to show a file, and lays that out in rows. This module is never told a file's name.
-import ./layout { HexShape, Span }
+import ./layout { HexShape }
 import ./printable
 
 // How much of a file is read. That's more than a preview has room for on a large screen.
@@ -57,11 +57,7 @@ fn text_rows(text: Str, width: Size, height: Size) -> List<Text> {
   var rows = List<Text>()
   for line in text.lines() {
     if rows.size >= height { break }
-
-    // Any place but the file's start will do, since `lines` has dropped the byte-order mark.
-    for row in layout.line_rows(line, width, Span { start: 1, end: line.size + 2 }) {
-      rows.push(row.text.trim_end())
-    }
+    for row in layout.wrap(line, width) { rows.push(row.trim_end()) }
   }
 
   rows.truncate(height)
