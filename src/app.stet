@@ -48,7 +48,7 @@ pub type App {
 pub fn App.open(start: Location) -> App {
   claim if succeeds {
     result.browser.location == start
-      and result.browser.column.dots is :shown
+      and result.browser.dots is :shown
       and has_listing(result.browser.column, start)
       and shows_parent(result.parent, result.browser)
       and shows_selection(result.preview, result.browser)
@@ -127,12 +127,11 @@ fn App.run_in_columns(edit self, command: ColumnCommand) {
   }
 
   // Ctrl-D hides or shows dot files. Nothing else does, except going back onto a hidden one.
-  spec old_dots = (old self).browser.column.dots
+  spec old_dots = (old self).browser.dots
   claim match (old @prompt, command) {
-    (none, :toggle_dots) => @browser.column.dots != old_dots
-    (none, :leave | :step(:back)) =>
-      @browser.column.dots == old_dots or @browser.column.is_on_dot_file()
-    else => @browser.column.dots == old_dots
+    (none, :toggle_dots) => @browser.dots != old_dots
+    (none, :leave | :step(:back)) => @browser.dots == old_dots or @browser.column.is_on_dot_file()
+    else => @browser.dots == old_dots
   }
 
   // No column is stale. Each has just been read, or else the command changed nothing that it shows.
@@ -148,14 +147,14 @@ fn App.run_in_columns(edit self, command: ColumnCommand) {
     or (not is_reload
       and Browser.arrive never called
       and @browser.order == was.order
-      and @browser.column.dots == old_dots
+      and @browser.dots == old_dots
       and @browser.location == was.location
       and @parent == old @parent)
   claim shows_selection(@preview, @browser)
     or (not is_reload
       and Browser.arrive never called
       and @browser.order == was.order
-      and @browser.column.dots == old_dots
+      and @browser.dots == old_dots
       and @browser.selection() == was.selection()
       and @preview == old @preview)
 
@@ -328,7 +327,7 @@ fn read_parent(browser: Browser) -> Side {
   claim shows_parent(result, browser)
 
   (folder, name) = browser.location.parent() else return :nothing
-  read_folder(folder, browser.order, browser.column.dots, Spot { cursor: name })
+  read_folder(folder, browser.order, browser.dots, Spot { cursor: name })
 }
 
 pub const special_note = "a pipe, socket or device"
@@ -339,7 +338,7 @@ fn read_preview(browser: Browser) -> Side {
   entry = browser.column.selected() else return :nothing
   location = browser.location.child(entry.name)
   match entry.kind {
-    :folder => read_folder(location, browser.order, browser.column.dots, browser.spot_at(location))
+    :folder => read_folder(location, browser.order, browser.dots, browser.spot_at(location))
     :file => read_file(location)
     :special => :note(special_note)
     :unknown =>

@@ -84,12 +84,12 @@ spec fn App.keeps_spot(self, command: ColumnCommand, was: App) -> Bool {
   match (was.prompt, command) {
     (none, :move_cursor(_)) => column.filter == spot.filter
     (none, :edit_filter(_) | :clear_or_quit) =>
-      column.has_restored(Spot { ..spot, filter: column.filter })
+      column.has_restored(Spot { ..spot, filter: column.filter }, @browser.dots)
     (none, :leave) if @browser.location != was.browser.location => column.has_kept(spot.filter)
     (none, :step(_))
       if @history.at < was.history.at and @history.way_out(@history.at) is not none =>
         column.has_kept(spot.filter)
-    else => column.has_restored(spot)
+    else => column.has_restored(spot, @browser.dots)
   }
 }
 
@@ -106,7 +106,7 @@ spec fn shows_folder(side: Side, folder: Location, browser: Browser, spot: Spot)
   match side {
     :folder(column) => has_listing(column, folder)
       and browser.order.is_sorted(column.entries.value)
-      and column.dots == browser.column.dots
+      and column.obeys(browser.dots)
       and column.previews(spot)
     :note(_) => is_unlistable(folder.names)
     :nothing | :file(_) => false

@@ -1,26 +1,28 @@
 // Where the user is, and what's remembered of the folders where he has been. This module is given
 // each folder's entries, and doesn't read the disk.
 import ./column { Column, Motion, Spot }
-import ./entry { Entry, Filter, Typing }
+import ./entry { Dots, Entry, Filter, Typing }
 import ./location { Location }
 import ./order { Order }
 
-// `spots` has how each folder was when it was last left. The column's `dots` is the setting for
-// every folder.
+// `order` and `dots` apply to every folder. `spots` has how each one was when it was last left.
 pub type Browser {
   pub readonly location: Location,
   pub readonly column: Column,
   pub readonly order: Order,
+  pub readonly dots: Dots,
   spots: Map<Location, Spot>,
 }
   claim @order.is_sorted(@column.entries.value)
+  claim @column.obeys(@dots)
 
 pub fn Browser.new(start: Location, take entries: List<Entry>) -> Browser {
-  order = Order {}
+  (order, dots) = (Order {}, Dots.shown)
   Browser {
     location: start,
-    column: Column.new(order.sorted(entries), Spot {}, :shown),
+    column: Column.new(order.sorted(entries), Spot {}, dots),
     order,
+    dots,
     spots: Map(),
   }
 }
@@ -44,18 +46,21 @@ pub data Focus { folder: Location, selection: Location? }
 pub fn Browser.focus(self) -> Focus { Focus { folder: @location, selection: @selection() } }
 
 pub fn Browser.is_in_hidden_folder(self) -> Bool {
-  @location.names.last() is some(name) and @column.dots.hides(name)
+  @location.names.last() is some(name) and @dots.hides(name)
 }
 
 pub fn Browser.move_cursor(edit self, motion: Motion) { @column.move_cursor(motion) }
 
 pub fn Browser.edit_filter(edit self, typing: Typing) {
-  @column.set_filter(@column.filter.after(typing))
+  @column.narrow(@column.filter.after(typing), @dots)
 }
 
-pub fn Browser.toggle_dots(edit self) { @column.toggle_dots() }
+pub fn Browser.toggle_dots(edit self) {
+  dots: Dots = if @dots is :shown { :hidden } else { :shown }
+  @column.narrow(@column.filter, dots)
+  @dots = dots
+}
 
-// The order is the same for every folder.
 pub fn Browser.sort(edit self, order: Order) {
   claim @order == order and @column.entries == order.sorted(copy old @column.entries.value)
 
@@ -64,8 +69,7 @@ pub fn Browser.sort(edit self, order: Order) {
   claim @column.filter == old @column.filter
 
   @order = order
-  @column =
-    Column.new(order.sorted_in_background(@column.entries.value), @column.spot(), @column.dots)
+  @column = Column.new(order.sorted_in_background(@column.entries.value), @column.spot(), @dots)
 }
 
 // Goes to a folder that holds `entries`. If he's going back, `through` is the entry that he came
@@ -78,17 +82,17 @@ pub fn Browser.arrive(edit self, folder: Location, entries: List<Entry>, through
   claim @column.has_kept((old self).spot_at(folder).filter)
 
   // Dot files are only shown again if that entry is one of them.
-  claim @column.dots == old @column.dots or (through is not none and @column.is_on_dot_file())
+  claim @dots == old @dots or (through is not none and @column.is_on_dot_file())
 
   // Otherwise the folder is as he left it.
-  claim if through is none { @column.has_restored((old self).spot_at(folder)) }
+  claim if through is none { @column.has_restored((old self).spot_at(folder), @dots) }
 
   // No other folder forgets anything.
   claim every other: Location {
     other == folder or @spot_at(other) == (old self).spot_at(other)
   }
 
-  var spot = @spot_at(folder), dots = @column.dots
+  var spot = @spot_at(folder), dots = @dots
   if through is some(name) {
     spot.cursor = name
 
@@ -101,6 +105,6 @@ pub fn Browser.arrive(edit self, folder: Location, entries: List<Entry>, through
   }
 
   @spots[@location] = @column.spot()
-  @location = folder
+  (@location, @dots) = (folder, dots)
   @column = Column.new(@order.sorted_in_background(entries), spot, dots)
 }

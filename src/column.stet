@@ -7,27 +7,30 @@ import ./entry { Dots, Entry, Filter }
 pub type Column {
   pub readonly entries: Frozen<List<Entry>>,
   pub readonly filter: Filter,
-  pub readonly dots: Dots,
   pub readonly shown: Frozen<List<Entry>>,
   pub readonly total: Size,
   pub readonly cursor: Size,
   intended: Text?,
 }
-  claim @shown.value
-    == @entries.filter(entry => not @dots.hides(entry.name) and @filter.accepts(entry))
-  claim @total == @entries.count(entry => not @dots.hides(entry.name))
   claim @cursor < @shown.size or @cursor == 0
 
-  // Only the filter ever leaves out a name that doesn't begin with a dot. These two mustn't use
-  // `hides`, which they check.
-  claim every entry in @entries.value {
-    if @filter.accepts(entry) and (@dots is :shown or entry.name.get(0) != '.') {
-      @shown.has(entry)
+// The column leaves out just what its filter and this setting for dot files do.
+pub spec fn Column.obeys(self, dots: Dots) -> Bool {
+  @shown.value == @entries.filter(entry => not dots.hides(entry.name) and @filter.accepts(entry))
+    and @total == @entries.count(entry => not dots.hides(entry.name))
+    and @hides_only_dot_files(dots)
+}
+
+// Only the filter ever leaves out a name that doesn't begin with a dot, and no name that does is
+// shown while they're hidden. This mustn't use `hides`, which it checks.
+spec fn Column.hides_only_dot_files(self, dots: Dots) -> Bool {
+  (every entry in @entries.value {
+    if @filter.accepts(entry) and (dots is :shown or entry.name.get(0) != '.') { @shown.has(entry) }
+  })
+    and if dots is :hidden {
+      every entry in @shown.value { entry.name.get(0) != '.' }
     }
-  }
-  claim if @dots is :hidden {
-    every entry in @shown.value { entry.name.get(0) != '.' }
-  }
+}
 
 // What's remembered of a column. The cursor is a name, since a row number would go stale.
 pub data Spot { cursor: Text? = none, filter: Filter = Filter.new("") }
@@ -45,9 +48,9 @@ pub spec fn Column.is_on_if_listed(self, name: Str) -> Bool {
 }
 
 // The column has the spot's filter, and its cursor too unless that entry isn't shown.
-pub spec fn Column.has_restored(self, spot: Spot) -> Bool {
+pub spec fn Column.has_restored(self, spot: Spot, dots: Dots) -> Bool {
   @filter == spot.filter and every entry in @entries.value {
-    if spot.cursor == entry.name and spot.filter.accepts(entry) and not @dots.hides(entry.name) {
+    if spot.cursor == entry.name and spot.filter.accepts(entry) and not dots.hides(entry.name) {
       @is_on(entry.name)
     }
   }
@@ -73,7 +76,7 @@ pub spec fn Column.has_kept(self, filter: Filter) -> Bool {
 
 // If the spot's entry is gone, filtered out or hidden, the cursor starts at the top.
 pub fn Column.new(take entries: Frozen<List<Entry>>, spot: Spot, dots: Dots) -> Column {
-  claim result.entries == old entries and result.dots == dots and result.has_restored(spot)
+  claim result.entries == old entries and result.obeys(dots) and result.has_restored(spot, dots)
 
   shown = entries.filter(entry => not dots.hides(entry.name) and spot.filter.accepts(entry))
   total = entries.count(entry => not dots.hides(entry.name))
@@ -81,7 +84,6 @@ pub fn Column.new(take entries: Frozen<List<Entry>>, spot: Spot, dots: Dots) -> 
   Column {
     entries,
     filter: spot.filter,
-    dots,
     shown: Frozen.of(shown),
     total,
     cursor,
@@ -91,10 +93,10 @@ pub fn Column.new(take entries: Frozen<List<Entry>>, spot: Spot, dots: Dots) -> 
 
 // A column beside the current folder isn't filtered, but has its cursor where the filter would.
 pub fn Column.unfiltered(take entries: Frozen<List<Entry>>, spot: Spot, dots: Dots) -> Column {
-  claim result.entries == old entries and result.dots == dots and result.previews(spot)
+  claim result.entries == old entries and result.obeys(dots) and result.previews(spot)
 
   var column = Column.new(entries, spot, dots)
-  if not spot.filter.typed.is_empty() { column.set_filter(Filter.new("")) }
+  if not spot.filter.typed.is_empty() { column.narrow(Filter.new(""), dots) }
   column
 }
 
@@ -102,14 +104,9 @@ pub fn Column.spot(self) -> Spot {
   Spot { cursor: @selected()?.name else @intended, filter: @filter }
 }
 
-// The cursor stays on its entry if the new filter accepts that.
-pub fn Column.set_filter(edit self, take filter: Filter) {
-  self = Column.new(@entries, Spot { ..@spot(), filter }, @dots)
-}
-
 // The cursor stays on its entry if that's still shown.
-pub fn Column.toggle_dots(edit self) {
-  self = Column.new(@entries, @spot(), if @dots is :shown { :hidden } else { :shown })
+pub fn Column.narrow(edit self, take filter: Filter, dots: Dots) {
+  self = Column.new(@entries, Spot { ..@spot(), filter }, dots)
 }
 
 pub fn Column.selected(self) -> read Entry? { @shown.get(@cursor) }

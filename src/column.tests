@@ -21,53 +21,53 @@ test "an empty folder has nothing to select" (motion: Motion) {
 test "the cursor stays on its entry while the filter accepts it" {
   var column = column_of(["ant", "bee", "beetle", "moth"])
   column.move_cursor(:down(2))
-  column.set_filter(Filter.new("ee"))
+  column.narrow(Filter.new("ee"), :shown)
   expect column.shown.size == 2 and column.selected()?.name == "beetle"
-  column.set_filter(Filter.new("o"))
+  column.narrow(Filter.new("o"), :shown)
   expect column.selected()?.name == "moth"
-  column.set_filter(Filter.new(""))
+  column.narrow(Filter.new(""), :shown)
   expect column.shown.size == 4 and column.selected()?.name == "moth"
 }
 
 test "a typo that matches nothing doesn't lose the cursor" {
   var column = column_of(["ant", "bee"])
   column.move_cursor(:last)
-  column.set_filter(Filter.new("x"))
+  column.narrow(Filter.new("x"), :shown)
   expect column.selected() is none
-  column.set_filter(Filter.new(""))
+  column.narrow(Filter.new(""), :shown)
   expect column.selected()?.name == "bee"
 }
 
 test "only a name that begins with a dot is hidden" {
   kept: List<Str> = ["a.", "a.b", " .a", "․a", "．a", "…", "\u{feff}.a"]
   var column = column_of(kept + [".a", "..a", "...", ". ", ".\u{301}"])
-  column.toggle_dots()
+  column.narrow(column.filter, :hidden)
   expect column.shown.map(entry => entry.name[..]) == kept and column.total == 7
-  column.toggle_dots()
+  column.narrow(column.filter, :shown)
   expect column.shown.size == 12 and column.total == 12
 }
 
 test "a filter finds no hidden entry, even if it begins with a dot" {
   var column = column_of([".b", "a.b", "c"])
-  column.toggle_dots()
-  column.set_filter(Filter.new(".b"))
+  column.narrow(column.filter, :hidden)
+  column.narrow(Filter.new(".b"), :hidden)
   expect column.shown.map(entry => entry.name) == ["a.b"] and column.total == 2
 }
 
 test "hiding the cursor's entry sends it to the top, and not to a neighbor" {
   var column = column_of(["a", "b", ".c", "d"])
   column.move_cursor(:down(2))
-  column.toggle_dots()
+  column.narrow(column.filter, :hidden)
   expect column.selected()?.name == "a"
-  column.toggle_dots()
+  column.narrow(column.filter, :shown)
   expect column.selected()?.name == "a"
 }
 
 test "hiding every entry doesn't lose the cursor" {
   var column = column_of([".a", ".b"])
   column.move_cursor(:last)
-  column.toggle_dots()
+  column.narrow(column.filter, :hidden)
   expect column.selected() is none
-  column.toggle_dots()
+  column.narrow(column.filter, :shown)
   expect column.selected()?.name == ".b"
 }

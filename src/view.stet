@@ -117,7 +117,7 @@ fn draw_heading(edit frame: Frame, app: App) {
     return put(edit frame, 1, 0, end_within(reader.file.path(), frame.columns - 1), heading)
   }
 
-  dots = if app.browser.column.dots is :hidden { " dots hidden " } else { "" }
+  dots = if app.browser.dots is :hidden { " dots hidden " } else { "" }
   settings = "{dots} {app.browser.order.title()} "
   room = frame.columns - settings.size
   put(edit frame, 1, 0, end_within(app.browser.location.path(), room - 1), heading)
