@@ -187,6 +187,7 @@ type StaleSides = both | preview | neither
 
 // Returns the sides to read again after a command, which was given while `prompt` was open.
 fn stale_sides(prompt: Prompt?, command: ColumnCommand, from: Focus, to: Focus) -> StaleSides {
+  // These can open the folder that he was already in.
   may_have_reopened = command is :reload | :step(_) or prompt is some(:jump)
   is_setting = command is :next_order | :reverse_order | :toggle_dots
   if to.folder != from.folder or may_have_reopened or is_setting { return :both }

@@ -1,7 +1,7 @@
 // A folder's entries, narrowed by a filter and by hiding dot files, with a cursor on one of them.
 import ./entry { Dots, Entry, Filter }
 
-// The lists are Frozen because the event loop copies the whole state at each key. `intended` is
+// The lists are Frozen because each command works on a copy of the whole app. `intended` is
 // where the cursor was meant to be, so that it can return there from a filter that matches nothing.
 // `total` is how many entries would be shown with no filter.
 pub type Column {
@@ -18,18 +18,20 @@ pub type Column {
 pub spec fn Column.obeys(self, dots: Dots) -> Bool {
   @shown.value == @entries.filter(entry => not dots.hides(entry.name) and @filter.accepts(entry))
     and @total == @entries.count(entry => not dots.hides(entry.name))
-    and @hides_only_dot_files(dots)
+    and @loses_no_other_name(dots)
+    and (dots is :shown or @has_no_dot_file())
 }
 
-// Only the filter ever leaves out a name that doesn't begin with a dot, and no name that does is
-// shown while they're hidden. This mustn't use `hides`, which it checks.
-spec fn Column.hides_only_dot_files(self, dots: Dots) -> Bool {
-  (every entry in @entries.value {
+// Only the filter ever leaves out a name that doesn't begin with a dot. This and the next mustn't
+// use `hides`, which they check.
+spec fn Column.loses_no_other_name(self, dots: Dots) -> Bool {
+  every entry in @entries.value {
     if @filter.accepts(entry) and (dots is :shown or entry.name.get(0) != '.') { @shown.has(entry) }
-  })
-    and if dots is :hidden {
-      every entry in @shown.value { entry.name.get(0) != '.' }
-    }
+  }
+}
+
+spec fn Column.has_no_dot_file(self) -> Bool {
+  every entry in @shown.value { entry.name.get(0) != '.' }
 }
 
 // What's remembered of a column. The cursor is a name, since a row number would go stale.
