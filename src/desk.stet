@@ -53,6 +53,11 @@ pub type DeskState {
     }
   }
 
+  // A cancel is never forgotten while its command is still running.
+  claim every method except [finish] {
+    if old @stage is :canceled { @stage is :canceled }
+  }
+
 // A command is `waiting` once it has taken too long over a job, or a key has waited too long for
 // its turn. He may then cancel it.
 type Stage = idle | running(Input) | waiting(Job) | canceled
